@@ -1,0 +1,35 @@
+// Positions, and a rectangle of values. x runs to the right and y runs down, both from 0.
+//
+// A Point names either a pixel or a grid point, where four pixels meet. The grid point (x, y) is
+// the top left corner of the pixel (x, y).
+
+pub data Point { x: Int, y: Int }
+
+pub fn Point.new(x: Int, y: Int) -> Point { Point { x, y } }
+pub fn Point.moved(self, dx: Int, dy: Int) -> Point { Point(@x + dx, @y + dy) }
+
+pub type Grid<T> { pub readonly width: Size, pub readonly rows: List<List<T>> }
+  claim every row in @rows { row.size == @width }
+
+pub fn Grid.filled_by<T>(width: Size, height: Size, value_at: fn(Point) -> T) -> Grid<T> {
+  Grid {
+    width,
+    rows: List.filled_by(height, y => List.filled_by(width, x => value_at(Point(x, y)))),
+  }
+}
+
+pub fn Grid.height(self) -> Size { @rows.size }
+pub fn Grid.has(self, point: Point) -> Bool { 0 <= point.x < @width and 0 <= point.y < @height() }
+
+pub fn Grid.at(self, point: Point) -> read T {
+  require @has(point)
+
+  @rows[point.y][point.x]
+}
+
+// Visits the points in reading order.
+pub fn Grid.each_point<E>(self, visit: fn(Point) fails E) {
+  for y in 0..@height() {
+    for x in 0..@width { visit(Point(x, y)) }
+  }
+}

@@ -1,0 +1,98 @@
+// Reads the text that a sprite is typed as. README.md describes the format.
+import colors
+import ./grid { Grid }
+import ./sprite { Ink, InkId, Rgb, Sprite }
+
+// Something wrong in the file. It has no line if it's about the file as a whole.
+pub data Mistake { line: Int?, message: Text }
+
+pub fn Mistake.describe(self) -> Text {
+  if @line is some(number) { "line {number}: {@message}" } else { @message }
+}
+
+type Section = palette | pixels
+type Line { number: Int, section: Section, text: Str }
+
+fn Line.mistake(self, message: Str) -> Mistake { Mistake { line: @number, message } }
+
+// Returns the lines under the headings, without comments or blank lines.
+fn content_lines(source: Str) -> List<Line> {
+  var lines = List<Line>(), headings = List<Section>()
+  for index, typed in source.trim_prefix("\u{feff}").lines() {
+    number = index + 1
+    text = typed.cut_text("//").0.trim()
+    if text.is_empty() { continue }
+
+    if text.strip_suffix(":") is some(name) and Section.from_name(name) is some(heading) {
+      if headings.has(heading) {
+        fail Mistake { line: number, message: "there's already a '{text}' heading" }
+      }
+
+      headings.push(heading)
+    } else {
+      section = headings.last()
+        else fail Mistake { line: number, message: "expected the heading 'palette:' or 'pixels:'" }
+      lines.push(Line { number, section, text })
+    }
+  }
+
+  lines
+}
+
+// Letters with the same ink share its id, so that no border is drawn between them.
+type Palette { inks: List<Ink> = [], letters: Map<Char, InkId> = Map() }
+
+// Adds a line such as `r #d82800` or `. white clear`.
+fn Palette.add(edit self, line: Line) {
+  words = line.text.words().list()
+  [letter] = words[0].char_list()
+    else fail line.mistake("expected one letter and its color, as in 'r #d82800'")
+  if letter == '/' {
+    fail line.mistake("'/' can't be a letter, since '//' starts a comment")
+  }
+
+  if @letters.has(letter) { fail line.mistake("'{letter}' is already in the palette") }
+
+  is_clear = words.last() == "clear"
+  color = colors.parse(words[1..words.size - if is_clear { 1 } else { 0 }].join(" "))
+    else fail line.mistake("expected a color, such as '#d82800', 'gold' or 'white clear'")
+  if color.alpha() != 255 {
+    fail line.mistake("a color has to be solid. For a see-through one, write 'white clear'")
+  }
+
+  ink = Ink { color: Rgb { red: color.red(), green: color.green(), blue: color.blue() }, is_clear }
+  @letters[letter] = @inks.find(ink) else @inks.size
+  _ = @inks.push_unique(ink)
+}
+
+fn Palette.read_row(self, line: Line) -> List<InkId> {
+  var row = List<InkId>()
+  for letter in line.text.chars {
+    row.push(@letters.get(letter) else fail line.mistake("'{letter}' isn't in the palette"))
+  }
+
+  row
+}
+
+fn read_sprite(lines: [Line]) -> Sprite {
+  var palette = Palette {}, rows = List<List<InkId>>()
+  for line in lines {
+    if line.section is :palette { palette.add(line) }
+  }
+
+  for line in lines {
+    if line.section is not :pixels { continue }
+    row = palette.read_row(line)
+    if rows.first() is some(first) and first.size != row.size {
+      fail line.mistake("this row is {row.size} wide, but the first is {first.size} wide")
+    }
+
+    rows.push(row)
+  }
+
+  top = rows.first() else fail Mistake { line: none, message: "there are no rows under 'pixels:'" }
+  pixels = Grid.filled_by(top.size, rows.size, pixel => rows[pixel.y][pixel.x])
+  Sprite { palette: palette.inks, pixels }
+}
+
+pub fn parse(source: Str) -> Sprite { read_sprite(content_lines(source)) }

@@ -1,0 +1,59 @@
+const flag = """
+  // A tiny flag.
+  palette:
+    . white clear
+    # #102030  // The pole.
+    é rgb(255 0 0)
+
+  pixels:
+    #éé
+    #..
+  """
+
+fn complaint(source: Str) -> Text {
+  _ = parse(source) catch mistake { return mistake.describe() }
+  "accepted"
+}
+
+test "reads a palette and its pixels" {
+  sprite = parse(each(copy flag, flag.replace("\n", "\r\n"), "\u{feff}{flag}"))
+  expect sprite.pixels.rows == [[1, 2, 2], [1, 0, 0]]
+  expect sprite.palette == [
+    Ink { color: Rgb { red: 255, green: 255, blue: 255 }, is_clear: true },
+    Ink { color: Rgb { red: 16, green: 32, blue: 48 } },
+    Ink { color: Rgb { red: 255, green: 0, blue: 0 } },
+  ]
+}
+
+test "two letters for one color are one ink, unless only one is clear" {
+  expect parse("palette:\na red\nb #f00\nc red clear\npixels:\nabc").pixels.rows == [[0, 0, 1]]
+}
+
+test "says what's wrong with the layout" {
+  expect complaint("") == "there are no rows under 'pixels:'"
+  expect complaint("\naa") == "line 2: expected the heading 'palette:' or 'pixels:'"
+  expect complaint("{flag}\npixels:") == "line 10: there's already a 'pixels:' heading"
+  expect complaint("{flag}\n#.") == "line 10: this row is 2 wide, but the first is 3 wide"
+  expect complaint("{flag}\n#x.") == "line 10: 'x' isn't in the palette"
+}
+
+test "says what's wrong with the palette" {
+  expect complaint("palette:\nab red")
+    == "line 2: expected one letter and its color, as in 'r #d82800'"
+  expect complaint("palette:\n/ red")
+    == "line 2: '/' can't be a letter, since '//' starts a comment"
+  expect complaint("palette:\na red\na blue") == "line 3: 'a' is already in the palette"
+  expect complaint("palette:\na {each("", "clear", "#12", "reddish")}")
+    == "line 2: expected a color, such as '#d82800', 'gold' or 'white clear'"
+  expect complaint("palette:\na {each("transparent", "#ff000080")}")
+    == "line 2: a color has to be solid. For a see-through one, write 'white clear'"
+}
+
+test "a damaged file is refused, or gives a whole sprite" (position: u16, new_byte: u8?) {
+  var damaged = copy flag.bytes
+  index = Int(position) % damaged.size
+  if new_byte is some(byte) { damaged[index] = byte } else { damaged.truncate(index) }
+  sprite = parse(damaged.utf8_lossy()) catch _ { return }
+  expect sprite.width() > 0
+  expect sprite.pixels.rows.all(row => row.all(ink => ink < sprite.palette.size))
+}

@@ -8,6 +8,29 @@ pub data Point { x: Int, y: Int }
 pub fn Point.new(x: Int, y: Int) -> Point { Point { x, y } }
 pub fn Point.moved(self, dx: Int, dy: Int) -> Point { Point(@x + dx, @y + dy) }
 
+pub fn Point.neighbors(self) -> [Point; 8] {
+  [
+    @moved(-1, -1),
+    @moved(0, -1),
+    @moved(1, -1),
+    @moved(-1, 0),
+    @moved(1, 0),
+    @moved(-1, 1),
+    @moved(0, 1),
+    @moved(1, 1),
+  ]
+}
+
+// One of the two ways to pair pixels across a grid point: falling is \ and rising is /.
+pub type Diagonal = falling | rising
+
+pub fn Diagonal.pixels(self, point: Point) -> (Point, Point) {
+  match self {
+    :falling => (point.moved(-1, -1), point)
+    :rising => (point.moved(-1, 0), point.moved(0, -1))
+  }
+}
+
 pub type Grid<T> { pub readonly width: Size, pub readonly rows: List<List<T>> }
   claim every row in @rows { row.size == @width }
 

@@ -3,6 +3,8 @@ import ./grid { Grid, Point }
 
 pub data Rgb { red: u8, green: u8, blue: u8 }
 
+pub fn Rgb.brightness(self) -> Int { 299 * Int(@red) + 587 * Int(@green) + 114 * Int(@blue) }
+
 // An entry in the palette. A clear ink is left unpainted in an SVG. It still has a color, so that a
 // PPM, which can't be transparent, needs none from outside the palette.
 pub data Ink { color: Rgb, is_clear: Bool = false }
@@ -10,8 +12,51 @@ pub data Ink { color: Rgb, is_clear: Bool = false }
 // A position in the palette.
 pub type InkId = Size
 
-pub data Sprite { palette: List<Ink>, pixels: Grid<InkId> }
+pub type Sprite {
+  pub readonly palette: List<Ink>,
+  pub readonly pixels: Grid<InkId>,
+  surround: InkId?,
+}
+
+// If the palette has a clear ink, that carries on beyond the grid, so a character that touches the
+// grid's edge is rounded there too. Otherwise the picture ends in a straight frame.
+pub fn Sprite.new(take palette: List<Ink>, take pixels: Grid<InkId>) -> Sprite {
+  surround: InkId? = palette.find_where(ink => ink.is_clear)
+  Sprite { palette, pixels, surround }
+}
 
 pub fn Sprite.width(self) -> Size { @pixels.width }
 pub fn Sprite.height(self) -> Size { @pixels.height() }
 pub fn Sprite.color_at(self, pixel: Point) -> Rgb { @palette[@pixels.at(pixel)].color }
+
+// Takes any pixel, and returns none for one that's beyond the frame.
+pub fn Sprite.ink_at(self, pixel: Point) -> InkId? {
+  if @pixels.has(pixel) { @pixels.at(pixel) } else { @surround }
+}
+
+// How far apart two similar colors may be, as a percentage of the way from black to white.
+pub type Tolerance = Int where 0 <= it <= 100
+
+// The channels are weighted roughly as the eye weighs them.
+fn Ink.resembles(self, other: Ink, tolerance: Tolerance) -> Bool {
+  red = Int(@color.red) - other.color.red
+  green = Int(@color.green) - other.color.green
+  blue = Int(@color.blue) - other.color.blue
+  distance_squared = 2 * red * red + 4 * green * green + 3 * blue * blue
+  @is_clear == other.is_clear
+    and distance_squared * 100 * 100 <= 9 * 255 * 255 * tolerance * tolerance
+}
+
+pub fn Sprite.are_similar(self, first: Point, second: Point, tolerance: Tolerance) -> Bool {
+  match (@ink_at(first), @ink_at(second)) {
+    (some(a), some(b)) => a == b or @palette[a].resembles(@palette[b], tolerance)
+    (none, none) => true
+    else => false
+  }
+}
+
+test "no tolerance means the same ink, and full tolerance means any color" (a: Ink, b: Ink) {
+  expect a.resembles(a, 0)
+  expect a.resembles(b, 0) == (a == b)
+  expect a.resembles(b, 100) == (a.is_clear == b.is_clear)
+}

@@ -92,7 +92,7 @@ fn read_sprite(lines: [Line]) -> Sprite {
 
   top = rows.first() else fail Mistake { line: none, message: "there are no rows under 'pixels:'" }
   pixels = Grid.filled_by(top.size, rows.size, pixel => rows[pixel.y][pixel.x])
-  Sprite { palette: palette.inks, pixels }
+  Sprite(palette.inks, pixels)
 }
 
 pub fn parse(source: Str) -> Sprite { read_sprite(content_lines(source)) }

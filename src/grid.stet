@@ -50,9 +50,7 @@ pub fn Grid.at(self, point: Point) -> read T {
   @rows[point.y][point.x]
 }
 
-// Visits the points in reading order.
-pub fn Grid.each_point<E>(self, visit: fn(Point) fails E) {
-  for y in 0..@height() {
-    for x in 0..@width { visit(Point(x, y)) }
-  }
+// Lists the points in reading order.
+pub fn Grid.points(self) -> List<Point> {
+  List.filled_by(@width * @height(), index => Point(index % @width, index / @width))
 }

@@ -1,0 +1,89 @@
+// Decides which diagonal neighbors belong together.
+import ./grid { Diagonal, Grid, Point }
+import ./sprite { Sprite, Tolerance }
+import ./votes { Likeness, Votes }
+
+const close_margin = 5
+
+// Why a crossing was settled as it was.
+pub type Grounds = vote(Votes) | checkered
+
+// A grid point where both diagonals wanted a link.
+pub data Crossing { point: Point, winner: Diagonal?, grounds: Grounds }
+
+pub fn Crossing.is_close(self) -> Bool {
+  :vote(votes) = @grounds else return true
+  margin = (votes.falling - votes.rising).abs()
+  margin <= max(close_margin, min(votes.falling, votes.rising))
+}
+
+// Each grid point has room for just one diagonal, which is why links can't cross.
+pub data Links { diagonals: Grid<Diagonal?>, crossings: List<Crossing> }
+
+// Whether the four pixels at a grid point are each the corner of a solid block, as on a racing
+// flag.
+fn is_checkered(likeness: Likeness, point: Point) -> Bool {
+  [point.moved(-2, -2), point.moved(0, -2), point.moved(-2, 0), point].all(
+    block => [(1, 0), (0, 1), (1, 1)].all(((dx, dy)) => likeness.joins(block, block.moved(dx, dy)))
+  )
+}
+
+fn brightness(sprite: Sprite, point: Point, diagonal: Diagonal) -> Int {
+  (a, b) = diagonal.pixels(point)
+  sprite.color_at(a).brightness() + sprite.color_at(b).brightness()
+}
+
+fn settle(likeness: Likeness, point: Point) -> Crossing {
+  if is_checkered(likeness, point) { return Crossing { point, winner: none, grounds: :checkered } }
+
+  // A tie goes to the darker pair, since outlines are usually dark.
+  votes = likeness.votes(point)
+  falling = (votes.falling, -brightness(likeness.sprite, point, :falling))
+  rising = (votes.rising, -brightness(likeness.sprite, point, :rising))
+  winner: Diagonal? = if falling > rising {
+    :falling
+  } else if rising > falling {
+    :rising
+  } else {
+    none
+  }
+
+  Crossing { point, winner, grounds: :vote(votes) }
+}
+
+fn wants_link(likeness: Likeness, point: Point, diagonal: Diagonal) -> Bool {
+  (a, b) = diagonal.pixels(point)
+  likeness.joins(a, b)
+}
+
+// Where all four pixels are shades of one color, only equal ones count as similar, so that a line
+// of subtle shading holds together too.
+fn likeness_at(sprite: Sprite, tolerance: Tolerance, point: Point) -> Likeness {
+  loose = Likeness { sprite, tolerance }
+  (a, d) = Diagonal.falling.pixels(point)
+  (b, c) = Diagonal.rising.pixels(point)
+  is_one_color = loose.joins(a, d)
+    and loose.joins(b, c)
+    and [a, d].any(pixel => loose.joins(pixel, b) or loose.joins(pixel, c))
+  Likeness { sprite, tolerance: if is_one_color { 0 } else { tolerance } }
+}
+
+pub fn Links.new(sprite: Sprite, tolerance: Tolerance) -> Links {
+  var crossings = List<Crossing>()
+  diagonals = Grid.filled_by<Diagonal?>(sprite.width() + 1, sprite.height() + 1, point => {
+    likeness = likeness_at(sprite, tolerance, point)
+    match (wants_link(likeness, point, :falling), wants_link(likeness, point, :rising)) {
+      (false, false) => none
+      (true, false) => :falling
+      (false, true) => :rising
+      (true, true) if likeness.joins(point, point.moved(-1, 0)) => none  // It's a flat area.
+      (true, true) => {
+        crossing = settle(likeness, point)
+        crossings.push(crossing)
+        crossing.winner
+      }
+    }
+  })
+
+  Links { diagonals, crossings }
+}

@@ -1,0 +1,45 @@
+import ./samples { Doodle, typed }
+
+fn link_at(rows: Str, x: Int, y: Int, tolerance: Tolerance = 15) -> Diagonal? {
+  Links(typed(rows), tolerance).diagonals.at(Point(x, y))
+}
+
+test "similar neighbors are linked, within the tolerance" {
+  expect link_at("r. ks", 1, 1) == :falling
+  expect link_at(".r sk", 1, 1) == :rising
+  expect link_at("r. ks", 1, 1, tolerance: 0) is none
+  expect link_at("kk kk", 1, 1) is none
+}
+
+test "a thin line holds together, whether it's dark, light or a subtle shade" {
+  (line, ground) = each(("k", "."), (".", "k"), ("r", "s"))
+  rows = "LGGG GLGG GGLG GGGL".replace("L", line).replace("G", ground)
+  for at in 1..=3 { expect link_at(rows, at, at) == :falling }
+  expect not Links(typed(rows), 15).crossings.any(crossing => crossing.is_close())
+}
+
+test "a flat area has no crossings, and nor has the clear ground around it" {
+  expect Links(typed("kk_ kk_"), 15).crossings == []
+}
+
+test "a tie goes to the darker pair, and is a close call" {
+  expect link_at("k. .k", 1, 1) == :falling
+  expect link_at(".k k.", 1, 1) == :rising
+  expect Links(typed("k. .k"), 15).crossings.map(crossing => crossing.is_close()) == [true]
+}
+
+test "the blocks of a checkered flag aren't linked" {
+  expect Links(typed("kk.. kk.. ..kk ..kk"), 15).crossings
+    == [Crossing { point: Point(2, 2), winner: none, grounds: :checkered }]
+}
+
+test "only similar pixels are linked" (doodle: Doodle, tolerance: Tolerance) {
+  sprite = doodle.sprite()
+  diagonals = Links(sprite, tolerance).diagonals
+  for point in diagonals.points() {
+    if diagonals.at(point) is some(diagonal) {
+      (a, b) = diagonal.pixels(point)
+      expect sprite.are_similar(a, b, tolerance)
+    }
+  }
+}

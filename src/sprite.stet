@@ -37,26 +37,36 @@ pub fn Sprite.ink_at(self, pixel: Point) -> InkId? {
 // How far apart two similar colors may be, as a percentage of the way from black to white.
 pub type Tolerance = Int where 0 <= it <= 100
 
-// The channels are weighted roughly as the eye weighs them.
-fn Ink.resembles(self, other: Ink, tolerance: Tolerance) -> Bool {
+const black_to_white = 9 * 255 * 255
+const silhouette = 10 * black_to_white  // Where the paint ends stands out more than any two colors.
+
+// The square of the distance between two inks, with channels weighted roughly as the eye does.
+fn Ink.contrast(self, other: Ink) -> Int {
+  if @is_clear != other.is_clear { return silhouette }
   red = Int(@color.red) - other.color.red
   green = Int(@color.green) - other.color.green
   blue = Int(@color.blue) - other.color.blue
-  distance_squared = 2 * red * red + 4 * green * green + 3 * blue * blue
-  @is_clear == other.is_clear
-    and distance_squared * 100 * 100 <= 9 * 255 * 255 * tolerance * tolerance
+  2 * red * red + 4 * green * green + 3 * blue * blue
 }
 
-pub fn Sprite.are_similar(self, first: Point, second: Point, tolerance: Tolerance) -> Bool {
+pub fn Sprite.contrast(self, first: Point, second: Point) -> Int {
   match (@ink_at(first), @ink_at(second)) {
-    (some(a), some(b)) => a == b or @palette[a].resembles(@palette[b], tolerance)
-    (none, none) => true
-    else => false
+    (some(a), some(b)) => @palette[a].contrast(@palette[b])
+    (none, none) => 0
+    else => silhouette
   }
 }
 
+fn is_within(contrast: Int, tolerance: Tolerance) -> Bool {
+  contrast * 100 * 100 <= black_to_white * tolerance * tolerance
+}
+
+pub fn Sprite.are_similar(self, first: Point, second: Point, tolerance: Tolerance) -> Bool {
+  is_within(@contrast(first, second), tolerance)
+}
+
 test "no tolerance means the same ink, and full tolerance means any color" (a: Ink, b: Ink) {
-  expect a.resembles(a, 0)
-  expect a.resembles(b, 0) == (a == b)
-  expect a.resembles(b, 100) == (a.is_clear == b.is_clear)
+  expect is_within(a.contrast(a), 0)
+  expect is_within(a.contrast(b), 0) == (a == b)
+  expect is_within(a.contrast(b), 100) == (a.is_clear == b.is_clear)
 }

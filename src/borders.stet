@@ -1,0 +1,122 @@
+// Strings the edges between different inks into borders, each of which becomes one curve.
+import ./edges { Edge, Heading }
+import ./grid { Diagonal, Grid, Point }
+import ./sprite { Sprite }
+
+fn is_border(sprite: Sprite, edge: Edge) -> Bool {
+  sprite.ink_at(edge.left_pixel()) != sprite.ink_at(edge.right_pixel())
+}
+
+// A grid point's arms are the edges that leave it between different inks.
+pub fn arms(sprite: Sprite, point: Point) -> List<Edge> {
+  Heading.all.map(heading => Edge { from: point, heading }).filter(edge => is_border(sprite, edge))
+}
+
+// Which arms of a grid point carry on into each other.
+pub type Junction =
+  | ends                       // none do
+  | through(Heading, Heading)  // these two do, and any others end on their curve
+  | split(Diagonal)            // two borders pass, one on each side of a link
+
+pub fn Junction.partner(self, arm: Heading) -> Heading? {
+  match self {
+    :ends => none
+    :through(a, b) => if arm == a { b } else if arm == b { a } else { none }
+    :split(link) => beside_link(link, arm)
+  }
+}
+
+// The other arm on the same side of a link.
+fn beside_link(link: Diagonal, arm: Heading) -> Heading {
+  is_upright = arm.dx == 0
+  arm.turned(if is_upright == (link is :falling) { 1 } else { -1 })
+}
+
+fn junction_at(sprite: Sprite, point: Point, link: Diagonal?) -> Junction {
+  ranked = arms(sprite, point).sorted_by(arm => -contrast_across(sprite, arm))
+  headings = ranked.map(arm => arm.heading)
+  if ranked.is_empty() { return :ends }
+  if headings is [a, b] { return :through(a, b) }
+
+  if link is some(diagonal) {
+    if ranked.size == 4 { return :split(diagonal) }
+    return pair_among(headings, arm => beside_link(diagonal, arm))
+  }
+
+  // A bold contour shouldn't kink where a faint one meets it. If none stands out, a T keeps its
+  // bar.
+  if contrast_across(sprite, ranked[1]) > 2 * contrast_across(sprite, ranked[2]) {
+    return :through(headings[0], headings[1])
+  }
+
+  if ranked.size == 3 { pair_among(headings, arm => arm.turned(2)) } else { :ends }
+}
+
+fn contrast_across(sprite: Sprite, edge: Edge) -> Int {
+  sprite.contrast(edge.left_pixel(), edge.right_pixel())
+}
+
+fn pair_among(three: [Heading], partner: fn(Heading) -> Heading) -> Junction {
+  arm = three.first_where(heading => three.has(partner(heading)))
+    else panic("three of four arms include a pair")
+  :through(arm, partner(arm))
+}
+
+pub fn find_junctions(sprite: Sprite, links: Grid<Diagonal?>) -> Grid<Junction> {
+  Grid.filled_by(links.width, links.height(), point => junction_at(sprite, point, links.at(point)))
+}
+
+// A straight stretch of a border.
+pub data Run { from: Point, heading: Heading, length: Int }
+
+pub fn Run.edge(self, index: Int) -> Edge {
+  Edge { from: @from.moved(index * @heading.dx, index * @heading.dy), heading: @heading }
+}
+
+// It turns a quarter between each run and the next.
+pub data Border { runs: List<Run>, is_closed: Bool }
+
+// The index wraps around a closed border. Beyond the ends of an open one, there's none.
+pub fn Border.run(self, index: Int) -> Run? {
+  @runs.get(if @is_closed { index.floor_mod(@runs.size) } else { index })
+}
+
+fn onward(junctions: Grid<Junction>, edge: Edge) -> Edge? {
+  heading = try junctions.at(edge.to()).partner(edge.heading.turned(2))
+  Edge { from: edge.to(), heading }
+}
+
+// Lists the edges from `start` until the border ends or comes back to it.
+fn follow(junctions: Grid<Junction>, start: Edge) -> List<Edge> {
+  var path: List<Edge> = [start]
+  while onward(junctions, path[path.size - 1]) is some(next) and next != start { path.push(next) }
+  path
+}
+
+fn border_along(junctions: Grid<Junction>, path: [Edge]) -> Border {
+  var runs = List<Run>()
+  for straight in path.chunks_by(edge => edge.heading) {
+    runs.push(Run { from: straight[0].from, heading: straight[0].heading, length: straight.size })
+  }
+
+  Border { runs, is_closed: onward(junctions, path[path.size - 1]) is not none }
+}
+
+pub fn trace_all(sprite: Sprite, junctions: Grid<Junction>) -> List<Border> {
+  var borders = List<Border>(), traced = Set<Edge>()
+  for point in junctions.points() {
+    for arm in arms(sprite, point) {
+      if traced.has(arm) { continue }
+
+      // A closed border is first met at its top left corner, so no run is cut in two. An open one
+      // may be met in the middle, so it's followed again from its end.
+      var path = follow(junctions, arm)
+      last = path[path.size - 1]
+      if onward(junctions, last) is none { path = follow(junctions, last.reversed()) }
+      for edge in path { traced.extend([edge, edge.reversed()]) }
+      borders.push(border_along(junctions, path))
+    }
+  }
+
+  borders
+}

@@ -1,0 +1,38 @@
+// The sides of pixels, as steps from one grid point to the next.
+import ./grid { Point }
+
+// These are in clockwise order.
+pub table Heading | dx: Int | dy: Int {
+  east            | 1       | 0
+  south           | 0       | 1
+  west            | -1      | 0
+  north           | 0       | -1
+}
+
+pub fn Heading.turned(self, quarters_clockwise: Int) -> Heading {
+  Heading.all[(Int(self) + quarters_clockwise).floor_mod(4)]
+}
+
+// Returns 1 for a right turn, -1 for a left turn, and otherwise 0.
+pub fn Heading.turn_to(self, next: Heading) -> Int { @dx * next.dy - @dy * next.dx }
+
+pub data Edge { from: Point, heading: Heading }
+
+pub fn Edge.to(self) -> Point { @from.moved(@heading.dx, @heading.dy) }
+pub fn Edge.reversed(self) -> Edge { @then(2) }
+
+// The edge that starts where this one ends, after a turn.
+pub fn Edge.then(self, quarters_clockwise: Int) -> Edge {
+  Edge { from: @to(), heading: @heading.turned(quarters_clockwise) }
+}
+
+pub fn Edge.right_pixel(self) -> Point {
+  match @heading {
+    :east => @from
+    :south => @from.moved(-1, 0)
+    :west => @from.moved(-1, -1)
+    :north => @from.moved(0, -1)
+  }
+}
+
+pub fn Edge.left_pixel(self) -> Point { @reversed().right_pixel() }

@@ -36,3 +36,15 @@ pub fn Edge.right_pixel(self) -> Point {
 }
 
 pub fn Edge.left_pixel(self) -> Point { @reversed().right_pixel() }
+
+// A place where a border can have a corner, which is a grid point or the middle of an edge.
+pub data Spot { x_halves: Int, y_halves: Int }
+
+pub fn Spot.at(point: Point) -> Spot { Spot { x_halves: 2 * point.x, y_halves: 2 * point.y } }
+
+pub fn Edge.middle(self) -> Spot {
+  Spot { x_halves: 2 * @from.x + @heading.dx, y_halves: 2 * @from.y + @heading.dy }
+}
+
+// How a spot is typed, as in 3,4 or 3.5,4.
+pub fn Spot.label(self) -> Text { "{F64(@x_halves) / 2.0},{F64(@y_halves) / 2.0}" }

@@ -1,5 +1,6 @@
 // Sprites for the tests of every module.
 import random
+import ./plan { Plan }
 import ./sprite { Sprite }
 import ./sprite_file
 
@@ -13,6 +14,7 @@ pub fn source(rows: Str) -> Text {
 }
 
 pub fn typed(rows: Str) -> Sprite { sprite_file.parse(source(rows)) }
+pub fn planned(rows: Str) -> Plan { Plan(typed(rows), 15) }
 
 pub type Extent = Int where 1 <= it <= 9
 pub type InkCount = Int where 2 <= it <= 6

@@ -27,6 +27,7 @@ pub fn Sprite.new(take palette: List<Ink>, take pixels: Grid<InkId>) -> Sprite {
 
 pub fn Sprite.width(self) -> Size { @pixels.width }
 pub fn Sprite.height(self) -> Size { @pixels.height() }
+pub fn Sprite.has_frame(self) -> Bool { @surround is none }
 pub fn Sprite.color_at(self, pixel: Point) -> Rgb { @palette[@pixels.at(pixel)].color }
 
 // Takes any pixel, and returns none for one that's beyond the frame.

@@ -1,0 +1,106 @@
+// Tells the corners that were meant from those that come of drawing on a grid.
+import ./borders { Border, Junction }
+import ./edges { Spot }
+import ./grid { Grid, Point }
+import ./sprite { Sprite }
+
+pub type Finish = sharp | round
+
+table Verdict  | finish: Finish | is_close: Bool {
+  surely_sharp | :sharp         | false
+  barely_sharp | :sharp         | true
+  barely_round | :round         | true
+  surely_round | :round         | false
+}
+
+// A right angle, by the lengths of its sides.
+table right_angle(shorter: Int, longer: Int) -> Verdict {
+  1 | _ => :surely_round
+  2 | 2 => :surely_round
+  2 | 3 => :barely_round
+  2 | _ => :barely_sharp
+  _ | _ => :surely_sharp
+}
+
+// A point that's one pixel wide, by the number of edges in the staircase that leads up to it.
+table pointed(stairs: Int) -> Verdict {
+  0..=3 => :surely_round
+  4     => :barely_sharp
+  else  => :surely_sharp
+}
+
+// Whether a run is the far end of a U-turn around one pixel.
+fn is_tip(border: Border, index: Int) -> Bool {
+  before = border.run(index - 1) else return false
+  after = border.run(index + 1) else return false
+  border.run(index)?.length == 1 and before.heading != after.heading
+}
+
+// Counts the edges of the 45-degree staircase beside a tip. `way` is 1 to look ahead, or -1 behind.
+fn stairs_from(border: Border, tip: Int, way: Int) -> Int {
+  var count = 0
+  while border.run(tip + way * (count + 1)) is some(run)
+      and run.length == 1
+      and (count == 0 or border.run(tip + way * (count - 1))?.heading == run.heading) {
+    count += 1
+  }
+
+  count
+}
+
+// Judges the turn at the start of a run. It may be a right angle, or the point of a wedge such as a
+// cat's ear, where a straight side meets a staircase.
+fn judge_turn(border: Border, index: Int, length_before: Int) -> Verdict {
+  length = border.runs[index].length
+  if length_before >= 3 and is_tip(border, index) { return pointed(stairs_from(border, index, 1)) }
+  if length >= 3 and is_tip(border, index - 1) {
+    return pointed(stairs_from(border, index - 1, -1))
+  }
+
+  right_angle(min(length_before, length), max(length_before, length))
+}
+
+// Judges the middle of a run, which is a corner if two staircases meet there, as at a heart's
+// point.
+fn judge_middle(border: Border, index: Int) -> Verdict {
+  if not is_tip(border, index) { return :surely_round }
+  pointed(min(stairs_from(border, index, -1), stairs_from(border, index, 1)))
+}
+
+// Any spot that isn't sharp is round.
+pub data Corners { sharp: Set<Spot> = Set(), close_calls: Set<Spot> = Set() }
+
+pub fn Corners.finish(self, spot: Spot) -> Finish {
+  if @sharp.has(spot) { :sharp } else { :round }
+}
+
+fn Corners.record(edit self, spot: Spot, verdict: Verdict) {
+  if verdict.finish is :sharp { _ = @sharp.add(spot) }
+  if verdict.is_close { _ = @close_calls.add(spot) }
+}
+
+fn is_frame_corner(sprite: Sprite, point: Point) -> Bool {
+  sprite.has_frame() and [0, sprite.width()].has(point.x) and [0, sprite.height()].has(point.y)
+}
+
+pub fn Corners.new(sprite: Sprite, junctions: Grid<Junction>, borders: [Border]) -> Corners {
+  var corners = Corners {}
+  for border in borders {
+    for index, run in border.runs {
+      corners.record(run.edge(0).middle(), judge_middle(border, index))
+
+      before = border.run(index - 1) else continue
+      var verdict = judge_turn(border, index, before.length)
+      if is_frame_corner(sprite, run.from) {
+        verdict = :surely_sharp
+      } else if junctions.at(run.from) is :split(_) {
+        // An outline that cuts the corner was meant to be round, so its inside is too.
+        verdict = :surely_round
+      }
+
+      corners.record(Spot.at(run.from), verdict)
+    }
+  }
+
+  corners
+}

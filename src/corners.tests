@@ -1,0 +1,37 @@
+import ./samples { planned }
+
+fn labels(spots: Set<Spot>) -> Text { spots.map(spot => spot.label()).sorted().join(" ") }
+fn sharp_spots(rows: Str) -> Text { labels(planned(rows).corners.sharp) }
+fn close_calls(rows: Str) -> Text { labels(planned(rows).corners.close_calls) }
+
+test "a box keeps its corners, outside and in" {
+  expect sharp_spots("kkk_ kkk_ kkk_") == "0,0 0,3 3,0 3,3"
+  expect sharp_spots("kkkkk k___k k___k k___k kkkkk") == "0,0 0,5 1,1 1,4 4,1 4,4 5,0 5,5"
+  expect close_calls("kkk_ kkk_ kkk_") == ""
+}
+
+test "dots, balls, rings and slopes have no corners" {
+  rows = each(
+    "k_",
+    "kk_ kk_",
+    "_k_ kkk _k_",
+    "_kkk_ kkkkk kkkkk kkkkk _kkk_",
+    "_kkk_ k...k k...k k...k _kkk_",
+    "kkk______ ___kkk___ ______kkk",
+  )
+  expect sharp_spots(rows) == ""
+}
+
+test "a heart's point and a cat's ear stay pointed" {
+  expect sharp_spots("_rr_rr_ rrrrrrr rrrrrrr _rrrrr_ __rrr__ ___r___") == "3.5,6"
+  expect sharp_spots("k___ kk__ kkk_ kkkk") == "0,0 0,4 4,4"
+}
+
+test "the ends of a bar that's two wide are close calls" {
+  expect sharp_spots("kkk_ kkk_") == ""
+  expect close_calls("kkk_ kkk_") == "0,0 0,2 3,0 3,2"
+  expect sharp_spots("kkkk_ kkkk_") == "0,0 0,2 4,0 4,2"
+  expect close_calls("kkkk_ kkkk_") == "0,0 0,2 4,0 4,2"
+}
+
+test "a frame is square, however small it is" { expect sharp_spots("k") == "0,0 0,1 1,0 1,1" }

@@ -1,0 +1,177 @@
+// Finds a smooth course for a border.
+//
+// Each edge of a border lies between the centers of two pixels, and the curve has to pass between
+// them, like a skier through a gate. Smoothing only chooses where in each gate it passes, so no
+// amount of it can take a pixel's center away from its color.
+import vectors { Vec2, vec2 }
+import ./borders { Border }
+import ./corners { Corners }
+import ./edges { Edge, Heading, Spot }
+
+pub type Vector = Vec2<F64>
+
+// How far from the middle of a gate the curve may pass, in pixels. The centers are 0.5 away.
+const max_slide = 0.375
+
+const rounds = 24
+const stiffness = 0.3  // How much of its unevenness a gate gives up in each round.
+const loyalty = 0.03   // How strongly it's drawn back to its first position.
+
+pub fn direction(heading: Heading) -> Vector { vec2(F64(heading.dx), F64(heading.dy)) }
+
+// Returns which way the border turns at one end of a run, as seen along the border: 1 if the next
+// run lies to the right, -1 if it's to the left, and 0 at a sharp corner or the border's end.
+// `way` is 1 for the end that's ahead, or -1 for the one behind.
+fn side_of_turn(border: Border, corners: Corners, index: Int, way: Int) -> Int {
+  run = border.run(index) else return 0
+  next = border.run(index + way) else return 0
+  point = if way == 1 { next.from } else { run.from }
+  if corners.finish(Spot.at(point)) is :sharp { 0 } else { way * run.heading.turn_to(next.heading) }
+}
+
+// Returns how far along a run the turn at one of its ends is felt, in pixels.
+fn reach_of_turn(border: Border, corners: Corners, index: Int, way: Int) -> F64 {
+  if border.run(index + way)?.length != 1 { return 1.0 }
+  run = border.runs[index]
+  beyond = border.run(index + 2 * way) else return 1.0
+  if beyond.heading != run.heading { return 0.5 }  // The end of a thin line doesn't taper.
+
+  // A step in a slope is spread over the whole run, but an arch has to level out by its middle.
+  is_slope =
+    side_of_turn(border, corners, index, way) == -side_of_turn(border, corners, index, -way)
+  room = if is_slope { F64(run.length) } else { F64(run.length) / 2.0 }
+  min(room, 2.0 * F64(beyond.length))
+}
+
+// A first guess at a gate's slide, from the turns at the ends of its run. Each turn's pull fades
+// as a square, so that on an even slope the two add up to a straight line.
+fn first_slide(border: Border, corners: Corners, index: Int, step: Int) -> F64 {
+  length = border.runs[index].length
+  if length == 1 { return 0.0 }
+  [(-1, F64(step) + 0.5), (1, F64(length - step) - 0.5)].sum(((way, distance)) => {
+    pull = max(1.0 - distance / reach_of_turn(border, corners, index, way), 0.0)
+    0.5 * pull * pull * F64(side_of_turn(border, corners, index, way))
+  })
+}
+
+// A point that the curve passes through: a gate, or else a sharp corner on a grid point.
+type Waypoint {
+  spot: Spot,
+  gate: Edge? = none,
+  is_sharp: Bool,
+  is_fixed: Bool = true,
+  first_slide: F64 = 0.0,
+  slide: F64 = 0.0,  // This is measured toward the right of the edge.
+}
+
+fn Waypoint.position(self) -> Vector {
+  middle = vec2(F64(@spot.x_halves), F64(@spot.y_halves)) * 0.5
+  if @gate is some(edge) { middle + direction(edge.heading.turned(1)) * @slide } else { middle }
+}
+
+type Course { waypoints: List<Waypoint>, is_closed: Bool }
+
+fn Course.new(border: Border, corners: Corners) -> Course {
+  var waypoints = List<Waypoint>()
+  for index, run in border.runs {
+    for step in 0..run.length {
+      edge = run.edge(step)
+      is_loose_end = waypoints.is_empty() and not border.is_closed
+      if corners.finish(Spot.at(edge.from)) is :sharp and not is_loose_end {
+        waypoints.push(Waypoint { spot: Spot.at(edge.from), is_sharp: true })
+      }
+
+      slide = first_slide(border, corners, index, step).clamp(-max_slide, max_slide)
+      is_sharp = corners.finish(edge.middle()) is :sharp
+      is_flat = run.length >= 3 and slide == 0.0  // If it could move, a straight side would bulge.
+      waypoints.push(Waypoint {
+        spot: edge.middle(),
+        gate: edge,
+        is_sharp,
+        is_fixed: is_sharp or is_flat,
+        first_slide: slide,
+        slide,
+      })
+    }
+  }
+
+  Course { waypoints, is_closed: border.is_closed }
+}
+
+fn Course.neighbor(self, index: Int, way: Int) -> Int? {
+  next = index + way
+  if @is_closed or 0 <= next < @waypoints.size { next.floor_mod(@waypoints.size) } else { none }
+}
+
+// The straight lines into and out of a waypoint. At a loose end, the course carries straight on.
+fn Course.chords(self, index: Int) -> (Vector, Vector) {
+  here = @waypoints[index].position()
+  into = @neighbor(index, -1).map(before => here - @waypoints[before].position())
+  out = @neighbor(index, 1).map(after => @waypoints[after].position() - here)
+  either = into
+    else out
+    else @waypoints[index].gate.map(edge => direction(edge.heading))
+    else panic("a border has at least one gate")
+  (into else either, out else either)
+}
+
+// This is positive where the course bends to the right. It runs straight up to a sharp corner.
+fn Course.curvature(self, index: Int) -> F64 {
+  if @waypoints[index].is_sharp { return 0.0 }
+  (into, out) = @chords(index)
+  2.0 * into.cross(out) / (into.length() * out.length() * (into + out).length())
+}
+
+// Slides each gate so that its curvature is nearer its neighbors'. Unlike straightening, that
+// doesn't shrink small shapes. All move at once, so that a symmetric sprite stays symmetric.
+fn Course.even_out(edit self) {
+  curvatures = List.filled_by(@waypoints.size, index => @curvature(index))
+  slides = List.filled_by(
+    @waypoints.size,
+    index => @better_slide(index, curvatures) else @waypoints[index].slide,
+  )
+  for index, slide in slides { @waypoints[index].slide = slide }
+}
+
+// Returns none for a waypoint that has to stay where it is.
+fn Course.better_slide(self, index: Int, curvatures: [F64]) -> F64? {
+  waypoint = @waypoints[index]
+  if waypoint.is_fixed { return none }
+  edge = try waypoint.gate
+  around = (curvatures[try @neighbor(index, -1)] + curvatures[try @neighbor(index, 1)]) / 2.0
+  (into, out) = @chords(index)
+  excess = (curvatures[index] - around) * into.length() * out.length() / 2.0
+  leverage = (into + out).normalize_or_zero().dot(direction(edge.heading))
+  change = stiffness * excess * leverage + loyalty * (waypoint.first_slide - waypoint.slide)
+  (waypoint.slide + change).clamp(-max_slide, max_slide)
+}
+
+// Where the curve passes through an edge's gate, and its directions there, which differ only at a
+// sharp corner.
+pub data Passage { edge: Edge, slide: F64, arriving: Vector, leaving: Vector }
+
+fn Course.passage(self, index: Int) -> Passage? {
+  waypoint = @waypoints[index]
+  (into, out) = @chords(index)
+
+  // This is the tangent of the circle through the waypoint and its neighbors.
+  tangent = into * out.length_squared() + out * into.length_squared()
+  Passage {
+    edge: try waypoint.gate,
+    slide: waypoint.slide,
+    arriving: (if waypoint.is_sharp { into } else { tangent }).normalize_or_zero(),
+    leaving: (if waypoint.is_sharp { out } else { tangent }).normalize_or_zero(),
+  }
+}
+
+pub fn smooth(border: Border, corners: Corners) -> List<Passage> {
+  var course = Course(border, corners)
+  for _ in 0..rounds { course.even_out() }
+
+  var passages = List<Passage>()
+  for index in 0..course.waypoints.size {
+    if course.passage(index) is some(passage) { passages.push(passage) }
+  }
+
+  passages
+}

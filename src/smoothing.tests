@@ -1,0 +1,47 @@
+import math { pi }
+import ./samples { Doodle, planned }
+
+// Where the first border passes through each of its gates.
+fn course_of(rows: Str) -> List<Vector> {
+  plan = planned(rows)
+  smooth(plan.borders[0], plan.corners).map(passage => {
+    edge = passage.edge
+    Waypoint { spot: edge.middle(), gate: edge, is_sharp: false, slide: passage.slide }.position()
+  })
+}
+
+test "a staircase becomes a straight line" {
+  run = each(1..=4)
+  rows = List.filled_by(8, y => "k".repeat(run * (y + 1)).pad_end(8 * run, '_')).join(" ")
+  slope = course_of(rows).filter(point => point.x > 1.0 and 3.0 <= point.y <= 5.0)
+  expect slope.size >= 2 * run
+  for point in slope { expect (point.x / F64(run) - 0.5 - point.y).abs() < 0.01 }
+}
+
+test "a ball becomes a circle of the same area" {
+  ball = "__kkkk__ _kkkkkk_ kkkkkkkk kkkkkkkk kkkkkkkk kkkkkkkk _kkkkkk_ __kkkk__"
+  radius = (52.0 / pi).sqrt()
+  for point in course_of(ball) {
+    expect ((point - vec2(4.0, 4.0)).length() - radius).abs() < 0.15
+  }
+}
+
+test "a box's sides don't move" {
+  plan = planned("kkkk_ kkkk_ kkkk_")
+  for passage in smooth(plan.borders[0], plan.corners) {
+    expect passage.slide == 0.0
+    expect passage.leaving == direction(passage.edge.heading)
+  }
+}
+
+test "every gate is passed, well clear of the centers" (doodle: Doodle) {
+  plan = planned(doodle.rows())
+  for border in plan.borders {
+    passages = smooth(border, plan.corners)
+    expect passages.size == border.runs.sum(run => run.length)
+    for passage in passages {
+      expect passage.slide.abs() <= 0.375
+      expect passage.leaving.dot(direction(passage.edge.heading)) > 0.0
+    }
+  }
+}

@@ -80,7 +80,9 @@ fn Corners.record(edit self, spot: Spot, verdict: Verdict) {
 }
 
 fn is_frame_corner(sprite: Sprite, point: Point) -> Bool {
-  sprite.has_frame() and [0, sprite.width()].has(point.x) and [0, sprite.height()].has(point.y)
+  sprite.has_frame()
+    and (point.x == 0 or point.x == sprite.width())
+    and (point.y == 0 or point.y == sprite.height())
 }
 
 pub fn Corners.new(sprite: Sprite, junctions: Grid<Junction>, borders: [Border]) -> Corners {

@@ -1,0 +1,145 @@
+// Turns the smoothed borders into Bézier curves.
+//
+// The four pixel centers around a grid point make a square, with a gate in each side. Each arm of
+// the grid point becomes an arc in that square, from a knot where arms join, out to its gate.
+import arrays
+import vectors { vec2 }
+import ./borders { Junction, arms }
+import ./corners { Finish }
+import ./edges { Edge, Heading, Spot }
+import ./plan { Plan }
+import ./smoothing { Vector, direction, smooth }
+
+pub const units_per_pixel = 1000
+const half_pixel = units_per_pixel / 2
+
+// No border comes nearer than this to a pixel's center, adding the distances across and down.
+pub const clearance = units_per_pixel / 8
+
+// A position relative to a grid point, inside its square and clear of the centers at the corners.
+pub type Offset { pub readonly x: Int, pub readonly y: Int }
+  claim -half_pixel <= @x <= half_pixel and -half_pixel <= @y <= half_pixel
+  claim @x.abs() + @y.abs() <= units_per_pixel - clearance
+
+fn to_units(pixels: F64) -> Int {
+  (pixels * F64(units_per_pixel)).round().to_int_clamped(-half_pixel, half_pixel)
+}
+
+// The curves are meant to be in bounds already, but Offset's claims mustn't rest on how floats
+// round.
+fn Offset.nearest(pixels: Vector) -> Offset {
+  (x, y) = (to_units(pixels.x), to_units(pixels.y))
+  retreat = max(x.abs() + y.abs() - (units_per_pixel - clearance), 0).ceil_div(2)
+  Offset { x: x - retreat * x.sign(), y: y - retreat * y.sign() }
+}
+
+// The control points of a cubic Bézier curve, from the knot to the gate.
+pub type Arc = [Offset; 4]
+
+type Cubic = [Vector; 4]
+
+// The part of a curve from the fraction `t` to its end.
+fn rest_of(curve: Cubic, t: F64) -> Cubic {
+  (a, b, c) = (curve[0].mix(curve[1], t), curve[1].mix(curve[2], t), curve[2].mix(curve[3], t))
+  [a.mix(b, t).mix(b.mix(c, t), t), b.mix(c, t), c, curve[3]]
+}
+
+// Where a border enters a grid point's square, and which way it's going.
+type Entrance { arm: Edge, position: Vector, inward: Vector }
+
+fn Entrance.new(arm: Edge, slide: F64, inward: Vector) -> Entrance {
+  position = direction(arm.heading) * 0.5 + direction(arm.heading.turned(1)) * slide
+  Entrance { arm, position, inward }
+}
+
+// How far the border could carry straight on before it left the square or came too near a center.
+fn Entrance.room(self) -> F64 {
+  var room = 1.0
+  for heading in Heading.all {
+    side = direction(heading)
+    corner = side + direction(heading.turned(1))
+    for (outward, limit) in [(side, 0.5), (corner, 1.0 - F64(clearance) / F64(units_per_pixel))] {
+      speed = @inward.dot(outward)
+      if speed > 0.0 { room = min(room, (limit - @position.dot(outward)) / speed) }
+    }
+  }
+
+  room
+}
+
+// The handle that makes the way to `goal` nearly circular, as far as there's room.
+fn Entrance.handle(self, goal: Vector) -> Vector {
+  chord = goal - @position
+  alignment = max(chord.normalize_or_zero().dot(@inward), 0.0)
+  @position + @inward * min(chord.length() / (1.5 + 1.5 * alignment), @room())
+}
+
+fn Entrance.curve_to(self, exit: Entrance) -> Cubic {
+  [@position, @handle(exit.position), exit.handle(@position), exit.position]
+}
+
+fn Entrance.arc_from(self, knot: Vector) -> Arc {
+  handle = @handle(knot)
+  arrays.map([knot, knot.mix(handle, 0.5), handle, @position], Offset.nearest)
+}
+
+// Returns how far along a curve the borders that end on it should land, so that they bend least.
+fn landing(curve: Cubic, ending: [Entrance]) -> F64 {
+  fractions = [0.5, 0.4, 0.6, 0.3, 0.7, 0.2, 0.8, 0.1, 0.9]
+  fractions.min_by(t => {
+    knot = rest_of(curve, t)[0]
+    ending.sum(entrance => (knot - entrance.position).cross(entrance.inward).powi(2))
+      + 0.02 * (t - 0.5).abs()
+  }) else panic("there are fractions to choose from")
+}
+
+// Lays the arcs of one grid point.
+fn join(edit arcs: Map<Edge, Arc>, entrances: [Entrance], junction: Junction, finish: Finish) {
+  ending = entrances.filter(entrance => junction.partner(entrance.arm.heading) is none)
+  var knot = vec2(0.0, 0.0)
+  for index, first in entrances {
+    partner = junction.partner(first.arm.heading)
+    second = entrances[index + 1..].first_where(other => other.arm.heading == partner) else continue
+    match finish {
+      :sharp => {
+        // Corners on both sides of a link stand back a little, so that they don't pinch it off.
+        if junction is :split(_) {
+          knot = (direction(first.arm.heading) + direction(second.arm.heading)) * 0.06
+        }
+
+        for entrance in [first, second] { arcs[entrance.arm] = entrance.arc_from(knot) }
+      }
+      :round => {
+        t = landing(first.curve_to(second), ending)
+        ahead = rest_of(first.curve_to(second), t)
+        var behind = rest_of(second.curve_to(first), 1.0 - t)
+        knot = ahead[0]
+        behind[0] = knot  // They have to round to the very same point.
+        arcs[second.arm] = arrays.map(ahead, Offset.nearest)
+        arcs[first.arm] = arrays.map(behind, Offset.nearest)
+      }
+    }
+  }
+
+  for entrance in ending { arcs[entrance.arm] = entrance.arc_from(knot) }
+}
+
+// Returns the arc for every arm of every grid point.
+pub fn lay_arcs(plan: Plan) -> Map<Edge, Arc> {
+  var entrances = Map<Edge, Entrance>(), arcs = Map<Edge, Arc>()
+  for border in plan.borders {
+    for passage in smooth(border, plan.corners) {
+      (forward, back) = (passage.edge, passage.edge.reversed())
+      entrances[forward] = Entrance(forward, passage.slide, -passage.arriving)
+      entrances[back] = Entrance(back, -passage.slide, passage.leaving)
+    }
+  }
+
+  for point in plan.junctions.points() {
+    around =
+      arms(plan.sprite, point).map(arm => entrances.get(arm) else panic("every arm is on a border"))
+    join(edit arcs, around, plan.junctions.at(point), plan.corners.finish(Spot.at(point)))
+  }
+
+  arcs
+}

@@ -83,13 +83,13 @@ fn Entrance.arc_from(self, knot: Vector) -> Arc {
   arrays.map([knot, knot.mix(handle, 0.5), handle, @position], Offset.nearest)
 }
 
-// Returns how far along a curve the borders that end on it should land, so that they bend least.
+// Returns how far along a curve the borders that end on it should land, which is nearest to where
+// they're heading.
 fn landing(curve: Cubic, ending: [Entrance]) -> F64 {
   fractions = [0.5, 0.4, 0.6, 0.3, 0.7, 0.2, 0.8, 0.1, 0.9]
   fractions.min_by(t => {
     knot = rest_of(curve, t)[0]
-    ending.sum(entrance => (knot - entrance.position).cross(entrance.inward).powi(2))
-      + 0.02 * (t - 0.5).abs()
+    ending.sum(entrance => (entrance.position + entrance.inward - knot).length_squared())
   }) else panic("there are fractions to choose from")
 }
 

@@ -15,7 +15,7 @@ pub type InkId = Size
 pub type Sprite {
   pub readonly palette: List<Ink>,
   pub readonly pixels: Grid<InkId>,
-  surround: InkId?,
+  pub readonly surround: InkId?,
 }
 
 // If the palette has a clear ink, that carries on beyond the grid, so a character that touches the

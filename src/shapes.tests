@@ -1,0 +1,43 @@
+import ./samples { Doodle, planned }
+
+test "a linked line is one outline, and a ring is two" {
+  expect shapes_of(planned("k__ _k_ __k")).map(shape => shape.outlines.size) == [1]
+  expect shapes_of(planned("_k_ k_k _k_")).map(shape => shape.outlines.size) == [2]
+}
+
+test "every outline is closed" (doodle: Doodle) {
+  for shape in shapes_of(planned(doodle.rows())) {
+    for outline in shape.outlines {
+      for index, curve in outline { expect curve[3] == outline[(index + 1) % outline.size][0] }
+    }
+  }
+}
+
+fn control_points(rows: Str) -> Set<Point> {
+  var points = Set<Point>()
+  for shape in shapes_of(planned(rows)) {
+    for outline in shape.outlines {
+      for curve in outline { points.extend(curve) }
+    }
+  }
+
+  points
+}
+
+// A point may be one unit out, from rounding.
+fn expect_mirror_image(rows: Str) {
+  mirrored = rows.split(' ').map(row => row.bytes.reversed().utf8_lossy())
+  points = control_points(mirrored.join(" "))
+  for point in control_points(rows) {
+    image = Point(mirrored[0].size * units_per_pixel - point.x, point.y)
+    expect points.has(image) or image.neighbors().any(near => points.has(near))
+  }
+}
+
+test "a character that faces the other way is its mirror image" (doodle: Doodle) {
+  expect_mirror_image(doodle.rows())
+}
+
+test "a border that ends alongside a curve lands on the same spot in a mirror" {
+  expect_mirror_image("rbkbr sbbbb r__sb br___ bb_.b ..srb s..rb ssk_b _bkkk")
+}

@@ -2,33 +2,61 @@
 import cli
 import io
 import system
+import ./plan { Plan }
+import ./shapes { shapes_of }
+import ./sprite { Tolerance }
 import ./sprite_file
+import ./style { Scale, Softening, Style }
+import ./svg
 
 // Enlarges typed pixel art into a smooth picture.
 data Options {
-  sprite: cli.File,  // a text file with a palette and a grid of letters
+  sprite: cli.File,            // a text file with a palette and a grid of letters
+  out: cli.File?,              // save the picture here, and don't print it
+  scale: Scale = 32,           // make the picture this many times as large
+  softening: Softening = :on,  // whether colors mix along the edges
+  tolerance: Tolerance = 15,   // how far apart similar colors may be, from 0 to 100
 }
 
-Options is cli.Cli { sprite as "SPRITE" }
+Options is cli.Cli {
+  sprite as "SPRITE", out as "-o --out", scale as "-s --scale", softening as "--softening"
+}
 
 // Why a run stopped.
 table Trouble | exit_code: u8 {
   bad_sprite  | 1
   bad_command | 2
+  not_saved   | 3
 }
 
 type Failure { trouble: Trouble, message: Text }
 
-fn run(options: Options) {
-  source = io.read_text(options.sprite.path()) catch e {
-    fail Failure { trouble: :bad_command, message: "{e}" }
-  }
-
-  sprite = sprite_file.parse(source) catch mistake {
+fn read_plan(path: Path, tolerance: Tolerance) -> Plan {
+  source = io.read_text(path) catch e { fail Failure { trouble: :bad_command, message: "{e}" } }
+  Plan(sprite_file.parse(source), tolerance) catch mistake {
     fail Failure { trouble: :bad_sprite, message: mistake.describe() }
   }
+}
 
-  Console.print("{sprite.width()} by {sprite.height()} pixels")
+fn refuse_same_file(first: Path?, second: Path?, complaint: Str) {
+  (some(a), some(b)) = (first, second) else return
+  is_same = io.is_same_file(a, b) catch e { fail Failure { trouble: :bad_command, message: "{e}" } }
+  if is_same { fail Failure { trouble: :bad_command, message: complaint } }
+}
+
+// Prints if there's no path.
+fn save(path: Path?, fill: fn(fn([u8]) fails io.Error) fails io.Error) {
+  io.save_or_print(path, fill) catch e { fail Failure { trouble: :not_saved, message: "{e}" } }
+}
+
+fn run(options: Options) {
+  out = options.out?.path()
+  refuse_same_file(out, options.sprite.path(), "--out would overwrite the sprite")
+
+  plan = read_plan(options.sprite.path(), options.tolerance)
+  shapes = shapes_of(plan)
+  style = Style { scale: options.scale, softening: options.softening }
+  save(out, add => add(svg.picture(plan.sprite, shapes, style)))
 }
 
 fn main() -> u8 {

@@ -1,5 +1,5 @@
 // These tests run the real main on a simulated machine.
-import server/scenarios { CommandResult, run_command, write_file }
+import server/scenarios { CommandResult, read_file, run_command, write_file }
 
 const cross = "palette:\n. white\nk black\npixels:\nk.\n.k\n"
 
@@ -11,9 +11,30 @@ fn refusal(exit_code: u8, message: Str) -> CommandResult {
   CommandResult { exit_code, stderr: "smooth-sprites: {message}\n" }
 }
 
-test "reads a sprite" with scenarios {
+test "prints an SVG, or saves it" with scenarios {
   with_tool(() => {
-    expect run_command("cross.txt") == CommandResult { stdout: "2 by 2 pixels\n" }
+    printed = run_command("cross.txt -s 50").stdout
+    expect printed.starts_with("<svg") and printed.contains("width='100'")
+    expect run_command("cross.txt -s 50 -o big.svg") == CommandResult {}
+    expect read_file("big.svg") == printed
+  })
+}
+
+test "the sprite is never overwritten" with scenarios {
+  with_tool(() => {
+    expect run_command("cross.txt -o ./cross.txt") == refusal(2, "--out would overwrite the sprite")
+    expect read_file("cross.txt") == cross
+  })
+}
+
+test "refuses a setting that's out of range, and reports a picture that isn't saved"
+    with scenarios {
+  with_tool(() => {
+    for option in ["-s 0", "-s 10001", "--tolerance 101", "--softening maybe"] {
+      expect run_command("cross.txt {option}").exit_code == 2
+    }
+
+    expect run_command("cross.txt -o nowhere/big.svg").exit_code == 3
   })
 }
 

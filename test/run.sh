@@ -20,7 +20,7 @@ expect_text() {
 
 printf 'palette:\n. white\nk black\npixels:\nk.\n.k\n' > cross.txt
 expect_exit 0 "$PROGRAM" cross.txt
-expect_text out '2 by 2 pixels'
+expect_text out '<svg'
 
 expect_exit 2 "$PROGRAM" missing
 expect_text err 'no such file or folder'

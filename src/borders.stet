@@ -81,6 +81,27 @@ pub fn Border.run(self, index: Int) -> Run? {
   @runs.get(if @is_closed { index.floor_mod(@runs.size) } else { index })
 }
 
+// Whether a run is the far end of a U-turn around one pixel.
+pub fn Border.is_tip(self, index: Int) -> Bool {
+  before = @run(index - 1) else return false
+  after = @run(index + 1) else return false
+  @run(index)?.length == 1 and before.heading != after.heading
+}
+
+// Counts the edges of the 45-degree staircase beside a run, up to 5. `way` is 1 to look ahead,
+// or -1 behind.
+pub fn Border.stairs_from(self, index: Int, way: Int) -> Int {
+  var count = 0
+  while count < 5
+      and @run(index + way * (count + 1)) is some(run)
+      and run.length == 1
+      and (count == 0 or @run(index + way * (count - 1))?.heading == run.heading) {
+    count += 1
+  }
+
+  count
+}
+
 fn onward(junctions: Grid<Junction>, edge: Edge) -> Edge? {
   heading = try junctions.at(edge.to()).partner(edge.heading.turned(2))
   Edge { from: edge.to(), heading }

@@ -1,5 +1,5 @@
 // Tells the corners that were meant from those that come of drawing on a grid.
-import ./borders { Border, Junction }
+import ./borders { Border, Junction, arms }
 import ./edges { Spot }
 import ./grid { Grid, Point }
 import ./sprite { Sprite }
@@ -29,33 +29,12 @@ table pointed(stairs: Int) -> Verdict {
   else  => :surely_sharp
 }
 
-// Whether a run is the far end of a U-turn around one pixel.
-fn is_tip(border: Border, index: Int) -> Bool {
-  before = border.run(index - 1) else return false
-  after = border.run(index + 1) else return false
-  border.run(index)?.length == 1 and before.heading != after.heading
-}
-
-// Counts the edges of the 45-degree staircase beside a tip. `way` is 1 to look ahead, or -1 behind.
-fn stairs_from(border: Border, tip: Int, way: Int) -> Int {
-  var count = 0
-  while border.run(tip + way * (count + 1)) is some(run)
-      and run.length == 1
-      and (count == 0 or border.run(tip + way * (count - 1))?.heading == run.heading) {
-    count += 1
-  }
-
-  count
-}
-
 // Judges the turn at the start of a run. It may be a right angle, or the point of a wedge such as a
 // cat's ear, where a straight side meets a staircase.
 fn judge_turn(border: Border, index: Int, length_before: Int) -> Verdict {
   length = border.runs[index].length
-  if length_before >= 3 and is_tip(border, index) { return pointed(stairs_from(border, index, 1)) }
-  if length >= 3 and is_tip(border, index - 1) {
-    return pointed(stairs_from(border, index - 1, -1))
-  }
+  if length_before >= 3 and border.is_tip(index) { return pointed(border.stairs_from(index, 1)) }
+  if length >= 3 and border.is_tip(index - 1) { return pointed(border.stairs_from(index - 1, -1)) }
 
   right_angle(min(length_before, length), max(length_before, length))
 }
@@ -63,8 +42,8 @@ fn judge_turn(border: Border, index: Int, length_before: Int) -> Verdict {
 // Judges the middle of a run, which is a corner if two staircases meet there, as at a heart's
 // point.
 fn judge_middle(border: Border, index: Int) -> Verdict {
-  if not is_tip(border, index) { return :surely_round }
-  pointed(min(stairs_from(border, index, -1), stairs_from(border, index, 1)))
+  if not border.is_tip(index) { return :surely_round }
+  pointed(min(border.stairs_from(index, -1), border.stairs_from(index, 1)))
 }
 
 // Any spot that isn't sharp is round.
@@ -85,8 +64,17 @@ fn is_frame_corner(sprite: Sprite, point: Point) -> Bool {
     and (point.y == 0 or point.y == sprite.height())
 }
 
+// Whether four borders meet at a point, and none carries on through it.
+fn is_crossroads(sprite: Sprite, junctions: Grid<Junction>, point: Point) -> Bool {
+  junctions.at(point) is :ends and not arms(sprite, point).is_empty()
+}
+
 pub fn Corners.new(sprite: Sprite, junctions: Grid<Junction>, borders: [Border]) -> Corners {
   var corners = Corners {}
+  for point in junctions.points() {
+    if is_crossroads(sprite, junctions, point) { corners.record(Spot.at(point), :surely_sharp) }
+  }
+
   for border in borders {
     for index, run in border.runs {
       corners.record(run.edge(0).middle(), judge_middle(border, index))

@@ -35,3 +35,7 @@ test "the ends of a bar that's two wide are close calls" {
 }
 
 test "a frame is square, however small it is" { expect sharp_spots("k") == "0,0 0,1 1,0 1,1" }
+
+test "the squares of a checkered flag meet in a point" {
+  expect sharp_spots("kk__ kk__ __kk __kk") == "2,2"
+}

@@ -13,9 +13,10 @@ pub type Vector = Vec2<F64>
 // How far from the middle of a gate the curve may pass, in pixels. The centers are 0.5 away.
 const max_slide = 0.375
 
-const rounds = 24
-const stiffness = 0.3  // How much of its unevenness a gate gives up in each round.
-const loyalty = 0.03   // How strongly it's drawn back to its first position.
+const rounds = 80
+const stiffness = 0.3    // How much of its unevenness a gate gives up in each round.
+const loyalty = 0.005    // How strongly it's drawn back to its first position.
+const tight_bend = 0.35  // Curvature beyond this belongs to a small feature, and isn't spread.
 
 pub fn direction(heading: Heading) -> Vector { vec2(F64(heading.dx), F64(heading.dy)) }
 
@@ -43,15 +44,53 @@ fn reach_of_turn(border: Border, corners: Corners, index: Int, way: Int) -> F64 
   min(room, 2.0 * F64(beyond.length))
 }
 
+// Whether a run is the far end of a narrow, round U-turn.
+fn is_hairpin(border: Border, corners: Corners, index: Int) -> Bool {
+  run = border.run(index) else return false
+  run.length <= 2
+    and side_of_turn(border, corners, index, -1) * side_of_turn(border, corners, index, 1) == 1
+}
+
+// Whether the border widens by a step on one side of a U-turn.
+fn flares(border: Border, index: Int, way: Int) -> Bool {
+  border.run(index + way)?.length == 1
+    and border.run(index + 2 * way)?.heading == border.runs[index].heading
+}
+
 // A first guess at a gate's slide, from the turns at the ends of its run. Each turn's pull fades
 // as a square, so that on an even slope the two add up to a straight line.
 fn first_slide(border: Border, corners: Corners, index: Int, step: Int) -> F64 {
   length = border.runs[index].length
-  if length == 1 { return 0.0 }
+  if length == 1 {
+    is_pointed = corners.finish(border.runs[index].edge(0).middle()) is :sharp
+    if is_pointed or not is_hairpin(border, corners, index) { return 0.0 }
+
+    // A round tip between two slopes sits on the circle that touches both.
+    depth = 0.1 * F64([-1, 1].count(way => flares(border, index, way)))
+    return depth * F64(side_of_turn(border, corners, index, 1))
+  }
+
   [(-1, F64(step) + 0.5), (1, F64(length - step) - 0.5)].sum(((way, distance)) => {
     pull = max(1.0 - distance / reach_of_turn(border, corners, index, way), 0.0)
     0.5 * pull * pull * F64(side_of_turn(border, corners, index, way))
   })
+}
+
+// Whether a gate is on a level, upright or 45-degree side, which would bulge if the gate could
+// move.
+fn is_on_straight(border: Border, index: Int, slide: F64) -> Bool {
+  match border.runs[index].length {
+    1 => not border.is_tip(index) and [-1, 1].all(way => border.stairs_from(index, way) >= 3)
+    2 => false
+    else => slide == 0.0
+  }
+}
+
+// Small features are where the character is, so their gates keep their first positions.
+fn is_detail(border: Border, corners: Corners, index: Int, step: Int) -> Bool {
+  is_hairpin(border, corners, index)
+    or (step == 0 and is_hairpin(border, corners, index - 1))
+    or (step == border.runs[index].length - 1 and is_hairpin(border, corners, index + 1))
 }
 
 // A point that the curve passes through: a gate, or else a sharp corner on a grid point.
@@ -76,23 +115,29 @@ fn Course.new(border: Border, corners: Corners) -> Course {
   for index, run in border.runs {
     for step in 0..run.length {
       edge = run.edge(step)
-      is_loose_end = waypoints.is_empty() and not border.is_closed
-      if corners.finish(Spot.at(edge.from)) is :sharp and not is_loose_end {
+      if corners.finish(Spot.at(edge.from)) is :sharp {
         waypoints.push(Waypoint { spot: Spot.at(edge.from), is_sharp: true })
       }
 
       slide = first_slide(border, corners, index, step).clamp(-max_slide, max_slide)
       is_sharp = corners.finish(edge.middle()) is :sharp
-      is_flat = run.length >= 3 and slide == 0.0  // If it could move, a straight side would bulge.
       waypoints.push(Waypoint {
         spot: edge.middle(),
         gate: edge,
         is_sharp,
-        is_fixed: is_sharp or is_flat,
+        is_fixed: is_sharp
+          or is_on_straight(border, index, slide)
+          or is_detail(border, corners, index, step),
         first_slide: slide,
         slide,
       })
     }
+  }
+
+  last = border.runs[border.runs.size - 1]
+  end = Spot.at(last.edge(last.length).from)
+  if not border.is_closed and corners.finish(end) is :sharp {
+    waypoints.push(Waypoint { spot: end, is_sharp: true })
   }
 
   Course { waypoints, is_closed: border.is_closed }
@@ -125,7 +170,8 @@ fn Course.curvature(self, index: Int) -> F64 {
 // Slides each gate so that its curvature is nearer its neighbors'. Unlike straightening, that
 // doesn't shrink small shapes. All move at once, so that a symmetric sprite stays symmetric.
 fn Course.even_out(edit self) {
-  curvatures = List.filled_by(@waypoints.size, index => @curvature(index))
+  curvatures =
+    List.filled_by(@waypoints.size, index => @curvature(index).clamp(-tight_bend, tight_bend))
   slides = List.filled_by(
     @waypoints.size,
     index => @better_slide(index, curvatures) else @waypoints[index].slide,
@@ -138,7 +184,8 @@ fn Course.better_slide(self, index: Int, curvatures: [F64]) -> F64? {
   waypoint = @waypoints[index]
   if waypoint.is_fixed { return none }
   edge = try waypoint.gate
-  around = (curvatures[try @neighbor(index, -1)] + curvatures[try @neighbor(index, 1)]) / 2.0
+  (before, after) = (try @neighbor(index, -1), try @neighbor(index, 1))
+  around = (curvatures[before] + curvatures[after]) / 2.0
   (into, out) = @chords(index)
   excess = (curvatures[index] - around) * into.length() * out.length() / 2.0
   leverage = (into + out).normalize_or_zero().dot(direction(edge.heading))
@@ -150,12 +197,18 @@ fn Course.better_slide(self, index: Int, curvatures: [F64]) -> F64? {
 // sharp corner.
 pub data Passage { edge: Edge, slide: F64, arriving: Vector, leaving: Vector }
 
+// How much the course bends at a neighboring waypoint. It's a weight, so it's never quite 0.
+fn Course.bend_beside(self, index: Int, way: Int) -> F64 {
+  0.15 + if @neighbor(index, way) is some(neighbor) { @curvature(neighbor).abs() } else { 0.0 }
+}
+
 fn Course.passage(self, index: Int) -> Passage? {
   waypoint = @waypoints[index]
   (into, out) = @chords(index)
 
-  // This is the tangent of the circle through the waypoint and its neighbors.
-  tangent = into * out.length_squared() + out * into.length_squared()
+  // The tangent favors the straighter side, as Akima's does, so a line doesn't swell at its end.
+  tangent = into * (out.length_squared() * @bend_beside(index, 1))
+    + out * (into.length_squared() * @bend_beside(index, -1))
   Passage {
     edge: try waypoint.gate,
     slide: waypoint.slide,

@@ -26,6 +26,15 @@ test "a ball becomes a circle of the same area" {
   }
 }
 
+test "a thin line doesn't swell at its ends" {
+  for point in course_of("kkkkkk_") { expect 0.0 <= point.x <= 6.0 and 0.0 <= point.y <= 1.0 }
+}
+
+test "a heart keeps the dip between its lobes" {
+  course = course_of("_rr_rr_ rrrrrrr rrrrrrr _rrrrr_ __rrr__ ___r___")
+  expect course.any(point => point.x == 3.5 and 0.75 < point.y <= 1.0)
+}
+
 test "a box's sides don't move" {
   plan = planned("kkkk_ kkkk_ kkkk_")
   for passage in smooth(plan.borders[0], plan.corners) {

@@ -78,19 +78,36 @@ fn Entrance.curve_to(self, exit: Entrance) -> Cubic {
   [@position, @handle(exit.position), exit.handle(@position), exit.position]
 }
 
+// The handle of an arc that stops at a knot. It's short, so that two such arcs don't swing across
+// each other.
+fn Entrance.short_handle(self, knot: Vector) -> Vector {
+  @position + @inward * min((@handle(knot) - @position).length(), 0.18)
+}
+
 fn Entrance.arc_from(self, knot: Vector) -> Arc {
-  handle = @handle(knot)
+  handle = @short_handle(knot)
   arrays.map([knot, knot.mix(handle, 0.5), handle, @position], Offset.nearest)
 }
 
-// Returns how far along a curve the borders that end on it should land, which is nearest to where
-// they're heading.
+// Whether this border can reach a point on a curve without cutting through the curve on the way.
+fn Entrance.can_reach(self, curve: Cubic, t: F64) -> Bool {
+  [knot, onward, _, _] = rest_of(curve, t)
+  side = (curve[3] - curve[0]).cross(@position - curve[0])
+
+  // The curve leaves the knot along its tangent, and stays between that and its two ends.
+  [onward - knot, curve[3] - knot, knot - curve[0]].all(
+    along => [@position, @short_handle(knot)].all(point => along.cross(point - knot) * side > 0.0)
+  )
+}
+
+// Returns how far along a curve the borders that end on it should land. That's the nearest place to
+// where they're heading that they can reach.
 fn landing(curve: Cubic, ending: [Entrance]) -> F64 {
+  [entrance] = ending else return 0.5  // Two borders would crowd each other near either end.
+  aim = entrance.position + entrance.inward
   fractions = [0.5, 0.4, 0.6, 0.3, 0.7, 0.2, 0.8, 0.1, 0.9]
-  fractions.min_by(t => {
-    knot = rest_of(curve, t)[0]
-    ending.sum(entrance => (entrance.position + entrance.inward - knot).length_squared())
-  }) else panic("there are fractions to choose from")
+  fractions.min_by(t => (not entrance.can_reach(curve, t), (rest_of(curve, t)[0] - aim).length()))
+    else panic("there are fractions to choose from")
 }
 
 // Lays the arcs of one grid point.

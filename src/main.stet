@@ -3,23 +3,31 @@ import cli
 import io
 import system
 import ./plan { Plan }
+import ./ppm
 import ./shapes { shapes_of }
 import ./sprite { Tolerance }
 import ./sprite_file
 import ./style { Scale, Softening, Style }
 import ./svg
 
+type Format = svg | ppm
+
 // Enlarges typed pixel art into a smooth picture.
 data Options {
   sprite: cli.File,            // a text file with a palette and a grid of letters
   out: cli.File?,              // save the picture here, and don't print it
+  format: Format?,             // the kind of picture, if the name after --out doesn't say
   scale: Scale = 32,           // make the picture this many times as large
   softening: Softening = :on,  // whether colors mix along the edges
   tolerance: Tolerance = 15,   // how far apart similar colors may be, from 0 to 100
 }
 
 Options is cli.Cli {
-  sprite as "SPRITE", out as "-o --out", scale as "-s --scale", softening as "--softening"
+  sprite as "SPRITE",
+  out as "-o --out",
+  format as "--format",
+  scale as "-s --scale",
+  softening as "--softening"
 }
 
 // Why a run stopped.
@@ -49,14 +57,27 @@ fn save(path: Path?, fill: fn(fn([u8]) fails io.Error) fails io.Error) {
   io.save_or_print(path, fill) catch e { fail Failure { trouble: :not_saved, message: "{e}" } }
 }
 
+fn Options.chosen_format(self) -> Format {
+  if @format is some(format) { return format }
+  out = @out else return :svg
+  Format.from_name(out.text().cut_last('.').1?.lower_ascii() else "") else fail Failure {
+    trouble: :bad_command,
+    message: "end the name after --out with .svg or .ppm, or add --format",
+  }
+}
+
 fn run(options: Options) {
   out = options.out?.path()
   refuse_same_file(out, options.sprite.path(), "--out would overwrite the sprite")
+  format = options.chosen_format()
 
   plan = read_plan(options.sprite.path(), options.tolerance)
   shapes = shapes_of(plan)
   style = Style { scale: options.scale, softening: options.softening }
-  save(out, add => add(svg.picture(plan.sprite, shapes, style)))
+  match format {
+    :svg => save(out, add => add(svg.picture(plan.sprite, shapes, style)))
+    :ppm => save(out, add => ppm.write(plan.sprite, shapes, style, add))
+  }
 }
 
 fn main() -> u8 {

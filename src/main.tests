@@ -1,5 +1,5 @@
 // These tests run the real main on a simulated machine.
-import server/scenarios { CommandResult, read_file, run_command, write_file }
+import server/scenarios { CommandResult, read_file, read_file_bytes, run_command, write_file }
 
 const cross = "palette:\n. white\nk black\npixels:\nk.\n.k\n"
 
@@ -17,6 +17,18 @@ test "prints an SVG, or saves it" with scenarios {
     expect printed.starts_with("<svg") and printed.contains("width='100'")
     expect run_command("cross.txt -s 50 -o big.svg") == CommandResult {}
     expect read_file("big.svg") == printed
+  })
+}
+
+test "the format comes from --format, or else from the file's name" with scenarios {
+  with_tool(() => {
+    expected = concat(["P6\n2 2\n255\n", [0; 3], [255; 6], [0; 3]])
+    expect run_command("cross.txt -s 1 -o big.PPM").exit_code == 0
+    expect read_file_bytes("big.PPM") == expected
+    expect run_command("cross.txt -s 1 -o big --format ppm").exit_code == 0
+    expect read_file_bytes("big") == expected
+    expect run_command("cross.txt -o big.png")
+      == refusal(2, "end the name after --out with .svg or .ppm, or add --format")
   })
 }
 

@@ -27,7 +27,7 @@ fn band_at(y: F64) -> Int {
 
 pub type Scanner {
   samples_per_pixel: Int,
-  samples_per_row: Size,
+  pub readonly samples_per_row: Size,
   curves_by_band: Map<Int, List<(InkId, Curve)>>,
 
   // The band that was scanned last, cut into segments.

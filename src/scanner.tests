@@ -1,4 +1,3 @@
-import ./grid { Point }
 import ./plan { Plan }
 import ./samples { Doodle, planned }
 import ./shapes { shapes_of }

@@ -1,0 +1,102 @@
+// Draws the enlargement as a PPM, a row at a time, so that a banner needn't fit in memory.
+import ./grid { Point }
+import ./scanner { Scanner }
+import ./shapes { Shape }
+import ./sprite { Rgb, Sprite }
+import ./style { Scale, Softening, Style }
+
+// A dot's color is the average of a square of samples, with this many along each side.
+table samples_per_dot(softening: Softening) -> Size {
+  :on  => 4
+  :off => 1
+}
+
+spec fn is_in_palette(sprite: Sprite, color: Rgb) -> Bool {
+  any ink in sprite.palette { ink.color == color }
+}
+
+fn sample_row(sprite: Sprite, edit scanner: Scanner, row: Int) -> List<Rgb> {
+  claim every color in result { is_in_palette(sprite, color) }
+
+  // With no surround, the shapes paint over the whole row.
+  var inks = List.filled(scanner.samples_per_row, sprite.surround else 0)
+  for span in scanner.spans(row) {
+    for edit ink in inks[span.start..span.end] { ink = span.ink }
+  }
+
+  inks.map(ink => sprite.palette[ink].color)
+}
+
+fn softened_row(sprite: Sprite, edit scanner: Scanner, y: Int) -> List<Rgb> {
+  side = samples_per_dot(:on)
+  rows = List.filled_by(side, index => sample_row(sprite, edit scanner, side * y + index))
+  List.filled_by(scanner.samples_per_row / side, x => {
+    var red = 0, green = 0, blue = 0
+    for row in rows {
+      for color in row[side * x..side * (x + 1)] {
+        red += color.red
+        green += color.green
+        blue += color.blue
+      }
+    }
+
+    count = side * side
+    Rgb { red: u8(red / count), green: u8(green / count), blue: u8(blue / count) }
+  })
+}
+
+// Whether a row or a column of dots touches the center of its pixels. At an even scale, two do.
+fn is_central(position: Size, scale: Scale) -> Bool {
+  claim result == (2 * (position % scale) <= scale <= 2 * (position % scale + 1))
+
+  position % scale == scale / 2 or position % scale == (scale - 1) / 2
+}
+
+fn dot_row(sprite: Sprite, edit scanner: Scanner, style: Style, y: Size) -> List<Rgb> {
+  claim result.size == sprite.width() * style.scale
+
+  // Every dot that touches a pixel's center has that pixel's exact color.
+  claim every x in 0..result.size {
+    if is_central(x, style.scale) and is_central(y, style.scale) {
+      result[x] == sprite.palette[sprite.pixels.rows[y / style.scale][x / style.scale]].color
+    }
+  }
+
+  // With softening off, every dot has a color from the palette.
+  claim if style.softening is :off {
+    every color in result { is_in_palette(sprite, color) }
+  }
+
+  drawn = match style.softening {
+    :on => softened_row(sprite, edit scanner, y)
+    :off => sample_row(sprite, edit scanner, y)
+  }
+
+  // No border comes near a center, but at a small scale a central dot is large enough to reach one.
+  has_centers = is_central(y, style.scale)
+  List.filled_by(sprite.width() * style.scale, x => {
+    if has_centers and is_central(x, style.scale) {
+      sprite.color_at(Point(x / style.scale, y / style.scale))
+    } else {
+      drawn[x]
+    }
+  })
+}
+
+fn encode(dots: [Rgb]) -> List<u8> {
+  claim result.size == 3 * dots.size
+  claim every x, dot in dots {
+    result[3 * x] == dot.red and result[3 * x + 1] == dot.green and result[3 * x + 2] == dot.blue
+  }
+
+  var bytes = List<u8>()
+  for dot in dots { bytes.extend([dot.red, dot.green, dot.blue]) }
+  bytes
+}
+
+pub fn write<E>(sprite: Sprite, shapes: [Shape], style: Style, add: fn([u8]) fails E) {
+  var scanner = Scanner(shapes, sprite.width(), style.scale * samples_per_dot(style.softening))
+  height = sprite.height() * style.scale
+  add("P6\n{sprite.width() * style.scale} {height}\n255\n")
+  for y in 0..height { add(encode(dot_row(sprite, edit scanner, style, y))) }
+}

@@ -1,0 +1,65 @@
+import ./grid { Grid }
+import ./samples { Doodle, planned }
+import ./shapes { shapes_of }
+
+type SmallScale = Int where 1 <= it <= 10
+
+// Writes a picture, and reads its bytes back.
+fn drawn(rows: Str, scale: Scale, softening: Softening) -> Grid<Rgb> {
+  plan = planned(rows)
+  var file = List<u8>()
+  write(plan.sprite, shapes_of(plan), Style { scale, softening }, bytes => file.extend(bytes))
+
+  (width, height) = (plan.sprite.width() * scale, plan.sprite.height() * scale)
+  body = file.strip_prefix("P6\n{width} {height}\n255\n") else panic("the header is wrong")
+  expect body.size == 3 * width * height
+  Grid.filled_by(width, height, dot => {
+    at = 3 * (dot.y * width + dot.x)
+    Rgb { red: body[at], green: body[at + 1], blue: body[at + 2] }
+  })
+}
+
+test "a diagonal line comes out unbroken" {
+  picture = drawn("k__ _k_ __k", 5, :off)
+  sketch = picture.rows.map(row => row.map(dot => if dot.red == 0 { "#" } else { "." }).join(""))
+  expect sketch[4..11] == [
+    "..#####........",
+    "...#####.......",
+    "....#####......",
+    ".....#####.....",
+    "......#####....",
+    ".......#####...",
+    "........#####..",
+  ]
+}
+
+test "softening mixes colors along a curve" {
+  expect drawn("... .k. ...", 10, :on).rows.any(row => row.any(dot => 0 < dot.red < 255))
+}
+
+test "a box is only enlarged" (scale: SmallScale, softening: Softening) {
+  rows = "..... .kkk. .kkk. .kkk. ....."
+  sprite = planned(rows).sprite
+  picture = drawn(rows, scale, softening)
+  for dot in picture.points() {
+    expect picture.at(dot) == sprite.color_at(Point(dot.x / scale, dot.y / scale))
+  }
+}
+
+test "shrinking the picture gives the sprite back" (
+  doodle: Doodle,
+  scale: SmallScale,
+  softening: Softening,
+) {
+  sprite = doodle.sprite()
+  picture = drawn(doodle.rows(), scale, softening)
+  for pixel in sprite.pixels.points() {
+    center = Point(pixel.x * scale + scale / 2, pixel.y * scale + scale / 2)
+    expect picture.at(center) == sprite.color_at(pixel)
+  }
+}
+
+test "with softening off, every color is from the palette" (doodle: Doodle, scale: SmallScale) {
+  colors = doodle.sprite().palette.map(ink => ink.color)
+  expect drawn(doodle.rows(), scale, :off).rows.all(row => row.all(dot => colors.has(dot)))
+}

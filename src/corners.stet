@@ -2,6 +2,7 @@
 import ./borders { Border, Junction, arms }
 import ./edges { Spot }
 import ./grid { Grid, Point }
+import ./overrides { Overrides }
 import ./sprite { Sprite }
 
 pub type Finish = sharp | round
@@ -58,18 +59,18 @@ fn Corners.record(edit self, spot: Spot, verdict: Verdict) {
   if verdict.is_close { _ = @close_calls.add(spot) }
 }
 
-fn is_frame_corner(sprite: Sprite, point: Point) -> Bool {
+pub fn is_frame_corner(sprite: Sprite, point: Point) -> Bool {
   sprite.has_frame()
     and (point.x == 0 or point.x == sprite.width())
     and (point.y == 0 or point.y == sprite.height())
 }
 
 // Whether four borders meet at a point, and none carries on through it.
-fn is_crossroads(sprite: Sprite, junctions: Grid<Junction>, point: Point) -> Bool {
+pub fn is_crossroads(sprite: Sprite, junctions: Grid<Junction>, point: Point) -> Bool {
   junctions.at(point) is :ends and not arms(sprite, point).is_empty()
 }
 
-pub fn Corners.new(sprite: Sprite, junctions: Grid<Junction>, borders: [Border]) -> Corners {
+fn suggest(sprite: Sprite, junctions: Grid<Junction>, borders: [Border]) -> Corners {
   var corners = Corners {}
   for point in junctions.points() {
     if is_crossroads(sprite, junctions, point) { corners.record(Spot.at(point), :surely_sharp) }
@@ -89,6 +90,26 @@ pub fn Corners.new(sprite: Sprite, junctions: Grid<Junction>, borders: [Border])
       }
 
       corners.record(Spot.at(run.from), verdict)
+    }
+  }
+
+  corners
+}
+
+pub fn Corners.new(
+  sprite: Sprite,
+  junctions: Grid<Junction>,
+  borders: [Border],
+  overrides: Overrides,
+) -> Corners {
+  // An override always wins.
+  claim every spot, chosen in overrides.corners { result.finish(spot) == chosen }
+
+  var corners = suggest(sprite, junctions, borders)
+  for spot, chosen in overrides.corners {
+    match chosen {
+      :sharp => _ = corners.sharp.add(spot)
+      :round => _ = corners.sharp.swap_remove(spot)
     }
   }
 

@@ -1,5 +1,6 @@
 // Decides which diagonal neighbors belong together.
 import ./grid { Diagonal, Grid, Point }
+import ./overrides { Overrides }
 import ./sprite { Sprite, Tolerance }
 import ./votes { Likeness, Votes }
 
@@ -8,7 +9,7 @@ const close_margin = 5
 // Why a crossing was settled as it was.
 pub type Grounds = vote(Votes) | checkered
 
-// A grid point where both diagonals wanted a link.
+// A grid point where both diagonals wanted a link, and how that's settled unless it's overruled.
 pub data Crossing { point: Point, winner: Diagonal?, grounds: Grounds }
 
 pub fn Crossing.is_close(self) -> Bool {
@@ -68,7 +69,7 @@ fn likeness_at(sprite: Sprite, tolerance: Tolerance, point: Point) -> Likeness {
   Likeness { sprite, tolerance: if is_one_color { 0 } else { tolerance } }
 }
 
-pub fn Links.new(sprite: Sprite, tolerance: Tolerance) -> Links {
+fn suggest(sprite: Sprite, tolerance: Tolerance) -> Links {
   var crossings = List<Crossing>()
   diagonals = Grid.filled_by<Diagonal?>(sprite.width() + 1, sprite.height() + 1, point => {
     likeness = likeness_at(sprite, tolerance, point)
@@ -86,4 +87,37 @@ pub fn Links.new(sprite: Sprite, tolerance: Tolerance) -> Links {
   })
 
   Links { diagonals, crossings }
+}
+
+pub fn Links.new(
+  sprite: Sprite,
+  tolerance: Tolerance,
+  overrides: Overrides = Overrides {},
+) -> Links {
+  // An override always wins.
+  claim every point, chosen in overrides.links {
+    if result.diagonals.has(point) { result.diagonals.at(point) == chosen }
+  }
+
+  Links { diagonals: suggested, crossings } = suggest(sprite, tolerance)
+  diagonals = Grid.filled_by<Diagonal?>(suggested.width, suggested.height(), point => {
+    if overrides.links.has(point) { overrides.links[point] } else { suggested.at(point) }
+  })
+
+  Links { diagonals, crossings }
+}
+
+// Whether a link anywhere in the grid joins two pixels, of which `left` is the left one.
+spec fn Links.joins(self, left: Point, right: Point) -> Bool {
+  any point: Point {
+    @diagonals.has(point)
+      and @diagonals.at(point) is some(link)
+      and link.pixels(point) == (left, right)
+  }
+}
+
+// In any square of four pixels, at most one of the two diagonal pairs is linked.
+pub proof fn links_never_cross(links: Links, x: Size, y: Size) {
+  claim not (links.joins(Point(x, y), Point(x + 1, y + 1))
+    and links.joins(Point(x, y + 1), Point(x + 1, y)))
 }

@@ -41,8 +41,12 @@ type Failure { trouble: Trouble, message: Text }
 
 fn read_plan(path: Path, tolerance: Tolerance) -> Plan {
   source = io.read_text(path) catch e { fail Failure { trouble: :bad_command, message: "{e}" } }
-  Plan(sprite_file.parse(source), tolerance) catch mistake {
+  file = sprite_file.parse(source) catch mistake {
     fail Failure { trouble: :bad_sprite, message: mistake.describe() }
+  }
+
+  Plan(file.sprite, tolerance, file.overrides) catch e {
+    fail Failure { trouble: :bad_sprite, message: "can't carry out '{e.override}': {e.reason}" }
   }
 }
 

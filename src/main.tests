@@ -57,3 +57,12 @@ test "reports a sprite that's missing or mistyped" with scenarios {
     expect run_command("typo.txt") == refusal(1, "line 7: 'x' isn't in the palette")
   })
 }
+
+test "nothing is drawn if an override can't be carried out" with scenarios {
+  with_tool(() => {
+    write_file("bold.txt", "{cross}overrides:\nlink 0,1 \\\n")
+    expect run_command("bold.txt -o big.svg")
+      == refusal(1, `can't carry out 'link 0,1 \': that isn't a point between four pixels`)
+    expect read_file("big.svg") is none
+  })
+}

@@ -1,22 +1,76 @@
 // Everything that's decided about a sprite before any curve is drawn.
-import ./borders { Border, Junction, find_junctions, trace_all }
-import ./corners { Corners }
-import ./grid { Grid }
+import ./borders { Border, Junction, arms, find_junctions, trace_all }
+import ./corners { Corners, Finish, is_crossroads, is_frame_corner }
+import ./edges { Spot }
+import ./grid { Grid, Point }
 import ./links { Links }
+import ./overrides { Overrides, corner_line, link_line }
 import ./sprite { Sprite, Tolerance }
 
 pub type Plan {
   pub readonly sprite: Sprite,
+  pub readonly overrides: Overrides,
   pub readonly links: Links,
   pub readonly junctions: Grid<Junction>,
   pub readonly borders: List<Border>,
   pub readonly corners: Corners,
 }
+  // Every override is carried out.
+  claim every point, chosen in @overrides.links {
+    @links.diagonals.has(point) and @links.diagonals.at(point) == chosen
+  }
+  claim every spot, chosen in @overrides.corners { @corners.finish(spot) == chosen }
 
-pub fn Plan.new(take sprite: Sprite, tolerance: Tolerance) -> Plan {
-  links = Links(sprite, tolerance)
+// An override that couldn't show in the picture. It's refused, since it mustn't silently lose.
+pub data Unworkable { override: Text, reason: Text }
+
+fn link_obstacle(sprite: Sprite, point: Point) -> Text? {
+  if not (0 < point.x < sprite.width() and 0 < point.y < sprite.height()) {
+    return "that isn't a point between four pixels"
+  }
+
+  if arms(sprite, point).size < 3 {
+    "no borders meet there, so a link changes nothing"
+  } else {
+    none
+  }
+}
+
+fn corner_obstacle(sprite: Sprite, junctions: Grid<Junction>, spot: Spot, finish: Finish) -> Text? {
+  point = Point(spot.x_halves / 2, spot.y_halves / 2)
+  is_on_point = spot == Spot.at(point)
+  if not arms(sprite, point).any(arm => is_on_point or arm.middle() == spot) {
+    return "no border passes there"
+  }
+
+  if is_on_point and finish is :round {
+    if is_frame_corner(sprite, point) { return "with no clear color, the frame has to be square" }
+    if is_crossroads(sprite, junctions, point) {
+      return "four corners meet there, so link two of them first"
+    }
+  }
+
+  none
+}
+
+pub fn Plan.new(take sprite: Sprite, tolerance: Tolerance, take overrides: Overrides) -> Plan {
+  claim if succeeds { result.overrides == old overrides }
+
+  links = Links(sprite, tolerance, overrides)
+  for point, link in overrides.links {
+    if link_obstacle(sprite, point) is some(reason) {
+      fail Unworkable { override: link_line(point, link), reason }
+    }
+  }
+
   junctions = find_junctions(sprite, links.diagonals)
+  for spot, finish in overrides.corners {
+    if corner_obstacle(sprite, junctions, spot, finish) is some(reason) {
+      fail Unworkable { override: corner_line(spot, finish), reason }
+    }
+  }
+
   borders = trace_all(sprite, junctions)
-  corners = Corners(sprite, junctions, borders)
-  Plan { sprite, links, junctions, borders, corners }
+  corners = Corners(sprite, junctions, borders, overrides)
+  Plan { sprite, overrides, links, junctions, borders, corners }
 }

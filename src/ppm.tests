@@ -5,8 +5,8 @@ import ./shapes { shapes_of }
 type SmallScale = Int where 1 <= it <= 10
 
 // Writes a picture, and reads its bytes back.
-fn drawn(rows: Str, scale: Scale, softening: Softening) -> Grid<Rgb> {
-  plan = planned(rows)
+fn drawn(rows: Str, scale: Scale, softening: Softening, overrides: Str = "") -> Grid<Rgb> {
+  plan = planned(rows, overrides)
   var file = List<u8>()
   write(plan.sprite, shapes_of(plan), Style { scale, softening }, bytes => file.extend(bytes))
 
@@ -62,4 +62,19 @@ test "shrinking the picture gives the sprite back" (
 test "with softening off, every color is from the palette" (doodle: Doodle, scale: SmallScale) {
   colors = doodle.sprite().palette.map(ink => ink.color)
   expect drawn(doodle.rows(), scale, :off).rows.all(row => row.all(dot => colors.has(dot)))
+}
+
+test "an overruled link shows in the picture, however clear the vote was" {
+  line = "k... .k.. ..k. ...k"
+  expect drawn(line, 10, :off).at(Point(20, 20)).hex() == "#000000"
+  expect drawn(line, 10, :off, "link 2,2 /").at(Point(20, 20)).hex() == "#ffffff"
+
+  apart = drawn(line, 10, :off, "link 2,2 none")
+  expect apart.at(Point(20, 20)).hex() == "#000000" and apart.at(Point(19, 20)).hex() == "#ffffff"
+}
+
+test "an overruled corner shows in the picture" {
+  expect drawn("kkk_ kkk_ kkk_", 10, :off, "corner 0,0 round").at(Point(0, 0)).hex() == "#ffff00"
+  expect drawn("k_", 10, :off).at(Point(0, 0)).hex() == "#ffff00"
+  expect drawn("k_", 10, :off, "corner 0,0 sharp").at(Point(0, 0)).hex() == "#000000"
 }

@@ -13,8 +13,12 @@ pub fn source(rows: Str) -> Text {
   "{palette}{clear}pixels:\n{rows.replace(" ", "\n")}\n"
 }
 
-pub fn typed(rows: Str) -> Sprite { sprite_file.parse(source(rows)) }
-pub fn planned(rows: Str) -> Plan { Plan(typed(rows), 15) }
+pub fn typed(rows: Str) -> Sprite { sprite_file.parse(source(rows)).sprite }
+
+pub fn planned(rows: Str, overrides: Str = "") -> Plan {
+  file = sprite_file.parse("{source(rows)}overrides:\n{overrides}")
+  Plan(file.sprite, 15, file.overrides)
+}
 
 pub type Extent = Int where 1 <= it <= 9
 pub type InkCount = Int where 2 <= it <= 6

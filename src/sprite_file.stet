@@ -1,6 +1,9 @@
 // Reads the text that a sprite is typed as. README.md describes the format.
 import colors
-import ./grid { Grid }
+import ./corners { Finish }
+import ./edges { Spot }
+import ./grid { Grid, Point }
+import ./overrides { Overrides, link_choices, link_word }
 import ./sprite { Ink, InkId, Rgb, Sprite }
 
 // Something wrong in the file. It has no line if it's about the file as a whole.
@@ -10,7 +13,7 @@ pub fn Mistake.describe(self) -> Text {
   if @line is some(number) { "line {number}: {@message}" } else { @message }
 }
 
-type Section = palette | pixels
+type Section = palette | pixels | overrides
 type Line { number: Int, section: Section, text: Str }
 
 fn Line.mistake(self, message: Str) -> Mistake { Mistake { line: @number, message } }
@@ -95,4 +98,54 @@ fn read_sprite(lines: [Line]) -> Sprite {
   Sprite(palette.inks, pixels)
 }
 
-pub fn parse(source: Str) -> Sprite { read_sprite(content_lines(source)) }
+// Reads a number such as 3 or 3.5, from 0 to `limit`, as a count of halves.
+fn read_halves(text: Str, limit: Size) -> Int? {
+  whole = try Size.of(try text.trim_suffix(".5").parse_digits(10))
+  halves = 2 * whole + if text.ends_with(".5") { 1 } else { 0 }
+  if halves <= 2 * limit { halves } else { none }
+}
+
+fn read_spot(text: Str, sprite: Sprite) -> Spot? {
+  (x, y) = text.cut(',')
+  Spot {
+    x_halves: try read_halves(x, sprite.width()),
+    y_halves: try read_halves(try y, sprite.height()),
+  }
+}
+
+fn add_override(edit overrides: Overrides, line: Line, sprite: Sprite) {
+  usage = `expected an override such as 'link 3,4 /' or 'corner 3,4 sharp'`
+  [kind, place, choice] = line.text.words().list() else fail line.mistake(usage)
+  spot = read_spot(place, sprite)
+    else fail line.mistake("expected a place from 0,0 to {sprite.width()},{sprite.height()}")
+  repeated = line.mistake("there's already an override for the {kind} at {spot.label()}")
+  match kind {
+    "link" => {
+      point = Point(spot.x_halves / 2, spot.y_halves / 2)
+      if Spot.at(point) != spot { fail line.mistake("a link's place has to be whole numbers") }
+      if overrides.links.has(point) { fail repeated }
+      index = link_choices.find_where(link => link_word(link) == choice)
+        else fail line.mistake(`a link can be \, / or none`)
+      overrides.links[point] = link_choices[index]
+    }
+    "corner" => {
+      if overrides.corners.has(spot) { fail repeated }
+      overrides.corners[spot] =
+        Finish.from_name(choice) else fail line.mistake("a corner can be sharp or round")
+    }
+    else => fail line.mistake(usage)
+  }
+}
+
+pub data SpriteFile { sprite: Sprite, overrides: Overrides }
+
+pub fn parse(source: Str) -> SpriteFile {
+  lines = content_lines(source)
+  sprite = read_sprite(lines)
+  var overrides = Overrides {}
+  for line in lines {
+    if line.section is :overrides { add_override(edit overrides, line, sprite) }
+  }
+
+  SpriteFile { sprite, overrides }
+}

@@ -10,13 +10,15 @@ const flag = """
     #..
   """
 
+const overruled = "{flag}\noverrides:\nlink 1,1 \\\nlink 2,1 none\ncorner 2.5,2 sharp"
+
 fn complaint(source: Str) -> Text {
   _ = parse(source) catch mistake { return mistake.describe() }
   "accepted"
 }
 
 test "reads a palette and its pixels" {
-  sprite = parse(each(copy flag, flag.replace("\n", "\r\n"), "\u{feff}{flag}"))
+  sprite = parse(each(copy flag, flag.replace("\n", "\r\n"), "\u{feff}{flag}")).sprite
   expect sprite.pixels.rows == [[1, 2, 2], [1, 0, 0]]
   expect sprite.palette == [
     Ink { color: Rgb { red: 255, green: 255, blue: 255 }, is_clear: true },
@@ -26,7 +28,8 @@ test "reads a palette and its pixels" {
 }
 
 test "two letters for one color are one ink, unless only one is clear" {
-  expect parse("palette:\na red\nb #f00\nc red clear\npixels:\nabc").pixels.rows == [[0, 0, 1]]
+  expect parse("palette:\na red\nb #f00\nc red clear\npixels:\nabc").sprite.pixels.rows
+    == [[0, 0, 1]]
 }
 
 test "says what's wrong with the layout" {
@@ -49,11 +52,36 @@ test "says what's wrong with the palette" {
     == "line 2: a color has to be solid. For a see-through one, write 'white clear'"
 }
 
+test "reads overrides" {
+  overrides = parse(overruled).overrides
+  expect overrides.links.keys() == [Point(1, 1), Point(2, 1)]
+  expect overrides.links.values() == [:falling, none]
+  expect overrides.corners == Map.of_pairs([(Spot { x_halves: 5, y_halves: 4 }, Finish.sharp)])
+}
+
+test "says what's wrong with an override" {
+  expect complaint("{overruled}\n{each("link 1,1", "bend 1,1 sharp")}")
+    == "line 14: expected an override such as 'link 3,4 /' or 'corner 3,4 sharp'"
+  expect complaint(
+    "{overruled}\ncorner {each("3.5,1", "-1,1", "1", "1.2,1", "9223372036854775807,1")} sharp"
+  ) == "line 14: expected a place from 0,0 to 3,2"
+  expect complaint("{overruled}\nlink 1.5,1 /") == "line 14: a link's place has to be whole numbers"
+  expect complaint("{overruled}\nlink 1,2 up") == `line 14: a link can be \, / or none`
+  expect complaint("{overruled}\ncorner 1,1 blunt") == "line 14: a corner can be sharp or round"
+}
+
+test "two overrides can't compete" {
+  expect complaint("{overruled}\nlink 1,1 /")
+    == "line 14: there's already an override for the link at 1,1"
+  expect complaint("{overruled}\ncorner 2.5,2 round")
+    == "line 14: there's already an override for the corner at 2.5,2"
+}
+
 test "a damaged file is refused, or gives a whole sprite" (position: u16, new_byte: u8?) {
-  var damaged = copy flag.bytes
+  var damaged = copy overruled.bytes
   index = Int(position) % damaged.size
   if new_byte is some(byte) { damaged[index] = byte } else { damaged.truncate(index) }
-  sprite = parse(damaged.utf8_lossy()) catch _ { return }
+  sprite = parse(damaged.utf8_lossy()).sprite catch _ { return }
   expect sprite.width() > 0
   expect sprite.pixels.rows.all(row => row.all(ink => ink < sprite.palette.size))
 }

@@ -1,0 +1,25 @@
+import ./samples { Doodle, planned }
+
+fn summary(rows: Str, overrides: Str = "") -> List<Text> {
+  notable_calls(planned(rows, overrides)).map(call => "{call.decision}: {call.reason}")
+}
+
+test "lists close calls, and leaves out clear ones" {
+  expect summary(".k k.") == ["link 1,1 /: a tie, which favors the darker pair"]
+  expect summary("k.. .k.") == [`link 1,1 \: won the vote 7 to 5`]
+  expect summary("kkk. kkk. ....") == ["corner 3,2 round: its sides are just too short"]
+  expect summary("k... .k.. ..k. ...k") == []
+}
+
+test "an override takes the place of its close call" {
+  expect summary(".k k.", "link 1,1 none") == ["link 1,1 none: your override"]
+  expect summary("kkk. kkk. ....", "corner 3,2 sharp") == ["corner 3,2 sharp: your override"]
+}
+
+test "any alternative that's offered can be copied into the file, and wins" (doodle: Doodle) {
+  rows = doodle.rows()
+  for call in notable_calls(planned(rows)) {
+    expect not call.alternatives.is_empty()
+    for line in call.alternatives { expect summary(rows, line).has("{line}: your override") }
+  }
+}

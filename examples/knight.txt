@@ -32,3 +32,9 @@ pixels:
   .....kaakkkddkkgk...
   ....kaaak.kdddkk....
   ....kkkkk.kkkkk.....
+
+overrides:
+  // The cross on the shield has square corners.
+  corner 15,14 sharp
+  corner 16,14 sharp
+  corner 1.5,3 sharp  // the sword's point

@@ -2,6 +2,8 @@
 import cli
 import io
 import system
+import ./calls { notable_calls }
+import ./diagram
 import ./plan { Plan }
 import ./ppm
 import ./shapes { shapes_of }
@@ -16,15 +18,17 @@ type Format = svg | ppm
 data Options {
   sprite: cli.File,            // a text file with a palette and a grid of letters
   out: cli.File?,              // save the picture here, and don't print it
+  diagram: cli.File?,          // save an SVG diagram of the close calls here
   format: Format?,             // the kind of picture, if the name after --out doesn't say
   scale: Scale = 32,           // make the picture this many times as large
   softening: Softening = :on,  // whether colors mix along the edges
-  tolerance: Tolerance = 15,   // how far apart similar colors may be, from 0 to 100
+  tolerance: Tolerance = 15,   // how far apart similar colors may be
 }
 
 Options is cli.Cli {
   sprite as "SPRITE",
   out as "-o --out",
+  diagram as "-d --diagram",
   format as "--format",
   scale as "-s --scale",
   softening as "--softening"
@@ -70,9 +74,14 @@ fn Options.chosen_format(self) -> Format {
   }
 }
 
+const outputs_clash = "--out and --diagram are the same file"
+
 fn run(options: Options) {
   out = options.out?.path()
+  diagram_path = options.diagram?.path()
   refuse_same_file(out, options.sprite.path(), "--out would overwrite the sprite")
+  refuse_same_file(diagram_path, options.sprite.path(), "--diagram would overwrite the sprite")
+  refuse_same_file(diagram_path, out, outputs_clash)
   format = options.chosen_format()
 
   plan = read_plan(options.sprite.path(), options.tolerance)
@@ -81,6 +90,18 @@ fn run(options: Options) {
   match format {
     :svg => save(out, add => add(svg.picture(plan.sprite, shapes, style)))
     :ppm => save(out, add => ppm.write(plan.sprite, shapes, style, add))
+  }
+
+  calls = notable_calls(plan)
+  close_count = calls.count(call => not call.is_overruled)
+  if diagram_path is not none {
+    // Two names for a new file can only be told to be the same once it exists.
+    refuse_same_file(diagram_path, out, outputs_clash)
+    save(diagram_path, add => add(diagram.picture(plan, shapes, calls)))
+  } else if close_count > 0 {
+    io.print_error(
+      "smooth-sprites: {close_count.with_noun("close call", "close calls")}, which --diagram FILE shows"
+    )
   }
 }
 

@@ -15,7 +15,8 @@ test "prints an SVG, or saves it" with scenarios {
   with_tool(() => {
     printed = run_command("cross.txt -s 50").stdout
     expect printed.starts_with("<svg") and printed.contains("width='100'")
-    expect run_command("cross.txt -s 50 -o big.svg") == CommandResult {}
+    expect run_command("cross.txt -s 50 -o big.svg")
+      == CommandResult { stderr: "smooth-sprites: 1 close call, which --diagram FILE shows\n" }
     expect read_file("big.svg") == printed
   })
 }
@@ -32,9 +33,21 @@ test "the format comes from --format, or else from the file's name" with scenari
   })
 }
 
+test "saves the diagram beside the picture, and never over it" with scenarios {
+  with_tool(() => {
+    picture = run_command("cross.txt").stdout
+    expect run_command("cross.txt -d calls.svg") == CommandResult { stdout: picture }
+    expect read_file("calls.svg")?.contains("link 1,1 /") == true
+    expect run_command("cross.txt -o new.svg -d ./new.svg") == refusal(2, outputs_clash)
+    expect read_file("new.svg") == picture
+  })
+}
+
 test "the sprite is never overwritten" with scenarios {
   with_tool(() => {
     expect run_command("cross.txt -o ./cross.txt") == refusal(2, "--out would overwrite the sprite")
+    expect run_command("cross.txt -d cross.txt")
+      == refusal(2, "--diagram would overwrite the sprite")
     expect read_file("cross.txt") == cross
   })
 }

@@ -4,6 +4,9 @@ import ./grid { Grid, Point }
 pub data Rgb { red: u8, green: u8, blue: u8 }
 
 pub fn Rgb.hex(self) -> Text { "#{@red.hex(2)}{@green.hex(2)}{@blue.hex(2)}" }
+pub fn Rgb.is_dark(self) -> Bool { @brightness() < 128_000 }
+
+// This runs from 0 to 255,000.
 pub fn Rgb.brightness(self) -> Int { 299 * Int(@red) + 587 * Int(@green) + 114 * Int(@blue) }
 
 // An entry in the palette. A clear ink is left unpainted in an SVG. It still has a color, so that a

@@ -36,6 +36,32 @@ fn Offset.nearest(pixels: Vector) -> Offset {
 // The control points of a cubic Bézier curve, from the knot to the gate.
 pub type Arc = [Offset; 4]
 
+// Every point of a Bézier curve is a weighted average of its control points. This shows that any
+// such average stays in the square, and an eighth of a pixel from the four centers. To keep the
+// numbers whole, all are multiplied by the total weight.
+pub proof fn arcs_miss_centers(arc: Arc, weights: [Size; 4]) {
+  spec total = weights[0] + weights[1] + weights[2] + weights[3]
+  spec x =
+    weights[0] * arc[0].x + weights[1] * arc[1].x + weights[2] * arc[2].x + weights[3] * arc[3].x
+  spec y =
+    weights[0] * arc[0].y + weights[1] * arc[1].y + weights[2] * arc[2].y + weights[3] * arc[3].y
+  claim is_in_bounds(x, y, total)
+
+  weighted_offset(arc[0], weights[0])
+  weighted_offset(arc[1], weights[1])
+  weighted_offset(arc[2], weights[2])
+  weighted_offset(arc[3], weights[3])
+}
+
+spec fn is_in_bounds(x: Int, y: Int, weight: Int) -> Bool {
+  (across, down) = (500 * weight - x.abs(), 500 * weight - y.abs())
+  across >= 0 and down >= 0 and across + down >= 125 * weight
+}
+
+proof fn weighted_offset(offset: Offset, weight: Size) {
+  claim is_in_bounds(weight * offset.x, weight * offset.y, weight)
+}
+
 type Cubic = [Vector; 4]
 
 // The part of a curve from the fraction `t` to its end.

@@ -1,6 +1,12 @@
+import random
+import ./corners { Finish }
+import ./edges { Spot }
+import ./grid { Point }
+import ./overrides { Overrides, link_choices }
 import ./plan { Plan }
-import ./samples { Doodle, planned }
+import ./samples { Doodle, planned, typed }
 import ./shapes { shapes_of }
+import ./sprite { Tolerance }
 
 type Fineness = Int where 1 <= it <= 20
 
@@ -33,21 +39,27 @@ test "two borders that end on one curve don't cross each other" {
 }
 
 fn expect_tiling(doodle: Doodle, fineness: Fineness) {
-  plan = planned(doodle.rows().replace("_", "."))
+  expect_plan_tiles(planned(doodle.rows().replace("_", ".")), fineness)
+}
+
+fn expect_plan_tiles(plan: Plan, fineness: Fineness) {
   var scanner = scanner_for(plan, fineness)
-  for y in 0..doodle.height * fineness {
+  for y in 0..plan.sprite.height() * fineness {
     var covered = 0
     for span in scanner.spans(y).sorted_by(span => (span.start, span.end)) {
       expect span.start == covered
       covered = span.end
     }
 
-    expect covered == doodle.width * fineness
+    expect covered == plan.sprite.width() * fineness
   }
 }
 
 test "the shapes give each pixel's center, and a patch around it, its own ink" (doodle: Doodle) {
-  plan = planned(doodle.rows())
+  expect_centers_kept(planned(doodle.rows()))
+}
+
+fn expect_centers_kept(plan: Plan) {
   var scanner = scanner_for(plan, 17)
   for pixel in plan.sprite.pixels.points() {
     ink = plan.sprite.pixels.at(pixel)
@@ -57,4 +69,32 @@ test "the shapes give each pixel's center, and a patch around it, its own ink" (
       for x in 7..=9 { expect inks_at(spans, 17 * pixel.x + x) == expected }
     }
   }
+}
+
+// Tries overrides at random, and keeps those that are accepted.
+fn meddled_with(doodle: Doodle, tolerance: Tolerance) -> Plan {
+  var plan = Plan(typed(doodle.rows().replace("_", ".")), tolerance, Overrides {})
+  var rng = random.new(doodle.seed)
+  for _ in 0..doodle.width + doodle.height {
+    var overrides = plan.overrides
+    (x_halves, y_halves) = (rng.below(2 * doodle.width + 1), rng.below(2 * doodle.height + 1))
+    if rng.below(3) == 0 {
+      overrides.links[Point(x_halves / 2, y_halves / 2)] = link_choices[rng.below(3)]
+    } else {
+      overrides.corners[Spot { x_halves, y_halves }] = Finish.all[rng.below(2)]
+    }
+
+    plan = Plan(plan.sprite, tolerance, overrides) catch _ { continue }
+  }
+
+  plan
+}
+
+test "no override or tolerance opens a gap or takes a center" (
+  doodle: Doodle,
+  tolerance: Tolerance,
+) {
+  plan = meddled_with(doodle, tolerance)
+  expect_plan_tiles(plan, 20)
+  expect_centers_kept(plan)
 }

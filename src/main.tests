@@ -79,3 +79,14 @@ test "nothing is drawn if an override can't be carried out" with scenarios {
     expect read_file("big.svg") is none
   })
 }
+
+const examples = embed "../examples/"
+
+test "every example is drawn" with scenarios {
+  with_tool(() => {
+    for (name, source) in examples {
+      write_file(name, source)
+      expect run_command("{name} -o big.svg -d calls.svg") == CommandResult {}
+    }
+  })
+}

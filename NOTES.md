@@ -13,3 +13,23 @@
 5. The colors fit together with no gaps between them.
 6. A corner that I clearly meant, such as a box's, stays sharp.
 7. The sprite that I typed is never overwritten.
+
+## Other rules
+- A crossing goes to a vote. A diagonal gets a vote for each link by which its curve is longer
+  (looking 32 links each way), one for each pixel by which its patch is smaller (in the 8 by 8 around
+  it), and 5 if it's some pixel's only link.
+- A tie goes to the darker pair. If they're equally dark, neither is linked.
+- Where four solid 2 by 2 blocks meet, as on a checkered flag, neither diagonal is linked.
+- A crossing is a close call if it's checkered, if the margin is 5 or less, or if the loser has at
+  least half the winner's votes.
+- Where all four pixels are similar shades, only equal ones are linked.
+- A right angle is sharp if its sides are at least 3 and 3, or 2 and 4, and no outline cuts across it
+  diagonally. A side of 2 with a longer one is a close call.
+- A one-pixel point, such as a heart's or a cat's ear, is sharp if two full stairs lead up to it. It's
+  a close call if that's all there is.
+- An override changes only its own call, and not the votes around it. Two for one call are refused.
+- With a clear color in the palette, shapes are rounded at the grid's edge too, and a curve that
+  bulges past the edge is cropped. With none, the picture fills a square-cornered frame.
+- Letters with the same color count as one.
+- At scales 1 and 2 every dot touches a pixel's center, so a PPM isn't smoothed.
+- The picture is saved before the diagram, and stays if the diagram can't be saved.

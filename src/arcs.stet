@@ -2,7 +2,6 @@
 //
 // The four pixel centers around a grid point make a square, with a gate in each side. Each arm of
 // the grid point becomes an arc in that square, from a knot where arms join, out to its gate.
-import arrays
 import vectors { vec2 }
 import ./borders { Junction, arms }
 import ./corners { Finish }
@@ -64,6 +63,11 @@ proof fn weighted_offset(offset: Offset, weight: Size) {
 
 type Cubic = [Vector; 4]
 
+fn nearest_arc(curve: Cubic) -> Arc {
+  [a, b, c, d] = curve
+  [Offset.nearest(a), Offset.nearest(b), Offset.nearest(c), Offset.nearest(d)]
+}
+
 // The part of a curve from the fraction `t` to its end.
 fn rest_of(curve: Cubic, t: F64) -> Cubic {
   (a, b, c) = (curve[0].mix(curve[1], t), curve[1].mix(curve[2], t), curve[2].mix(curve[3], t))
@@ -112,7 +116,7 @@ fn Entrance.short_handle(self, knot: Vector) -> Vector {
 
 fn Entrance.arc_from(self, knot: Vector) -> Arc {
   handle = @short_handle(knot)
-  arrays.map([knot, knot.mix(handle, 0.5), handle, @position], Offset.nearest)
+  nearest_arc([knot, knot.mix(handle, 0.5), handle, @position])
 }
 
 // Whether this border can reach a point on a curve without cutting through the curve on the way.
@@ -158,8 +162,8 @@ fn join(edit arcs: Map<Edge, Arc>, entrances: [Entrance], junction: Junction, fi
         var behind = rest_of(second.curve_to(first), 1.0 - t)
         knot = ahead[0]
         behind[0] = knot  // They have to round to the very same point.
-        arcs[second.arm] = arrays.map(ahead, Offset.nearest)
-        arcs[first.arm] = arrays.map(behind, Offset.nearest)
+        arcs[second.arm] = nearest_arc(ahead)
+        arcs[first.arm] = nearest_arc(behind)
       }
     }
   }

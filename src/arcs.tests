@@ -1,4 +1,3 @@
-import arrays
 import ./grid { Point }
 import ./samples { Doodle, planned }
 
@@ -6,7 +5,8 @@ fn Offset.vector(self) -> Vector { vec2(F64(@x), F64(@y)) }
 
 test "a lone pixel becomes a circle" {
   arc = lay_arcs(planned("k_"))[Edge { from: Point(0, 0), heading: :east }]
-  point = rest_of(arrays.map(arc, Offset.vector), each(0.0, 0.3, 0.7, 1.0))[0]
+  curve = [arc[0].vector(), arc[1].vector(), arc[2].vector(), arc[3].vector()]
+  point = rest_of(curve, each(0.0, 0.3, 0.7, 1.0))[0]
   expect ((point - vec2(500.0, 500.0)).length() - 500.0).abs() < 2.0
 }
 

@@ -1,6 +1,5 @@
 // Gathers the arcs into a closed outline for each ink. Two inks that touch use the same arcs, in
 // opposite directions, so no gap can open between them.
-import arrays
 import ./arcs { Arc, lay_arcs, units_per_pixel }
 import ./edges { Edge }
 import ./grid { Point }
@@ -18,7 +17,8 @@ pub data Shape { ink: InkId, outlines: List<Outline> = [] }
 
 fn placed(arm: Edge, arc: Arc) -> Curve {
   origin = Point(arm.from.x * units_per_pixel, arm.from.y * units_per_pixel)
-  arrays.map(arc, offset => origin.moved(offset.x, offset.y))
+  [a, b, c, d] = arc
+  [origin.moved(a.x, a.y), origin.moved(b.x, b.y), origin.moved(c.x, c.y), origin.moved(d.x, d.y)]
 }
 
 // The next edge around the ink that's on this one's right.

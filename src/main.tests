@@ -90,3 +90,13 @@ test "every example is drawn" with scenarios {
     }
   })
 }
+
+const knight: [u8] = embed "../examples/knight.txt"
+
+test "says that the knight's buckle can't be rounded without a link" with scenarios {
+  with_tool(() => {
+    write_file("knight.txt", concat([knight, "corner 9,16 round\n"]))
+    reason = "a border runs straight through there, so link two pixels there first"
+    expect run_command("knight.txt") == refusal(1, "can't carry out 'corner 9,16 round': {reason}")
+  })
+}

@@ -32,3 +32,29 @@ test "an override that couldn't show is refused" {
   expect objection(flag, "corner 2,2 round") == "four corners meet there, so link two of them first"
   expect objection(flag, "corner 2,2 round\nlink 2,2 /") == "accepted"
 }
+
+const box_on_ground = "...... .rrrr. .rrrr. .rrrr. bbbbbb bbbbbb"
+const no_turn = "a border runs straight through there"
+const link_first = "{no_turn}, so link two pixels there first"
+
+test "a round corner is refused where a border ends on a straight one" {
+  expect objection(box_on_ground, "corner 1,4 round") == link_first
+  expect objection("..... bbrbb .....", "corner 2,1 round") == link_first
+  expect objection("rs .w", "corner 1,1 round") == link_first  // Two faint ones end on it.
+}
+
+test "no link is advised on the grid's edge, with or without a frame" {
+  expect objection(box_on_ground, "corner {each("0,4", "6,4")} round") == no_turn
+  expect objection("rb_", "corner {each("1,0", "1,1")} round") == no_turn
+}
+
+test "links count when a corner is judged, whichever is typed first" {
+  expect objection(box_on_ground, "corner 1,4 round\nlink 1,4 \\") == "accepted"
+  expect objection(box_on_ground, "link 1,4 \\\ncorner 1,4 round") == "accepted"
+  expect objection(box_on_ground, "corner 1,4 round\nlink 1,4 none") == link_first
+}
+
+test "sharp is accepted where a border ends, and round wherever one turns" {
+  expect objection(box_on_ground, "corner 1,4 sharp\ncorner 1,1 round") == "accepted"
+  expect objection("rr _b", "corner 1,1 round") == "accepted"
+}

@@ -4,8 +4,8 @@ import ./plan { Plan }
 import ./sprite { Sprite }
 import ./sprite_file
 
-// r and s are similar shades.
-const palette = "palette:\n. white\nk black\nr #e02020\ns #d01818\nb blue\n"
+// r and s are similar shades, and so are . and w.
+const palette = "palette:\n. white\nk black\nr #e02020\ns #d01818\nb blue\nw #f4f4f4\n"
 
 // Returns the file for rows that are separated by spaces. It has the clear ink _ if they use it.
 pub fn source(rows: Str) -> Text {

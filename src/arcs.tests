@@ -1,5 +1,6 @@
 import ./grid { Point }
-import ./samples { Doodle, planned }
+import ./samples { Doodle, meddled_with, planned }
+import ./sprite { Tolerance }
 
 fn Offset.vector(self) -> Vector { vec2(F64(@x), F64(@y)) }
 
@@ -43,6 +44,29 @@ fn expect_smooth_joins(doodle: Doodle) {
       expect are_opposite(arc[1].vector() - arc[0].vector(), partner[1].vector() - arc[0].vector())
     }
   }
+}
+
+test "where borders meet, a round corner that's accepted is drawn as a smooth turn" (
+  doodle: Doodle,
+  tolerance: Tolerance,
+) {
+  plan = meddled_with(doodle.rows(), tolerance, doodle.seed)
+  for point in plan.junctions.points() {
+    if arms(plan.sprite, point).size < 3 { continue }
+    var overrides = plan.overrides
+    overrides.corners[Spot.at(point)] = :round
+    rounded = Plan(plan.sprite, tolerance, overrides) catch _ { continue }
+    expect has_smooth_turn(lay_arcs(rounded), point)
+  }
+}
+
+// Whether two arms at a right angle are drawn as one curve, with no kink where they join.
+fn has_smooth_turn(arcs: Map<Edge, Arc>, point: Point) -> Bool {
+  Heading.all.any(heading => {
+    a = arcs.get(Edge { from: point, heading }) else return false
+    b = arcs.get(Edge { from: point, heading: heading.turned(1) }) else return false
+    a[0] == b[0] and are_opposite(a[1].vector() - a[0].vector(), b[1].vector() - b[0].vector())
+  })
 }
 
 // This allows for each end being rounded to a whole unit.

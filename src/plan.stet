@@ -20,6 +20,18 @@ pub type Plan {
     @links.diagonals.has(point) and @links.diagonals.at(point) == chosen
   }
   claim every spot, chosen in @overrides.corners { @corners.finish(spot) == chosen }
+  claim every spot, chosen in @overrides.corners {
+    if chosen is :round { turns_if_borders_meet(@sprite, @junctions, spot) }
+  }
+
+// If three or more borders meet at a spot, a level one carries on into an upright one.
+spec fn turns_if_borders_meet(sprite: Sprite, junctions: Grid<Junction>, spot: Spot) -> Bool {
+  point = Point(spot.x_halves / 2, spot.y_halves / 2)
+  if spot != Spot.at(point) or arms(sprite, point).size < 3 { return true }
+  junctions.has(point)
+    and (junctions.at(point).partner(:east) is some(:north | :south)
+      or junctions.at(point).partner(:west) is some(:north | :south))
+}
 
 // An override that couldn't show in the picture. It's refused, since it mustn't silently lose.
 pub data Unworkable { override: Text, reason: Text }
@@ -37,6 +49,8 @@ fn link_obstacle(sprite: Sprite, point: Point) -> Text? {
 }
 
 fn corner_obstacle(sprite: Sprite, junctions: Grid<Junction>, spot: Spot, finish: Finish) -> Text? {
+  claim if result is none and finish is :round { turns_if_borders_meet(sprite, junctions, spot) }
+
   point = Point(spot.x_halves / 2, spot.y_halves / 2)
   is_on_point = spot == Spot.at(point)
   if not arms(sprite, point).any(arm => is_on_point or arm.middle() == spot) {

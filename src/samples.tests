@@ -1,7 +1,11 @@
 // Sprites for the tests of every module.
 import random
+import ./corners { Finish }
+import ./edges { Spot }
+import ./grid { Point }
+import ./overrides { Overrides, link_choices }
 import ./plan { Plan }
-import ./sprite { Sprite }
+import ./sprite { Sprite, Tolerance }
 import ./sprite_file
 
 // r and s are similar shades, and so are . and w.
@@ -46,3 +50,22 @@ pub fn Doodle.rows(self) -> Text {
 }
 
 pub fn Doodle.sprite(self) -> Sprite { typed(@rows()) }
+
+// Tries overrides at random, and keeps those that are accepted.
+pub fn meddled_with(rows: Str, tolerance: Tolerance, seed: u32) -> Plan {
+  var plan = Plan(typed(rows), tolerance, Overrides {}), rng = random.new(seed)
+  (width, height) = (plan.sprite.width(), plan.sprite.height())
+  for _ in 0..width + height {
+    var overrides = plan.overrides
+    (x_halves, y_halves) = (rng.below(2 * width + 1), rng.below(2 * height + 1))
+    if rng.below(3) == 0 {
+      overrides.links[Point(x_halves / 2, y_halves / 2)] = link_choices[rng.below(3)]
+    } else {
+      overrides.corners[Spot { x_halves, y_halves }] = Finish.all[rng.below(2)]
+    }
+
+    plan = Plan(plan.sprite, tolerance, overrides) catch _ { continue }
+  }
+
+  plan
+}

@@ -1,10 +1,5 @@
-import random
-import ./corners { Finish }
-import ./edges { Spot }
-import ./grid { Point }
-import ./overrides { Overrides, link_choices }
 import ./plan { Plan }
-import ./samples { Doodle, planned, typed }
+import ./samples { Doodle, meddled_with, planned }
 import ./shapes { shapes_of }
 import ./sprite { Tolerance }
 
@@ -71,30 +66,11 @@ fn expect_centers_kept(plan: Plan) {
   }
 }
 
-// Tries overrides at random, and keeps those that are accepted.
-fn meddled_with(doodle: Doodle, tolerance: Tolerance) -> Plan {
-  var plan = Plan(typed(doodle.rows().replace("_", ".")), tolerance, Overrides {})
-  var rng = random.new(doodle.seed)
-  for _ in 0..doodle.width + doodle.height {
-    var overrides = plan.overrides
-    (x_halves, y_halves) = (rng.below(2 * doodle.width + 1), rng.below(2 * doodle.height + 1))
-    if rng.below(3) == 0 {
-      overrides.links[Point(x_halves / 2, y_halves / 2)] = link_choices[rng.below(3)]
-    } else {
-      overrides.corners[Spot { x_halves, y_halves }] = Finish.all[rng.below(2)]
-    }
-
-    plan = Plan(plan.sprite, tolerance, overrides) catch _ { continue }
-  }
-
-  plan
-}
-
 test "no override or tolerance opens a gap or takes a center" (
   doodle: Doodle,
   tolerance: Tolerance,
 ) {
-  plan = meddled_with(doodle, tolerance)
+  plan = meddled_with(doodle.rows().replace("_", "."), tolerance, doodle.seed)
   expect_plan_tiles(plan, 20)
   expect_centers_kept(plan)
 }

@@ -13,6 +13,8 @@
 5. The colors fit together with no gaps between them.
 6. A corner that I clearly meant, such as a box's, stays sharp.
 7. The sprite that I typed is never overwritten.
+8. If my `corner X,Y round` is accepted where three or more borders meet, one of them turns there,
+   and that turn is drawn smooth.
 
 ## Other rules
 - A crossing goes to a vote. A diagonal gets a vote for each link by which its curve is longer
@@ -28,6 +30,9 @@
 - A one-pixel point, such as a heart's or a cat's ear, is sharp if two full stairs lead up to it. It's
   a close call if that's all there is.
 - An override changes only its own call, and not the votes around it. Two for one call are refused.
+- `corner X,Y round` is refused where four corners meet, and where one border runs straight through
+  and another ends on it. I'm told to link two pixels there first, except on the grid's edge, where
+  no link can go. My links count when this is judged, in whatever order I type the lines.
 - With a clear color in the palette, shapes are rounded at the grid's edge too, and a curve that
   bulges past the edge is cropped. With none, the picture fills a square-cornered frame.
 - Letters with the same color count as one.

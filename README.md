@@ -61,6 +61,8 @@ Proved, for every sprite:
 - Two diagonal links never cross.
 - If your overrides are accepted, each of those links and corners is decided as you said. Reading
   them from the file, accepting the right ones and drawing the result are only tested.
+- If your `corner X,Y round` is accepted where three or more borders meet, the decision there is that
+  a border turns. That it's one of those borders, and is drawn smooth, is only tested.
 - Each curve stays among the four pixel centers around it, and at least an eighth of a pixel from
   them, adding the distances across and down. Joining the curves into shapes of the right colors,
   and writing those as an SVG, are only tested.

@@ -26,6 +26,8 @@ pub fn Junction.partner(self, arm: Heading) -> Heading? {
   }
 }
 
+pub fn Junction.runs_straight(self) -> Bool { self is :through(a, b) and a.turn_to(b) == 0 }
+
 // The other arm on the same side of a link.
 fn beside_link(link: Diagonal, arm: Heading) -> Heading {
   is_upright = arm.dx == 0

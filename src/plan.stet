@@ -36,10 +36,12 @@ spec fn turns_if_borders_meet(sprite: Sprite, junctions: Grid<Junction>, spot: S
 // An override that couldn't show in the picture. It's refused, since it mustn't silently lose.
 pub data Unworkable { override: Text, reason: Text }
 
+fn is_between_pixels(sprite: Sprite, point: Point) -> Bool {
+  0 < point.x < sprite.width() and 0 < point.y < sprite.height()
+}
+
 fn link_obstacle(sprite: Sprite, point: Point) -> Text? {
-  if not (0 < point.x < sprite.width() and 0 < point.y < sprite.height()) {
-    return "that isn't a point between four pixels"
-  }
+  if not is_between_pixels(sprite, point) { return "that isn't a point between four pixels" }
 
   if arms(sprite, point).size < 3 {
     "no borders meet there, so a link changes nothing"
@@ -61,6 +63,16 @@ fn corner_obstacle(sprite: Sprite, junctions: Grid<Junction>, spot: Spot, finish
     if is_frame_corner(sprite, point) { return "with no clear color, the frame has to be square" }
     if is_crossroads(sprite, junctions, point) {
       return "four corners meet there, so link two of them first"
+    }
+
+    if arms(sprite, point).size >= 3 and junctions.at(point).runs_straight() {
+      advice = if is_between_pixels(sprite, point) {
+        ", so link two pixels there first"
+      } else {
+        ""
+      }
+
+      return "a border runs straight through there{advice}"
     }
   }
 

@@ -23,3 +23,14 @@ test "any alternative that's offered can be copied into the file, and wins" (doo
     for line in call.alternatives { expect summary(rows, line).has("{line}: your override") }
   }
 }
+
+fn offered(rows: Str, overrides: Str) -> List<Text> {
+  notable_calls(planned(rows, overrides)).flat_map(call => call.alternatives)
+}
+
+test "round is offered only for a corner that can be rounded" {
+  expect offered("k", "corner 0,0 sharp") == []
+  expect offered("rr kb", "corner {each("1,1", "0,1")} sharp") == []
+  expect offered("kk.. kk.. ..kk ..kk", "corner 2,2 sharp") == [`link 2,2 \`, "link 2,2 /"]
+  expect offered("k_", "corner 0,0 sharp") == ["corner 0,0 round"]
+}

@@ -1,4 +1,4 @@
-import ./samples { Doodle, planned }
+import ./samples { Doodle, meddled_with, planned }
 
 fn summary(rows: Str, overrides: Str = "") -> List<Text> {
   notable_calls(planned(rows, overrides)).map(call => "{call.decision}: {call.reason}")
@@ -33,4 +33,22 @@ test "round is offered only for a corner that can be rounded" {
   expect offered("rr kb", "corner {each("1,1", "0,1")} sharp") == []
   expect offered("kk.. kk.. ..kk ..kk", "corner 2,2 sharp") == [`link 2,2 \`, "link 2,2 /"]
   expect offered("k_", "corner 0,0 sharp") == ["corner 0,0 round"]
+}
+
+fn is_accepted(rows: Str, lines: [Text]) -> Bool {
+  _ = planned(rows, lines.join("\n")) catch _ { return false }
+  true
+}
+
+test "a corner is offered just the lines that are accepted in its place" (doodle: Doodle) {
+  rows = doodle.rows()
+  calls = notable_calls(meddled_with(rows, 15, doodle.seed))
+  typed = calls.filter(call => call.is_overruled).map(call => call.decision)
+  for call in calls {
+    if not call.decision.starts_with("corner") { continue }
+    others = typed.filter(line => line != call.decision)
+    expect call.alternatives == Finish.all
+      .map(finish => corner_line(call.spot, finish))
+      .filter(line => line != call.decision and is_accepted(rows, others + [line]))
+  }
 }

@@ -15,6 +15,7 @@
 7. The sprite that I typed is never overwritten.
 8. If my `corner X,Y round` is accepted where three or more borders meet, one of them turns there,
    and that turn is drawn smooth.
+9. Any corner line that the diagram offers is accepted when I put it in place of that call.
 
 ## Other rules
 - A crossing goes to a vote. A diagonal gets a vote for each link by which its curve is longer

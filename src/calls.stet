@@ -45,7 +45,7 @@ fn corner_call(plan: Plan, spot: Spot, reason: Str) -> Call {
     decision: corner_line(spot, chosen),
     reason,
     alternatives: Finish.all
-      .filter(finish => finish != chosen)
+      .filter(finish => finish != chosen and plan.would_accept(spot, finish))
       .map(finish => corner_line(spot, finish)),
   }
 }

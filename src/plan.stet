@@ -100,3 +100,7 @@ pub fn Plan.new(take sprite: Sprite, tolerance: Tolerance, take overrides: Overr
   corners = Corners(sprite, junctions, borders, overrides)
   Plan { sprite, overrides, links, junctions, borders, corners }
 }
+
+pub fn Plan.would_accept(self, spot: Spot, finish: Finish) -> Bool {
+  corner_obstacle(@sprite, @junctions, spot, finish) is none
+}

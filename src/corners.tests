@@ -39,3 +39,10 @@ test "a frame is square, however small it is" { expect sharp_spots("k") == "0,0 
 test "the squares of a checkered flag meet in a point" {
   expect sharp_spots("kk__ kk__ __kk __kk") == "2,2"
 }
+
+const two_boxes = "kkk___ kkk___ kkk___ ___rrr ___rrr ___rrr"
+
+test "a box keeps the corner that another box or a spark touches" {
+  expect sharp_spots(two_boxes) == "0,0 0,3 3,0 3,3 3,6 6,3 6,6"
+  expect sharp_spots("kkk_ kkk_ kkk_ ___r") == "0,0 0,3 3,0 3,3"
+}

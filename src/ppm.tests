@@ -38,7 +38,18 @@ test "softening mixes colors along a curve" {
 }
 
 test "a box is only enlarged" (scale: SmallScale, softening: Softening) {
-  rows = "..... .kkk. .kkk. .kkk. ....."
+  expect_only_enlarged("..... .kkk. .kkk. .kkk. .....", scale, softening)
+}
+
+test "two boxes that touch diagonally are both drawn square" {
+  rows = each(
+    "........ .kkk.... .kkk.... .kkk.... ....rrr. ....rrr. ....rrr. ........",
+    ".......... .....kkkk. .....kkkk. .....kkkk. .rrrr..... .rrrr..... .rrrr..... ..........",
+  )
+  expect_only_enlarged(rows, 3, :off)
+}
+
+fn expect_only_enlarged(rows: Str, scale: Scale, softening: Softening) {
   sprite = planned(rows).sprite
   picture = drawn(rows, scale, softening)
   for dot in picture.points() {

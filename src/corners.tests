@@ -1,3 +1,4 @@
+import random
 import ./samples { planned }
 
 fn labels(spots: Set<Spot>) -> Text { spots.map(spot => spot.label()).sorted().join(" ") }
@@ -45,4 +46,47 @@ const two_boxes = "kkk___ kkk___ kkk___ ___rrr ___rrr ___rrr"
 test "a box keeps the corner that another box or a spark touches" {
   expect sharp_spots(two_boxes) == "0,0 0,3 3,0 3,3 3,6 6,3 6,6"
   expect sharp_spots("kkk_ kkk_ kkk_ ___r") == "0,0 0,3 3,0 3,3"
+}
+
+type Side = Int where 3 <= it <= 6
+
+table Ground | letters: Str {
+  framed     | "."
+  clear      | "_"
+  shaded     | ".w"
+}
+
+test "a box keeps all four corners, whatever lies diagonally beyond them" (
+  width: Side,
+  height: Side,
+  ground: Ground,
+  seed: u32,
+) {
+  margin = 3
+  (right, bottom) = (margin + width, margin + height)
+  var rng = random.new(seed), rows = ""
+  for y in 0..bottom + margin {
+    for x in 0..right + margin {
+      letters: Text = match (margin <= x < right, margin <= y < bottom) {
+        (true, true) => "k"
+        (false, false) => "rsb{ground.letters}"
+        else => ground.letters
+      }
+
+      rows.push(letters[rng.below(letters.size)])
+    }
+
+    rows.push(' ')
+  }
+
+  corners = planned(rows).corners
+  for point in [
+    Point(margin, margin),
+    Point(right, margin),
+    Point(margin, bottom),
+    Point(right, bottom),
+  ] {
+    expect corners.finish(Spot.at(point)) == :sharp
+    expect not corners.close_calls.has(Spot.at(point))
+  }
 }

@@ -16,6 +16,8 @@
 8. If my `corner X,Y round` is accepted where three or more borders meet, one of them turns there,
    and that turn is drawn smooth.
 9. Any corner line that the diagram offers is accepted when I put it in place of that call.
+10. A solid box of at least 3 by 3 on an open background keeps all four corners, even if something of
+    a quite different color touches one diagonally.
 
 ## Other rules
 - A crossing goes to a vote. A diagonal gets a vote for each link by which its curve is longer
@@ -25,9 +27,13 @@
 - Where four solid 2 by 2 blocks meet, as on a checkered flag, neither diagonal is linked.
 - A crossing is a close call if it's checkered, if the margin is 5 or less, or if the loser has at
   least half the winner's votes.
-- Where all four pixels are similar shades, only equal ones are linked.
+- Where all four pixels are similar shades, only equal ones count as similar.
 - A right angle is sharp if its sides are at least 3 and 3, or 2 and 4, and no outline cuts across it
   diagonally. A side of 2 with a longer one is a close call.
+- A link isn't an outline if its two pixels are similar, the other two there aren't similar to each
+  other, and each linked pixel is the corner of a solid 2 by 2 block, as on a checkered flag. A block
+  that the frame cuts off isn't solid.
+- One place has one call. If two corners share it, the one that's more surely sharp decides for both.
 - A one-pixel point, such as a heart's or a cat's ear, is sharp if two full stairs lead up to it. It's
   a close call if that's all there is.
 - An override changes only its own call, and not the votes around it. Two for one call are refused.

@@ -2,11 +2,13 @@
 import ./borders { Border, Junction, arms }
 import ./edges { Spot }
 import ./grid { Grid, Point }
+import ./links { is_background }
 import ./overrides { Overrides }
-import ./sprite { Sprite }
+import ./sprite { Sprite, Tolerance }
 
 pub type Finish = sharp | round
 
+// These are in order, from the sharpest.
 table Verdict  | finish: Finish | is_close: Bool {
   surely_sharp | :sharp         | false
   barely_sharp | :sharp         | true
@@ -54,9 +56,23 @@ pub fn Corners.finish(self, spot: Spot) -> Finish {
   if @sharp.has(spot) { :sharp } else { :round }
 }
 
-fn Corners.record(edit self, spot: Spot, verdict: Verdict) {
-  if verdict.finish is :sharp { _ = @sharp.add(spot) }
-  if verdict.is_close { _ = @close_calls.add(spot) }
+// Any spot that has no verdict is surely round.
+type Verdicts { by_spot: Map<Spot, Verdict> = Map() }
+
+// One spot has one call, so of two corners there, the one that's more surely sharp decides.
+fn Verdicts.record(edit self, spot: Spot, verdict: Verdict) {
+  standing: Verdict = @by_spot.get(spot) else :surely_round
+  if Int(verdict) < Int(standing) { @by_spot[spot] = verdict }
+}
+
+fn Verdicts.corners(self) -> Corners {
+  var corners = Corners {}
+  for spot, verdict in @by_spot {
+    if verdict.finish is :sharp { _ = corners.sharp.add(spot) }
+    if verdict.is_close { _ = corners.close_calls.add(spot) }
+  }
+
+  corners
 }
 
 pub fn is_frame_corner(sprite: Sprite, point: Point) -> Bool {
@@ -70,34 +86,41 @@ pub fn is_crossroads(sprite: Sprite, junctions: Grid<Junction>, point: Point) ->
   junctions.at(point) is :ends and not arms(sprite, point).is_empty()
 }
 
-fn suggest(sprite: Sprite, junctions: Grid<Junction>, borders: [Border]) -> Corners {
-  var corners = Corners {}
+fn suggest(
+  sprite: Sprite,
+  tolerance: Tolerance,
+  junctions: Grid<Junction>,
+  borders: [Border],
+) -> Corners {
+  var verdicts = Verdicts {}
   for point in junctions.points() {
-    if is_crossroads(sprite, junctions, point) { corners.record(Spot.at(point), :surely_sharp) }
+    if is_crossroads(sprite, junctions, point) { verdicts.record(Spot.at(point), :surely_sharp) }
   }
 
   for border in borders {
     for index, run in border.runs {
-      corners.record(run.edge(0).middle(), judge_middle(border, index))
+      verdicts.record(run.edge(0).middle(), judge_middle(border, index))
 
       before = border.run(index - 1) else continue
       var verdict = judge_turn(border, index, before.length)
       if is_frame_corner(sprite, run.from) {
         verdict = :surely_sharp
-      } else if junctions.at(run.from) is :split(_) {
+      } else if junctions.at(run.from) is :split(link)
+          and not is_background(sprite, tolerance, run.from, link) {
         // An outline that cuts the corner was meant to be round, so its inside is too.
         verdict = :surely_round
       }
 
-      corners.record(Spot.at(run.from), verdict)
+      verdicts.record(Spot.at(run.from), verdict)
     }
   }
 
-  corners
+  verdicts.corners()
 }
 
 pub fn Corners.new(
   sprite: Sprite,
+  tolerance: Tolerance,
   junctions: Grid<Junction>,
   borders: [Border],
   overrides: Overrides,
@@ -105,7 +128,7 @@ pub fn Corners.new(
   // An override always wins.
   claim every spot, chosen in overrides.corners { result.finish(spot) == chosen }
 
-  var corners = suggest(sprite, junctions, borders)
+  var corners = suggest(sprite, tolerance, junctions, borders)
   for spot, chosen in overrides.corners {
     match chosen {
       :sharp => _ = corners.sharp.add(spot)

@@ -1,5 +1,7 @@
 import random
+import ./plan { Plan }
 import ./samples { planned }
+import ./sprite_file
 
 fn labels(spots: Set<Spot>) -> Text { spots.map(spot => spot.label()).sorted().join(" ") }
 fn sharp_spots(rows: Str) -> Text { labels(planned(rows).corners.sharp) }
@@ -46,6 +48,50 @@ const two_boxes = "kkk___ kkk___ kkk___ ___rrr ___rrr ___rrr"
 test "a box keeps the corner that another box or a spark touches" {
   expect sharp_spots(two_boxes) == "0,0 0,3 3,0 3,3 3,6 6,3 6,6"
   expect sharp_spots("kkk_ kkk_ kkk_ ___r") == "0,0 0,3 3,0 3,3"
+}
+
+// The finish at a grid point, and whether it's a close call.
+fn call_at(rows: Str, x: Int, y: Int, overrides: Str = "") -> (Finish, Bool) {
+  corners = planned(rows, overrides).corners
+  spot = Spot.at(Point(x, y))
+  (corners.finish(spot), corners.close_calls.has(spot))
+}
+
+test "of two corners that touch, the one that's more surely sharp decides" {
+  // Each box has a width, a height and the call that it gets alone. The sharpest is first.
+  boxes = [
+    (3, 3, (Finish.sharp, false)),
+    (4, 2, (Finish.sharp, true)),
+    (3, 2, (Finish.round, true)),
+    (2, 2, (Finish.round, false)),
+  ]
+  (upper, lower) = (each(0..4), each(0..4))
+  ((x, y, _), (width, height, _)) = (boxes[upper], boxes[lower])
+  rows = "{"k".repeat(x)}{"_".repeat(width)} ".repeat(y)
+    + "{"_".repeat(x)}{"r".repeat(width)} ".repeat(height)
+  expect call_at(rows, x, y) == boxes[min(upper, lower)].2
+}
+
+test "corners that touch can be overruled, and so can the link between them" {
+  expect call_at(two_boxes, 3, 3, "corner 3,3 round") == (:round, false)
+  expect call_at(two_boxes, 3, 3, "link 3,3 /") == (:sharp, false)
+  expect call_at(two_boxes, 3, 3, `link 3,3 \`) == (:round, false)
+}
+
+test "among shades of one color, an equal pair is background too" {
+  source = "palette:\n. #fff\na #f4f4f4\nb #eee\npixels:\naaa..\naaa..\naaa..\n...b.\n....."
+  plan = Plan(sprite_file.parse(source).sprite, 15, Overrides {})
+  expect plan.corners.finish(Spot.at(Point(3, 3))) == :sharp
+}
+
+test "the inside of an outline that cuts a corner is round, even if one side of it is thick" {
+  rows = each("rrrk_ rrrk_ rrrk_ kkk__", "rrrkk rrrkk rrrkk kkk__", "rrrk rrrk rrrk kkk_ kkk_")
+  expect call_at(rows, 3, 3) == (:round, false)
+}
+
+test "the corners beside a crossing's link are round" {
+  expect call_at("kkk_ kkk_ kkk_ ___k", 3, 3, each("", "link 3,3 /")) == (:round, false)
+  expect call_at(two_boxes.replace("r", "k"), 3, 3, "link 3,3 /") == (:round, false)
 }
 
 type Side = Int where 3 <= it <= 6

@@ -24,6 +24,10 @@ pub fn Point.neighbors(self) -> [Point; 8] {
 // One of the two ways to pair pixels across a grid point: falling is \ and rising is /.
 pub type Diagonal = falling | rising
 
+pub fn Diagonal.other(self) -> Diagonal {
+  if self is :falling { :rising } else { :falling }
+}
+
 pub fn Diagonal.pixels(self, point: Point) -> (Point, Point) {
   match self {
     :falling => (point.moved(-1, -1), point)

@@ -21,12 +21,21 @@ pub fn Crossing.is_close(self) -> Bool {
 // Each grid point has room for just one diagonal, which is why links can't cross.
 pub data Links { diagonals: Grid<Diagonal?>, crossings: List<Crossing> }
 
-// Whether the four pixels at a grid point are each the corner of a solid block, as on a racing
-// flag.
-fn is_checkered(likeness: Likeness, point: Point) -> Bool {
-  [point.moved(-2, -2), point.moved(0, -2), point.moved(-2, 0), point].all(
+// Whether the two pixels on a diagonal are each the corner of a solid 2 by 2 block.
+fn has_solid_ends(likeness: Likeness, point: Point, diagonal: Diagonal) -> Bool {
+  blocks = match diagonal {
+    :falling => [point.moved(-2, -2), point]
+    :rising => [point.moved(-2, 0), point.moved(0, -2)]
+  }
+
+  blocks.all(
     block => [(1, 0), (0, 1), (1, 1)].all(((dx, dy)) => likeness.joins(block, block.moved(dx, dy)))
   )
+}
+
+// Whether four solid blocks meet at a grid point, as on a racing flag.
+fn is_checkered(likeness: Likeness, point: Point) -> Bool {
+  Diagonal.all.all(diagonal => has_solid_ends(likeness, point, diagonal))
 }
 
 fn brightness(sprite: Sprite, point: Point, diagonal: Diagonal) -> Int {
@@ -67,6 +76,14 @@ fn likeness_at(sprite: Sprite, tolerance: Tolerance, point: Point) -> Likeness {
     and loose.joins(b, c)
     and [a, d].any(pixel => loose.joins(pixel, b) or loose.joins(pixel, c))
   Likeness { sprite, tolerance: if is_one_color { 0 } else { tolerance } }
+}
+
+// Whether a link is plain background that passes between two unlike shapes, and so not an outline.
+pub fn is_background(sprite: Sprite, tolerance: Tolerance, point: Point, link: Diagonal) -> Bool {
+  likeness = likeness_at(sprite, tolerance, point)
+  has_solid_ends(likeness, point, link)
+    and wants_link(likeness, point, link)
+    and not wants_link(likeness, point, link.other())
 }
 
 fn suggest(sprite: Sprite, tolerance: Tolerance) -> Links {

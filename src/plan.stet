@@ -97,7 +97,7 @@ pub fn Plan.new(take sprite: Sprite, tolerance: Tolerance, take overrides: Overr
   }
 
   borders = trace_all(sprite, junctions)
-  corners = Corners(sprite, junctions, borders, overrides)
+  corners = Corners(sprite, tolerance, junctions, borders, overrides)
   Plan { sprite, overrides, links, junctions, borders, corners }
 }
 

@@ -1,9 +1,9 @@
 # Notes
 
 ## Open questions
-- SPEC.md doesn't say what edge softening is. Here it's anti-aliasing: colors mix only in the dots
-  that a border passes through. Similar shades aren't blended into gradients.
-- SPEC.md doesn't say who lays out the banner. Here one run enlarges one sprite.
+- Should a solid 2 by 2 block need all four pixels to be similar to each other? Today they need only
+  be similar to its top left one, so among graded shades a mirrored sprite can get a different call.
+  Changing that would also change some checkered crossings.
 
 ## Rules that must always hold
 1. Two diagonal links never cross.
@@ -20,6 +20,9 @@
     a quite different color touches one diagonally.
 
 ## Other rules
+- Edge softening is anti-aliasing: colors mix only in the dots that a border passes through. Similar
+  shades aren't blended into gradients.
+- One sprite's file makes one picture.
 - A crossing goes to a vote. A diagonal gets a vote for each link by which its curve is longer
   (looking 32 links each way), one for each pixel by which its patch is smaller (in the 8 by 8 around
   it), and 5 if it's some pixel's only link.

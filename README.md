@@ -55,6 +55,9 @@ diagram's rulers do, so `3,1` is three pixels across and one down. `3.5,6` is th
 | `link 3,1 none` | joins neither pair |
 | `corner 3,1 sharp` or `corner 3,1 round` | keeps or rounds the corner there |
 
+Where three or more borders meet and none of them turns, `round` is refused, and the diagram doesn't
+offer it. Link two pixels there as well, which you can do anywhere but on the grid's edge.
+
 ## What's proved and what's tested
 
 Proved, for every sprite:
@@ -70,8 +73,10 @@ Proved, for every sprite:
   softening off, every dot has a color from the palette. Writing the rows out in order is only tested.
 
 Only tested, mostly on generated sprites: the colors fit with no gaps or overlaps, an SVG names only
-your colors, a mirrored sprite gives a mirrored picture, thin lines hold together, slopes come out
-straight, boxes keep their corners, and the sprite's file is never overwritten.
+your colors, a mirrored sprite gives a mirrored picture (but see NOTES.md on graded shades), thin
+lines hold together, slopes come out straight, boxes keep their corners even where another color
+touches one diagonally, each corner line that the diagram offers is accepted, and the sprite's file
+is never overwritten.
 
 With softening off, an SVG asks its viewer for crisp edges, which a viewer may ignore. If a printer
 needs exact colors, give it the PPM.

@@ -1,11 +1,12 @@
 // Sprites for the tests of every module.
 import random
+import ./borders { arms }
 import ./corners { Finish }
 import ./edges { Spot }
 import ./grid { Point }
 import ./overrides { Overrides, link_choices }
 import ./plan { Plan }
-import ./sprite { Sprite, Tolerance }
+import ./sprite { Ink, Rgb, Sprite, Tolerance }
 import ./sprite_file
 
 // r and s are similar shades, and so are . and w.
@@ -68,4 +69,55 @@ pub fn meddled_with(rows: Str, tolerance: Tolerance, seed: u32) -> Plan {
   }
 
   plan
+}
+
+// How many of a palette's inks are clear. With none, the picture has a frame.
+pub type ClearCount = Int where 0 <= it <= 2
+
+// One call in this many is overruled, or none if it's 0.
+pub type Rarity = Int where 0 <= it <= 4
+
+// A doodle in generated colors, some of them close shades, with overrides strewn all over it.
+pub data Trial { doodle: Doodle, clear_inks: ClearCount, tolerance: Tolerance, rarity: Rarity }
+
+fn Trial.sprite(self, edit rng: random.Rng) -> Sprite {
+  typed = @doodle.sprite()
+  levels: [u8; 5] = [0, 20, 40, 130, 255]
+  var inks = List<Ink>()
+  while inks.size < typed.palette.size {
+    (red, rest) = (levels[rng.below(5)], levels[rng.below(5)])
+    _ = inks.push_unique(Ink { color: Rgb { red, green: rest, blue: rest } })
+  }
+
+  for edit ink in inks[..@clear_inks] { ink.is_clear = true }
+  Sprite(inks, typed.pixels)
+}
+
+pub fn Trial.plan(self) -> Plan {
+  var rng = random.new(@doodle.seed), overrides = Overrides {}
+  sprite = @sprite(edit rng)
+  if @rarity == 0 { return Plan(sprite, @tolerance, overrides) }
+
+  for point in inner_points(sprite) {
+    if arms(sprite, point).size >= 3 and rng.below(@rarity) == 0 {
+      overrides.links[point] = link_choices[rng.below(3)]
+    }
+  }
+
+  linked = Plan(sprite, @tolerance, overrides)
+  for y_halves in 0..=2 * sprite.height() {
+    for x_halves in 0..=2 * sprite.width() {
+      (spot, finish) = (Spot { x_halves, y_halves }, Finish.all[rng.below(2)])
+      if linked.would_accept(spot, finish) and rng.below(@rarity) == 0 {
+        overrides.corners[spot] = finish
+      }
+    }
+  }
+
+  Plan(sprite, @tolerance, overrides)
+}
+
+// The grid points that lie between four pixels.
+pub fn inner_points(sprite: Sprite) -> List<Point> {
+  sprite.pixels.points().filter(point => point.x > 0 and point.y > 0)
 }

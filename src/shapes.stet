@@ -30,7 +30,10 @@ fn next_around(plan: Plan, edge: Edge) -> Edge {
     return if is_ahead_left { left } else { ahead }
   }
 
-  is_linked = plan.junctions.at(edge.to()).partner(edge.reversed().heading) == left.heading
+  // An ink that touches itself diagonally comes here twice, and has to cross over both times or
+  // neither. So it isn't enough that this border turns left.
+  junction = plan.junctions.at(edge.to())
+  is_linked = junction is :split(_) and junction.partner(edge.reversed().heading) == left.heading
   if is_ahead_left and is_linked { left } else { right }
 }
 

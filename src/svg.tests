@@ -1,5 +1,10 @@
-import ./samples { Doodle, planned }
+import vectors { vec2 }
+import ./grid { Point }
+import ./plan { Plan }
+import ./samples { Doodle, Trial, planned }
 import ./shapes { shapes_of }
+import ./sprite_file
+import ./viewer { Fill, Lattice, View }
 
 fn drawn(rows: Str, style: Style) -> Text {
   plan = planned(rows)
@@ -22,4 +27,62 @@ test "with softening off, it names just the sprite's colors and asks for crisp e
   named = text.split('#').list()[1..].map(rest => "#{rest[..6]}")
   expect Set.of(named) == Set.of(inks.filter(ink => not ink.is_clear).map(ink => ink.color.hex()))
   expect text.contains("shape-rendering='crispEdges'")
+}
+
+fn viewed(plan: Plan, style: Style = Style { scale: 32, softening: :on }) -> View {
+  View(picture(plan.sprite, shapes_of(plan), style))
+}
+
+// What a pixel should look like.
+fn fill_of(sprite: Sprite, pixel: Point) -> Fill {
+  ink = sprite.palette[sprite.pixels.at(pixel)]
+  if ink.is_clear { :bare } else { :color(ink.color.hex()) }
+}
+
+// The middle of each dot, in a picture that's `scale` times as large as the sprite.
+fn dots_of(sprite: Sprite, scale: Size) -> Lattice {
+  spacing = 1000.0 / F64(scale)
+  first = vec2(spacing, spacing) / 2.0
+  Lattice { first, spacing, columns: sprite.width() * scale, rows: sprite.height() * scale }
+}
+
+fn expect_centers_kept(plan: Plan, style: Style) {
+  view = viewed(plan, style)
+  size = vec2(F64(plan.sprite.width()), F64(plan.sprite.height()))
+  expect view.size == size * 1000.0 and view.dots == size * F64(style.scale)
+  expect view.is_crisp == (style.softening is :off)
+
+  centers = dots_of(plan.sprite, 1)
+  fills = view.fills(centers)
+  for pixel in fills.points() {
+    expect fills.at(pixel) == fill_of(plan.sprite, pixel)
+    expect not view.has_outline_near(centers.position(pixel), view.stroke_width / 2.0)
+  }
+}
+
+test "each pixel's center is filled with its own color, and no stroke reaches it" (
+  trial: Trial,
+  style: Style,
+) {
+  expect_centers_kept(trial.plan(), style)
+}
+
+test "a stroke is one dot wide, unless that's too wide for the centers" {
+  (scale, width) = each((1, 62.0), (16, 62.0), (32, 32.0), (100, 10.0), (10_000, 1.0))
+  style = Style { scale, softening: :on }
+  plan = planned("k.r .kr bb.")
+  expect viewed(plan, style).stroke_width == width
+  expect_centers_kept(plan, style)
+}
+
+test "a color that touches itself with no link, between a bold and a faint one, has no hole" {
+  file =
+    sprite_file.parse("palette:\nk #000\na #303030\nb #505050\npixels:\nkkbb\nkkbb\naakk\naakk")
+  doodle = Doodle { width: 7, height: 2, inks: 4, seed: 5 }
+  plan = each(
+    Plan(file.sprite, 15, file.overrides),
+    planned("kk.. kk.. rrkk rrkk", "link 2,2 none"),
+    Trial { doodle, clear_inks: 0, tolerance: 0, rarity: 1 }.plan(),
+  )
+  expect_centers_kept(plan, Style { scale: 32, softening: :on })
 }

@@ -1,0 +1,187 @@
+// Reads an SVG back and paints it as a viewer would, for tests of what's really in the picture.
+//
+// It works from the text alone, and shares no geometry with the code that it checks. It panics at
+// any markup that it doesn't know, since that might change what a real viewer shows.
+import vectors { Vec2, vec2 }
+import ./grid { Grid, Point }
+
+// A place in the picture, in the units of its viewBox.
+pub type Position = Vec2<F64>
+
+pub type Bezier = [Position; 4]
+
+pub fn position_on(curve: Bezier, t: F64) -> Position {
+  (a, b, c) = (curve[0].mix(curve[1], t), curve[1].mix(curve[2], t), curve[2].mix(curve[3], t))
+  a.mix(b, t).mix(b.mix(c, t), t)
+}
+
+const chords_per_curve = 12
+
+fn chords(curve: Bezier) -> List<(Position, Position)> {
+  ends = List.filled_by(
+    chords_per_curve,
+    step => position_on(curve, F64(step) / F64(chords_per_curve)),
+  ) + [curve[3]]
+  List.filled_by(chords_per_curve, step => (ends[step], ends[step + 1]))
+}
+
+// Whether a curve's control points reach the rectangle from `low` to `high`.
+fn may_enter(curve: Bezier, low: Position, high: Position) -> Bool {
+  curve.any(point => point.y >= low.y)
+    and curve.any(point => point.y <= high.y)
+    and curve.any(point => point.x >= low.x)
+    and curve.any(point => point.x <= high.x)
+}
+
+// One <path>.
+pub data Layer { color: Text, curves: List<Bezier> }
+
+pub data View {
+  dots: Position,
+  size: Position,
+  stroke_width: F64,
+  is_crisp: Bool,
+  layers: List<Layer>,
+}
+
+fn number(text: Str) -> F64 { text.to_float() else panic("expected a number") }
+
+fn positions(text: Str) -> List<Position> {
+  text.words().map(number).chunks(2).map(pair => vec2(pair[0], pair[1]))
+}
+
+fn read_curves(path: Str) -> List<Bezier> {
+  var curves = List<Bezier>()
+  for subpath in (path.strip_prefix("M") else panic("expected a move")).split('M') {
+    steps = (subpath.strip_suffix("Z") else panic("expected a Z")).split('C').map(positions)
+    [start] = steps[0] else panic("a move has one point")
+    var pen = start
+    for step in steps[1..] {
+      [a, b, end] = step else panic("a curve has three points")
+      curves.push([pen, a, b, end])
+      pen = end
+    }
+
+    // Z draws a straight line back to the start, however far that is.
+    if pen != start { curves.push([pen, pen, start, start]) }
+  }
+
+  curves
+}
+
+// Returns the values of a tag's attributes, if the rest of it is exactly `form`.
+fn values_in(tag: Str, form: Str) -> List<Text>? {
+  pieces = tag.words().list().join(" ").split('\'').map(piece => copy piece)
+  if pieces.chunks(2).map(pair => pair[0]).join("?") != form { return none }
+  pieces[1..].chunks(2).map(pair => pair[0])
+}
+
+fn read_layer(tag: Str) -> Layer {
+  some([fill, stroke, path]) =
+    values_in(tag, "path fill=? stroke=? d=?/>") else panic("unknown tag")
+  if stroke != fill { panic("a shape is stroked in another color") }
+  Layer { color: fill, curves: read_curves(path) }
+}
+
+pub fn View.new(svg: Str) -> View {
+  tags = svg.split('<').list()
+  if tags[0] != "" or tags.last_items(2).map(tag => tag.trim()) != ["/g>", "/svg>"] {
+    panic("expected one group in an <svg>")
+  }
+
+  some(["http://www.w3.org/2000/svg", width, height, view_box]) =
+    values_in(tags[1], "svg xmlns=? width=? height=? viewBox=?>") else panic("unknown <svg>")
+  [size] = positions(view_box.trim_prefix("0 0 ")) else panic("unknown viewBox")
+
+  // Only a round join is sure to stay within half the stroke's width of its outline.
+  is_crisp = values_in(tags[2], "g stroke-width=? shape-rendering=?>") is some(["0", "crispEdges"])
+  stroke_width = match values_in(tags[2], "g stroke-width=? stroke-linejoin=?>") {
+    some([thickness, "round"]) => number(thickness)
+    else => if is_crisp { 0.0 } else { panic("unknown <g>") }
+  }
+
+  View {
+    dots: vec2(number(width), number(height)),
+    size,
+    stroke_width,
+    is_crisp,
+    layers: tags[3..tags.size - 2].map(read_layer),
+  }
+}
+
+// What fills a place. It's muddled if shapes overlap there, or an outline is twisted.
+pub type Fill = bare | color(Text) | muddled
+
+// Even rows and columns of places to look at.
+pub data Lattice { first: Position, spacing: F64, columns: Size, rows: Size }
+
+pub fn Lattice.position(self, sample: Point) -> Position {
+  @first + vec2(F64(sample.x), F64(sample.y)) * @spacing
+}
+
+// Counts how often a layer's outlines go clockwise around each sample.
+fn Layer.windings(self, lattice: Lattice) -> List<List<Int>> {
+  var rows = List.filled(lattice.rows, List.filled(lattice.columns + 1, 0))
+  last = lattice.position(Point(lattice.columns, lattice.rows))
+  for curve in @curves {
+    if not may_enter(curve, vec2(-F64.infinity(), lattice.first.y), last) { continue }
+    for (from, to) in chords(curve) {
+      (a, b) = ((from - lattice.first) / lattice.spacing, (to - lattice.first) / lattice.spacing)
+      top = min(a.y, b.y).ceil().to_int_clamped(0, lattice.rows)
+      for y in top..max(a.y, b.y).ceil().to_int_clamped(0, lattice.rows) {
+        x = a.mix(b, (F64(y) - a.y) / (b.y - a.y)).x
+        rows[y][x.ceil().to_int_clamped(0, lattice.columns)] += if b.y < a.y { 1 } else { -1 }
+      }
+    }
+  }
+
+  for edit row in rows {
+    for x in 1..row.size { row[x] += row[x - 1] }
+  }
+
+  rows
+}
+
+pub fn View.fills(self, lattice: Lattice) -> Grid<Fill> {
+  windings = @layers.map(layer => layer.windings(lattice))
+  Grid.filled_by(lattice.columns, lattice.rows, sample => {
+    var fill = Fill.bare
+    for index, layer in @layers {
+      match windings[index][sample.y][sample.x] {
+        0 => {}
+        1 if fill is :bare => fill = :color(layer.color)
+        else => fill = :muddled
+      }
+    }
+
+    fill
+  })
+}
+
+// Whether any outline comes within `radius` of a place.
+pub fn View.has_outline_near(self, place: Position, radius: F64) -> Bool {
+  (low, high) = (place - vec2(radius, radius), place + vec2(radius, radius))
+  @layers.any(layer => layer.curves.any(curve => {
+    may_enter(curve, low, high) and chords(curve).any(((a, b)) => {
+      along = if a == b { 0.0 } else { (place - a).dot(b - a) / (b - a).length_squared() }
+      (a.mix(b, along.clamp(0.0, 1.0)) - place).length() <= radius
+    })
+  }))
+}
+
+test "the viewer tells a fill from a hole, an overlap and an outline that runs backward" {
+  square = "C0 0 9 0 9 0C9 0 9 9 9 9C9 9 0 9 0 9Z"
+  view = View("""
+    <svg xmlns='http://www.w3.org/2000/svg' width='24' height='18' viewBox='0 0 12 9'>
+    <g stroke-width='2' stroke-linejoin='round'>
+    <path fill='red' stroke='red' d='M0 0{square}M2 1C2 1 2 8 2 8C2 8 6 1 6 1Z'/>
+    <path fill='blue' stroke='blue' d='M6 1C6 1 9 1 9 1C9 1 6 9 6 9ZM10 0C10 9 14 9 14 0Z'/>
+    </g>
+    </svg>
+    """)
+  fills = view.fills(Lattice { first: vec2(0.5, 4.0), spacing: 2.0, columns: 8, rows: 1 })
+  red = Fill.color("red")
+  expect fills.rows == [[red, :bare, red, :muddled, red, :muddled, :muddled, :bare]]
+  expect view.has_outline_near(vec2(-1.0, 4.0), 1.1)
+  expect not view.has_outline_near(vec2(-1.0, 4.0), 0.9)
+}

@@ -1,12 +1,19 @@
 import ./grid { Grid }
-import ./samples { Doodle, planned }
+import ./plan { Plan }
+import ./samples { Doodle, Trial, planned }
 import ./shapes { shapes_of }
+import ./sprite { Ink }
+import ./svg
+import ./viewer { Lattice, View }
 
 type SmallScale = Int where 1 <= it <= 10
 
-// Writes a picture, and reads its bytes back.
 fn drawn(rows: Str, scale: Scale, softening: Softening, overrides: Str = "") -> Grid<Rgb> {
-  plan = planned(rows, overrides)
+  read_back(planned(rows, overrides), scale, softening)
+}
+
+// Writes a picture, and reads its bytes back.
+fn read_back(plan: Plan, scale: Scale, softening: Softening) -> Grid<Rgb> {
   var file = List<u8>()
   write(plan.sprite, shapes_of(plan), Style { scale, softening }, bytes => file.extend(bytes))
 
@@ -88,4 +95,30 @@ test "an overruled corner shows in the picture" {
   expect drawn("kkk_ kkk_ kkk_", 10, :off, "corner 0,0 round").at(Point(0, 0)).hex() == "#ffff00"
   expect drawn("k_", 10, :off).at(Point(0, 0)).hex() == "#ffff00"
   expect drawn("k_", 10, :off, "corner 0,0 sharp").at(Point(0, 0)).hex() == "#000000"
+}
+
+// So what svg.tests finds of links, corners and boxes holds here too.
+test "each dot that no border passes through has the color that the SVG has there" (
+  trial: Trial,
+  scale: SmallScale,
+  softening: Softening,
+) {
+  plan = trial.plan()
+  picture = read_back(plan, scale, softening)
+
+  // A PPM paints the clear inks too.
+  solid = Sprite(plan.sprite.palette.map(ink => Ink { color: ink.color }), plan.sprite.pixels)
+  view = View(svg.picture(solid, shapes_of(plan), Style { scale, softening }))
+  dots = Lattice.over(plan.sprite.width(), plan.sprite.height(), scale)
+  fills = view.fills(dots)
+  for dot in picture.points() {
+    color = picture.at(dot)
+    is_same = match fills.at(dot) {
+      :color(hex) => hex == color.hex()
+      :bare => plan.sprite.surround is some(ink) and solid.palette[ink].color == color
+      :muddled => false
+    }
+
+    expect is_same or view.has_outline_near(dots.position(dot), dots.spacing * (0.5).sqrt())
+  }
 }

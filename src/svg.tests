@@ -33,17 +33,10 @@ fn viewed(plan: Plan, style: Style = Style { scale: 32, softening: :on }) -> Vie
   View(picture(plan.sprite, shapes_of(plan), style))
 }
 
-// What a pixel should look like.
-fn fill_of(sprite: Sprite, pixel: Point) -> Fill {
-  ink = sprite.palette[sprite.pixels.at(pixel)]
+// What a pixel should look like. There's none beyond a frame.
+fn fill_of(sprite: Sprite, pixel: Point) -> Fill? {
+  ink = sprite.palette[try sprite.ink_at(pixel)]
   if ink.is_clear { :bare } else { :color(ink.color.hex()) }
-}
-
-// The middle of each dot, in a picture that's `scale` times as large as the sprite.
-fn dots_of(sprite: Sprite, scale: Size) -> Lattice {
-  spacing = 1000.0 / F64(scale)
-  first = vec2(spacing, spacing) / 2.0
-  Lattice { first, spacing, columns: sprite.width() * scale, rows: sprite.height() * scale }
 }
 
 fn expect_centers_kept(plan: Plan, style: Style) {
@@ -52,7 +45,7 @@ fn expect_centers_kept(plan: Plan, style: Style) {
   expect view.size == size * 1000.0 and view.dots == size * F64(style.scale)
   expect view.is_crisp == (style.softening is :off)
 
-  centers = dots_of(plan.sprite, 1)
+  centers = Lattice.over(plan.sprite.width(), plan.sprite.height(), 1)
   fills = view.fills(centers)
   for pixel in fills.points() {
     expect fills.at(pixel) == fill_of(plan.sprite, pixel)
@@ -85,4 +78,32 @@ test "a color that touches itself with no link, between a bold and a faint one, 
     Trial { doodle, clear_inks: 0, tolerance: 0, rarity: 1 }.plan(),
   )
   expect_centers_kept(plan, Style { scale: 32, softening: :on })
+}
+
+// Each place has to look like one of the four pixels whose centers are around it. So it's never
+// muddled, and it's bare only beside a clear pixel.
+fn expect_fit(plan: Plan) {
+  fineness = 20
+  fills = viewed(plan).fills(Lattice.over(plan.sprite.width(), plan.sprite.height(), fineness))
+  for sample in fills.points() {
+    point = Point((sample.x + fineness / 2) / fineness, (sample.y + fineness / 2) / fineness)
+    around = [point, point.moved(-1, 0), point.moved(0, -1), point.moved(-1, -1)]
+    expect around.any(pixel => fill_of(plan.sprite, pixel) == fills.at(sample))
+  }
+}
+
+test "the shapes fit, with no gap, overlap or stray color" (trial: Trial) {
+  expect_fit(trial.plan())
+}
+
+// This sees a crack that's too thin for any sample to fall into.
+test "every curve inside a frame is drawn exactly the same from its other side" (trial: Trial) {
+  view = viewed(Trial { ..trial, clear_inks: 0 }.plan())
+  curves = view.layers.flat_map(layer => layer.curves)
+  drawn_backward = Set.of(curves.map(curve => "{curve.reversed()}"))
+  for curve in curves {
+    expect drawn_backward.has("{curve}")
+      or curve.all(point => point.x == 0.0 or point.x == view.size.x)
+      or curve.all(point => point.y == 0.0 or point.y == view.size.y)
+  }
 }

@@ -10,18 +10,16 @@ pub type Position = Vec2<F64>
 
 pub type Bezier = [Position; 4]
 
-pub fn position_on(curve: Bezier, t: F64) -> Position {
+const chords_per_curve = 16  // With a power of two, the sums below are exact.
+
+fn position_on(curve: Bezier, step: Int) -> Position {
+  t = F64(step) / F64(chords_per_curve)
   (a, b, c) = (curve[0].mix(curve[1], t), curve[1].mix(curve[2], t), curve[2].mix(curve[3], t))
   a.mix(b, t).mix(b.mix(c, t), t)
 }
 
-const chords_per_curve = 12
-
 fn chords(curve: Bezier) -> List<(Position, Position)> {
-  ends = List.filled_by(
-    chords_per_curve,
-    step => position_on(curve, F64(step) / F64(chords_per_curve)),
-  ) + [curve[3]]
+  ends = List.filled_by(chords_per_curve + 1, step => position_on(curve, step))
   List.filled_by(chords_per_curve, step => (ends[step], ends[step + 1]))
 }
 
@@ -115,6 +113,13 @@ pub type Fill = bare | color(Text) | muddled
 // Even rows and columns of places to look at.
 pub data Lattice { first: Position, spacing: F64, columns: Size, rows: Size }
 
+// The middle of each dot, in a picture that's `scale` times as large as its sprite.
+pub fn Lattice.over(width: Size, height: Size, scale: Size) -> Lattice {
+  spacing = 1000.0 / F64(scale)
+  first = vec2(spacing, spacing) / 2.0
+  Lattice { first, spacing, columns: width * scale, rows: height * scale }
+}
+
 pub fn Lattice.position(self, sample: Point) -> Position {
   @first + vec2(F64(sample.x), F64(sample.y)) * @spacing
 }
@@ -126,11 +131,14 @@ fn Layer.windings(self, lattice: Lattice) -> List<List<Int>> {
   for curve in @curves {
     if not may_enter(curve, vec2(-F64.infinity(), lattice.first.y), last) { continue }
     for (from, to) in chords(curve) {
-      (a, b) = ((from - lattice.first) / lattice.spacing, (to - lattice.first) / lattice.spacing)
-      top = min(a.y, b.y).ceil().to_int_clamped(0, lattice.rows)
-      for y in top..max(a.y, b.y).ceil().to_int_clamped(0, lattice.rows) {
+      // Working from the top rounds alike for both sides, so a sample on a border gets just one.
+      (upper, lower, change) = if to.y < from.y { (to, from, 1) } else { (from, to, -1) }
+      (a, b) =
+        ((upper - lattice.first) / lattice.spacing, (lower - lattice.first) / lattice.spacing)
+      top = a.y.ceil().to_int_clamped(0, lattice.rows)
+      for y in top..b.y.ceil().to_int_clamped(0, lattice.rows) {
         x = a.mix(b, (F64(y) - a.y) / (b.y - a.y)).x
-        rows[y][x.ceil().to_int_clamped(0, lattice.columns)] += if b.y < a.y { 1 } else { -1 }
+        rows[y][x.ceil().to_int_clamped(0, lattice.columns)] += change
       }
     }
   }

@@ -1,7 +1,8 @@
 import vectors { vec2 }
-import ./grid { Point }
+import ./grid { Diagonal, Grid, Point }
+import ./overrides { link_choices, link_line }
 import ./plan { Plan }
-import ./samples { Doodle, Trial, planned }
+import ./samples { Doodle, Trial, inner_points, planned }
 import ./shapes { shapes_of }
 import ./sprite_file
 import ./viewer { Fill, Lattice, View }
@@ -106,4 +107,79 @@ test "every curve inside a frame is drawn exactly the same from its other side" 
       or curve.all(point => point.x == 0.0 or point.x == view.size.x)
       or curve.all(point => point.y == 0.0 or point.y == view.size.y)
   }
+}
+
+const square_steps = 40
+
+// The square between the four pixel centers around a grid point, with one more sample on each side.
+fn square_around(point: Point) -> Lattice {
+  spacing = 1000.0 / F64(square_steps)
+  first = vec2(F64(point.x), F64(point.y)) * 1000.0 - vec2(1.0, 1.0) * (500.0 + spacing)
+  Lattice { first, spacing, columns: square_steps + 3, rows: square_steps + 3 }
+}
+
+// Whether a brush that's a twentieth of a pixel wide can cross a square from one end of a diagonal
+// to the other, and touch only the `allowed` fills.
+fn has_passage(square: Grid<Fill>, diagonal: Diagonal, allowed: [Fill?]) -> Bool {
+  far = square_steps + 1
+  (start, goal) = match diagonal {
+    :falling => (Point(1, 1), Point(far, far))
+    :rising => (Point(1, far), Point(far, 1))
+  }
+
+  is_allowed = square.rows.map(row => row.map(fill => allowed.has(fill)))
+  var seen = Set.of([start]), waiting: List<Point> = [start]
+  while waiting.pop() is some(brush) {
+    if not brush.neighbors().all(near => square.has(near) and is_allowed[near.y][near.x]) {
+      continue
+    }
+
+    if brush == goal { return true }
+    for near in brush.neighbors() {
+      if seen.add(near) { waiting.push(near) }
+    }
+  }
+
+  false
+}
+
+fn fills_on(sprite: Sprite, point: Point, diagonal: Diagonal) -> [Fill?; 2] {
+  (a, b) = diagonal.pixels(point)
+  [fill_of(sprite, a), fill_of(sprite, b)]
+}
+
+fn expect_link_drawn(sprite: Sprite, view: View, point: Point, link: Diagonal?) {
+  square = view.fills(square_around(point))
+  for diagonal in Diagonal.all {
+    pair = fills_on(sprite, point, diagonal)
+
+    // Two pixels can't be seen to be parted if a third one there has the color of either.
+    is_bridged = fills_on(sprite, point, diagonal.other()).any(fill => pair.has(fill))
+    if is_bridged and link != diagonal { continue }
+    expect has_passage(square, diagonal, pair) == (link == diagonal)
+  }
+}
+
+test "linked pixels are joined in the picture, and the other two are parted" (trial: Trial) {
+  plan = trial.plan()
+  view = viewed(plan)
+  for point in inner_points(plan.sprite) {
+    link = plan.overrides.links.get(point) else plan.links.diagonals.at(point)
+    expect_link_drawn(plan.sprite, view, point, link)
+  }
+}
+
+test "any link that's typed for four pixels shows, or is refused because no borders meet" {
+  (a, b) = (each("k", "r", "_"), each("k", "r", "s", "_"))
+  (c, d) = (each("k", "r", "s", ".", "_"), each("k", "r", "s", "b", "_"))
+  link = each(link_choices)
+  borders = [a != b, b != d, d != c, c != a].count(differs => differs)
+  plan = planned("{a}{b} {c}{d}", link_line(Point(1, 1), link)) catch _ {
+    expect borders < 3
+    return
+  }
+
+  expect borders >= 3
+  expect_link_drawn(plan.sprite, viewed(plan), Point(1, 1), link)
+  expect_fit(plan)
 }

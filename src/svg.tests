@@ -1,11 +1,13 @@
 import vectors { vec2 }
+import ./corners { Finish }
+import ./edges { Spot }
 import ./grid { Diagonal, Grid, Point }
-import ./overrides { link_choices, link_line }
+import ./overrides { corner_line, link_choices, link_line }
 import ./plan { Plan }
 import ./samples { Doodle, Trial, inner_points, planned }
 import ./shapes { shapes_of }
 import ./sprite_file
-import ./viewer { Fill, Lattice, View }
+import ./viewer { Fill, Kink, Lattice, Position, View }
 
 fn drawn(rows: Str, style: Style) -> Text {
   plan = planned(rows)
@@ -100,7 +102,7 @@ test "the shapes fit, with no gap, overlap or stray color" (trial: Trial) {
 // This sees a crack that's too thin for any sample to fall into.
 test "every curve inside a frame is drawn exactly the same from its other side" (trial: Trial) {
   view = viewed(Trial { ..trial, clear_inks: 0 }.plan())
-  curves = view.layers.flat_map(layer => layer.curves)
+  curves = view.layers.flat_map(layer => layer.curves())
   drawn_backward = Set.of(curves.map(curve => "{curve.reversed()}"))
   for curve in curves {
     expect drawn_backward.has("{curve}")
@@ -109,12 +111,14 @@ test "every curve inside a frame is drawn exactly the same from its other side" 
   }
 }
 
+fn place_of(spot: Spot) -> Position { vec2(F64(spot.x_halves), F64(spot.y_halves)) * 500.0 }
+
 const square_steps = 40
 
 // The square between the four pixel centers around a grid point, with one more sample on each side.
 fn square_around(point: Point) -> Lattice {
   spacing = 1000.0 / F64(square_steps)
-  first = vec2(F64(point.x), F64(point.y)) * 1000.0 - vec2(1.0, 1.0) * (500.0 + spacing)
+  first = place_of(Spot.at(point)) - vec2(1.0, 1.0) * (500.0 + spacing)
   Lattice { first, spacing, columns: square_steps + 3, rows: square_steps + 3 }
 }
 
@@ -182,4 +186,96 @@ test "any link that's typed for four pixels shows, or is refused because no bord
   expect borders >= 3
   expect_link_drawn(plan.sprite, viewed(plan), Point(1, 1), link)
   expect_fit(plan)
+}
+
+// The kinks in the outline of a pixel's color that are less than half a pixel from a spot, both
+// across and down. There's none for a clear pixel, which has no outline.
+fn kinks_near(sprite: Sprite, view: View, pixel: Point, spot: Spot) -> List<Kink>? {
+  some(:color(color)) = fill_of(sprite, pixel) else return none
+  view.kinks(color).filter(kink => (kink.place - place_of(spot)).max_abs_component() < 500.0)
+}
+
+fn expect_corner_drawn(plan: Plan, view: View, point: Point, finish: Finish) {
+  (sprite, spot, link) = (plan.sprite, Spot.at(point), plan.links.diagonals.at(point))
+
+  // A pixel has a corner here if it differs from both of the pixels beside it.
+  around = [point.moved(-1, -1), point.moved(0, -1), point, point.moved(-1, 0)]
+  inks = around.map(pixel => sprite.ink_at(pixel))
+  cornered = [0, 1, 2, 3]
+    .filter(index => [1, 3].all(step => inks[index] != inks[(index + step) % 4]))
+    .map(index => around[index])
+  linked: List<Point> = if link?.pixels(point) is some((a, b)) and cornered.size > 1 {
+    [a, b]
+  } else {
+    []
+  }
+
+  is_split = cornered.size == 4 and link is not none
+
+  // A sharp corner stands back from a link. It's blunt if both its sides are smoothed into slopes.
+  (setback, bluntest) = if is_split { (60.0, 0.0) } else { (0.0, 15.0) }
+  var smooth = 0
+  for pixel in cornered.filter(pixel => not linked.has(pixel)) {
+    kinks = kinks_near(sprite, view, pixel, spot)
+    if kinks is none | some([]) { smooth += 1 }
+    inward = (place_of(Spot.at(pixel)) + vec2(500.0, 500.0) - place_of(spot)) / 500.0
+    tip = place_of(spot) + inward * setback
+    if finish is :sharp and kinks is some(found) {
+      expect found.any(kink => kink.place == tip and kink.degrees > bluntest)
+    }
+  }
+
+  if finish is :round and not cornered.is_empty() {
+    expect smooth >= if is_split { 2 } else { 1 }
+  }
+}
+
+test "each corner is drawn sharp or round, as it was overruled or else decided" (trial: Trial) {
+  plan = trial.plan()
+  view = viewed(plan)
+  for point in plan.junctions.points() {
+    spot = Spot.at(point)
+    finish = plan.overrides.corners.get(spot) else plan.corners.finish(spot)
+    if plan.would_accept(spot, finish) { expect_corner_drawn(plan, view, point, finish) }
+  }
+}
+
+test "any corner that's accepted for four pixels shows, with any link" {
+  (a, b) = (each("k", "r"), each("k", "r", "s"))
+  (c, d) = (each("k", "r", "s", "."), each("k", "r", "s", ".", "b"))
+  (point, finish) = (Point(1, 1), each(Finish.all))
+  link = each(link_choices.map(choice => link_line(point, choice)) + [""])
+  unruled = planned("{a}{b} {c}{d}", link) catch _ { return }
+  plan = planned("{a}{b} {c}{d}", "{link}\n{corner_line(Spot.at(point), finish)}") catch _ {
+    expect a == b == c == d or (finish is :round and unruled.links.diagonals.at(point) is none)
+    return
+  }
+
+  expect_corner_drawn(plan, viewed(plan), point, finish)
+}
+
+test "the middle of a side has no kink unless it's sharp, and a sharp tip is pointed" (
+  trial: Trial,
+) {
+  plan = trial.plan()
+  view = viewed(plan)
+  for border in plan.borders {
+    for index, run in border.runs {
+      for step in 0..run.length {
+        edge = run.edge(step)
+        finish = plan.overrides.corners.get(edge.middle()) else plan.corners.finish(edge.middle())
+        middle = place_of(edge.middle())
+        kinks = kinks_near(plan.sprite, view, edge.left_pixel(), edge.middle())
+          else kinks_near(plan.sprite, view, edge.right_pixel(), edge.middle())
+          else continue
+        ends = [edge.from, edge.to()].map(end => plan.corners.finish(Spot.at(end)))
+        if finish is :round {
+          along = place_of(Spot.at(edge.to())) - middle
+          expect kinks.all(kink => (kink.place - middle).dot(along) != 0.0)
+        } else if border.is_tip(index) and ends.has(:round) {
+          expect kinks.any(kink => kink.place == middle and kink.degrees.abs() >= 30.0)
+        }
+      }
+    }
+  }
 }

@@ -32,7 +32,9 @@ fn may_enter(curve: Bezier, low: Position, high: Position) -> Bool {
 }
 
 // One <path>.
-pub data Layer { color: Text, curves: List<Bezier> }
+pub data Layer { color: Text, outlines: List<List<Bezier>> }
+
+pub fn Layer.curves(self) -> List<Bezier> { @outlines.flat_map(outline => outline) }
 
 pub data View {
   dots: Position,
@@ -48,22 +50,18 @@ fn positions(text: Str) -> List<Position> {
   text.words().map(number).chunks(2).map(pair => vec2(pair[0], pair[1]))
 }
 
-fn read_curves(path: Str) -> List<Bezier> {
-  var curves = List<Bezier>()
-  for subpath in (path.strip_prefix("M") else panic("expected a move")).split('M') {
-    steps = (subpath.strip_suffix("Z") else panic("expected a Z")).split('C').map(positions)
-    [start] = steps[0] else panic("a move has one point")
-    var pen = start
-    for step in steps[1..] {
-      [a, b, end] = step else panic("a curve has three points")
-      curves.push([pen, a, b, end])
-      pen = end
-    }
-
-    // Z draws a straight line back to the start, however far that is.
-    if pen != start { curves.push([pen, pen, start, start]) }
+fn read_outline(subpath: Str) -> List<Bezier> {
+  steps = (subpath.strip_suffix("Z") else panic("expected a Z")).split('C').map(positions)
+  [start] = steps[0] else panic("a move has one point")
+  var curves = List<Bezier>(), pen = start
+  for step in steps[1..] {
+    [a, b, end] = step else panic("a curve has three points")
+    curves.push([pen, a, b, end])
+    pen = end
   }
 
+  // Z draws a straight line back to the start, however far that is.
+  if pen != start { curves.push([pen, pen, start, start]) }
   curves
 }
 
@@ -78,7 +76,8 @@ fn read_layer(tag: Str) -> Layer {
   some([fill, stroke, path]) =
     values_in(tag, "path fill=? stroke=? d=?/>") else panic("unknown tag")
   if stroke != fill { panic("a shape is stroked in another color") }
-  Layer { color: fill, curves: read_curves(path) }
+  subpaths = (path.strip_prefix("M") else panic("expected a move")).split('M')
+  Layer { color: fill, outlines: subpaths.map(read_outline) }
 }
 
 pub fn View.new(svg: Str) -> View {
@@ -128,7 +127,7 @@ pub fn Lattice.position(self, sample: Point) -> Position {
 fn Layer.windings(self, lattice: Lattice) -> List<List<Int>> {
   var rows = List.filled(lattice.rows, List.filled(lattice.columns + 1, 0))
   last = lattice.position(Point(lattice.columns, lattice.rows))
-  for curve in @curves {
+  for curve in @curves() {
     if not may_enter(curve, vec2(-F64.infinity(), lattice.first.y), last) { continue }
     for (from, to) in chords(curve) {
       // Working from the top rounds alike for both sides, so a sample on a border gets just one.
@@ -166,15 +165,46 @@ pub fn View.fills(self, lattice: Lattice) -> Grid<Fill> {
   })
 }
 
+fn comes_near(curve: Bezier, place: Position, radius: F64) -> Bool {
+  reach = vec2(radius, radius)
+  may_enter(curve, place - reach, place + reach) and chords(curve).any(((a, b)) => {
+    along = if a == b { 0.0 } else { (place - a).dot(b - a) / (b - a).length_squared() }
+    (a.mix(b, along.clamp(0.0, 1.0)) - place).length() <= radius
+  })
+}
+
 // Whether any outline comes within `radius` of a place.
 pub fn View.has_outline_near(self, place: Position, radius: F64) -> Bool {
-  (low, high) = (place - vec2(radius, radius), place + vec2(radius, radius))
-  @layers.any(layer => layer.curves.any(curve => {
-    may_enter(curve, low, high) and chords(curve).any(((a, b)) => {
-      along = if a == b { 0.0 } else { (place - a).dot(b - a) / (b - a).length_squared() }
-      (a.mix(b, along.clamp(0.0, 1.0)) - place).length() <= radius
-    })
-  }))
+  @layers.any(
+    layer => layer.outlines.any(outline => outline.any(curve => comes_near(curve, place, radius)))
+  )
+}
+
+// A place where an outline changes direction at once, and by how many degrees to the right.
+pub data Kink { place: Position, degrees: F64 }
+
+fn first_tangent(curve: [Position]) -> Position {
+  (curve.first_where(point => point != curve[0]) else curve[0]) - curve[0]
+}
+
+pub fn View.kinks(self, color: Str) -> List<Kink> {
+  var kinks = List<Kink>()
+  for outline in @layers.filter(layer => layer.color == color).flat_map(layer => layer.outlines) {
+    for index, curve in outline {
+      into = -first_tangent(curve.reversed())
+      out = first_tangent(outline[(index + 1) % outline.size])
+
+      // This allows for each control point being rounded to a whole unit.
+      if into.dot(out) <= 0.0 or into.cross(out).abs() > 1.5 * (into.length() + out.length()) {
+        kinks.push(Kink {
+          place: curve[3],
+          degrees: into.cross(out).atan2(into.dot(out)).to_degrees(),
+        })
+      }
+    }
+  }
+
+  kinks
 }
 
 test "the viewer tells a fill from a hole, an overlap and an outline that runs backward" {
@@ -190,6 +220,7 @@ test "the viewer tells a fill from a hole, an overlap and an outline that runs b
   fills = view.fills(Lattice { first: vec2(0.5, 4.0), spacing: 2.0, columns: 8, rows: 1 })
   red = Fill.color("red")
   expect fills.rows == [[red, :bare, red, :muddled, red, :muddled, :muddled, :bare]]
+  expect view.kinks("red")[0] == Kink { place: vec2(9.0, 0.0), degrees: 90.0 }
   expect view.has_outline_near(vec2(-1.0, 4.0), 1.1)
   expect not view.has_outline_near(vec2(-1.0, 4.0), 0.9)
 }

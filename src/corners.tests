@@ -1,6 +1,5 @@
-import random
 import ./plan { Plan }
-import ./samples { planned }
+import ./samples { BoxScene, planned }
 import ./sprite_file
 
 fn labels(spots: Set<Spot>) -> Text { spots.map(spot => spot.label()).sorted().join(" ") }
@@ -94,44 +93,9 @@ test "the corners beside a crossing's link are round" {
   expect call_at(two_boxes.replace("r", "k"), 3, 3, "link 3,3 /") == (:round, false)
 }
 
-type Side = Int where 3 <= it <= 6
-
-table Ground | letters: Str {
-  framed     | "."
-  clear      | "_"
-  shaded     | ".w"
-}
-
-test "a box keeps all four corners, whatever lies diagonally beyond them" (
-  width: Side,
-  height: Side,
-  ground: Ground,
-  seed: u32,
-) {
-  margin = 3
-  (right, bottom) = (margin + width, margin + height)
-  var rng = random.new(seed), rows = ""
-  for y in 0..bottom + margin {
-    for x in 0..right + margin {
-      letters: Text = match (margin <= x < right, margin <= y < bottom) {
-        (true, true) => "k"
-        (false, false) => "rsb{ground.letters}"
-        else => ground.letters
-      }
-
-      rows.push(letters[rng.below(letters.size)])
-    }
-
-    rows.push(' ')
-  }
-
-  corners = planned(rows).corners
-  for point in [
-    Point(margin, margin),
-    Point(right, margin),
-    Point(margin, bottom),
-    Point(right, bottom),
-  ] {
+test "a box keeps all four corners, whatever lies diagonally beyond them" (scene: BoxScene) {
+  corners = planned(scene.rows()).corners
+  for point in scene.corners() {
     expect corners.finish(Spot.at(point)) == :sharp
     expect not corners.close_calls.has(Spot.at(point))
   }

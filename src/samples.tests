@@ -121,3 +121,42 @@ pub fn Trial.plan(self) -> Plan {
 pub fn inner_points(sprite: Sprite) -> List<Point> {
   sprite.pixels.points().filter(point => point.x > 0 and point.y > 0)
 }
+
+pub type Side = Int where 3 <= it <= 6
+
+pub table Ground | letters: Str {
+  framed         | "."
+  clear          | "_"
+  shaded         | ".w"
+}
+
+// A black box on open ground, with random pixels diagonally beyond its corners.
+pub data BoxScene { width: Side, height: Side, ground: Ground, seed: u32 }
+
+const margin = 3
+
+// These go clockwise from the top left.
+pub fn BoxScene.corners(self) -> [Point; 4] {
+  first = Point(margin, margin)
+  [first, first.moved(@width, 0), first.moved(@width, @height), first.moved(0, @height)]
+}
+
+pub fn BoxScene.rows(self) -> Text {
+  (right, bottom) = (margin + @width, margin + @height)
+  var rng = random.new(@seed), rows = ""
+  for y in 0..bottom + margin {
+    for x in 0..right + margin {
+      letters: Text = match (margin <= x < right, margin <= y < bottom) {
+        (true, true) => "k"
+        (false, false) => "rsb{@ground.letters}"
+        else => @ground.letters
+      }
+
+      rows.push(letters[rng.below(letters.size)])
+    }
+
+    rows.push(' ')
+  }
+
+  rows
+}

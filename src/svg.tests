@@ -4,7 +4,7 @@ import ./edges { Spot }
 import ./grid { Diagonal, Grid, Point }
 import ./overrides { corner_line, link_choices, link_line }
 import ./plan { Plan }
-import ./samples { Doodle, Trial, inner_points, planned }
+import ./samples { BoxScene, Doodle, Side, Trial, inner_points, planned }
 import ./shapes { shapes_of }
 import ./sprite_file
 import ./viewer { Fill, Kink, Lattice, Position, View }
@@ -278,4 +278,52 @@ test "the middle of a side has no kink unless it's sharp, and a sharp tip is poi
       }
     }
   }
+}
+
+// The black outline has to follow the rectangle with these corners exactly, except that its tips
+// may stand back from them, and then the last half pixel of each side leads there.
+fn expect_box_drawn(view: View, corners: [Point], setbacks: [F64]) {
+  [layer] = view.layers.filter(layer => layer.color == "#000000") else panic("expected one path")
+  [outline] = layer.outlines else panic("expected one outline")
+  places = corners.map(corner => place_of(Spot.at(corner)))
+  (middle, half) = (places[0].mix(places[2], 0.5), (places[2] - places[0]) / 2.0)
+  kinks = view.kinks(layer.color)
+  expect kinks.size == 4
+  for index, place in places {
+    expect kinks.any(kink => kink.place == place + (middle - place).over(half) * setbacks[index])
+  }
+
+  for curve in outline {
+    for point in curve {
+      near = places.find_where(place => (point - place).length() < 500.0)
+      inset = half - (point - middle).abs()
+      expect 0.0 <= min(inset.x, inset.y) <= (near.map(index => setbacks[index]) else 0.0)
+    }
+  }
+}
+
+test "a box is drawn square, whatever lies diagonally beyond it" (scene: BoxScene) {
+  plan = planned(scene.rows())
+  corners = scene.corners()
+  setbacks = corners.map(corner => if plan.junctions.at(corner) is :split(_) { 60.0 } else { 0.0 })
+  expect_box_drawn(viewed(plan), corners, setbacks)
+}
+
+type Margin = Int where 0 <= it <= 2
+
+test "a box is drawn square, however near the grid's edge it is" (
+  width: Side,
+  height: Side,
+  margins: [Margin; 4],
+  is_clear: Bool,
+) {
+  [left, top, right, bottom] = margins
+  blank = "{".".repeat(left + width + right)}\n"
+  solid = "{".".repeat(left)}{"k".repeat(width)}{".".repeat(right)}\n"
+  rows = blank.repeat(top) + solid.repeat(height) + blank.repeat(bottom)
+  ground = if is_clear { "white clear" } else { "white" }
+  file = sprite_file.parse("palette:\n. {ground}\nk black\npixels:\n{rows}")
+  corners =
+    [(0, 0), (width, 0), (width, height), (0, height)].map(((x, y)) => Point(left + x, top + y))
+  expect_box_drawn(viewed(Plan(file.sprite, 15, file.overrides)), corners, [0.0; 4])
 }

@@ -1,14 +1,44 @@
 // Strings the edges between different inks into borders, each of which becomes one curve.
 import ./edges { Edge, Heading }
 import ./grid { Diagonal, Grid, Point }
-import ./sprite { Sprite }
+import ./sprite { InkId, Sprite }
+
+// The ink of the pixel at x,y, for claims. There's none beyond a frame.
+pub spec fn ink_of(sprite: Sprite, x: Int, y: Int) -> InkId? {
+  is_inside = 0 <= x < sprite.pixels.width and 0 <= y < sprite.pixels.rows.size
+  if is_inside { sprite.pixels.rows[y][x] } else { sprite.surround }
+}
+
+// The ink on the right of the edge that leaves a grid point.
+pub spec fn right_ink(sprite: Sprite, point: Point, heading: Heading) -> InkId? {
+  match heading {
+    :east => ink_of(sprite, point.x, point.y)
+    :south => ink_of(sprite, point.x - 1, point.y)
+    :west => ink_of(sprite, point.x - 1, point.y - 1)
+    :north => ink_of(sprite, point.x, point.y - 1)
+  }
+}
+
+pub spec fn has_arm(sprite: Sprite, point: Point, heading: Heading) -> Bool {
+  opaque
+  right_ink(sprite, point, heading) != right_ink(sprite, point, heading.turned(-1))
+}
 
 fn is_border(sprite: Sprite, edge: Edge) -> Bool {
+  claim result == has_arm(sprite, edge.from, edge.heading)
+
   sprite.ink_at(edge.left_pixel()) != sprite.ink_at(edge.right_pixel())
 }
 
 // A grid point's arms are the edges that leave it between different inks.
 pub fn arms(sprite: Sprite, point: Point) -> List<Edge> {
+  claim every edge: Edge {
+    result.has(edge) == (edge.from == point and has_arm(sprite, point, edge.heading))
+  }
+
+  claim every edge in result { result.count_of(edge) == 1 }
+  claim result.size == Heading.all.count(heading => has_arm(sprite, point, heading))
+
   Heading.all.map(heading => Edge { from: point, heading }).filter(edge => is_border(sprite, edge))
 }
 
@@ -34,9 +64,47 @@ fn beside_link(link: Diagonal, arm: Heading) -> Heading {
   arm.turned(if is_upright == (link is :falling) { 1 } else { -1 })
 }
 
+// Whether a junction pairs only borders that are there, each with a different one.
+pub spec fn Junction.fits(self, sprite: Sprite, point: Point) -> Bool {
+  every arm: Heading {
+    if @partner(arm) is some(other) {
+      other != arm and has_arm(sprite, point, other) and @partner(other) == arm
+    }
+  }
+}
+
+// Whether, where borders meet, one turns around each pixel beside a link that has a corner there,
+// and none passes between the linked pixels.
+pub spec fn Junction.obeys(self, sprite: Sprite, point: Point, link: Diagonal?) -> Bool {
+  if link is none or Heading.all.count(arm => has_arm(sprite, point, arm)) < 3 { return true }
+  turns: [(Heading, Heading); 2] = if link == :falling {
+    [(:north, :east), (:south, :west)]
+  } else {
+    [(:north, :west), (:south, :east)]
+  }
+
+  every turn in turns {
+    if has_arm(sprite, point, turn.0) and has_arm(sprite, point, turn.1) {
+      @partner(turn.0) == turn.1
+    } else {
+      @partner(turn.0) is none and @partner(turn.1) is none
+    }
+  }
+}
+
 fn junction_at(sprite: Sprite, point: Point, link: Diagonal?) -> Junction {
+  claim result.fits(sprite, point)
+  claim result.obeys(sprite, point, link)
+
   ranked = arms(sprite, point).sorted_by(arm => -contrast_across(sprite, arm))
   headings = ranked.map(arm => arm.heading)
+  prove every heading: Heading {
+    headings.has(heading) == ranked.has(Edge { from: point, heading })
+  }
+
+  prove every heading: Heading { headings.has(heading) == has_arm(sprite, point, heading) }
+  prove if ranked.size >= 2 { ranked[0] != ranked[1] }
+  prove if ranked.size >= 2 { headings[0] != headings[1] }
   if ranked.is_empty() { return :ends }
   if headings is [a, b] { return :through(a, b) }
 

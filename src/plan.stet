@@ -15,6 +15,16 @@ pub type Plan {
   pub readonly borders: List<Border>,
   pub readonly corners: Corners,
 }
+  // The borders join up as the links say, at every grid point.
+  claim @junctions.width == @sprite.width() + 1 and @junctions.height() == @sprite.height() + 1
+  claim every point: Point {
+    if @junctions.has(point) {
+      @links.diagonals.has(point)
+        and @junctions.at(point).fits(@sprite, point)
+        and @junctions.at(point).obeys(@sprite, point, @links.diagonals.at(point))
+    }
+  }
+
   // Every override is carried out.
   claim every point, chosen in @overrides.links {
     @links.diagonals.has(point) and @links.diagonals.at(point) == chosen

@@ -3,7 +3,7 @@
 // The four pixel centers around a grid point make a square, with a gate in each side. Each arm of
 // the grid point becomes an arc in that square, from a knot where arms join, out to its gate.
 import vectors { vec2 }
-import ./borders { Junction, arms }
+import ./borders { Junction, arms, has_arm }
 import ./corners { Finish }
 import ./edges { Edge, Heading, Spot }
 import ./plan { Plan }
@@ -140,11 +140,41 @@ fn landing(curve: Cubic, ending: [Entrance]) -> F64 {
     else panic("there are fractions to choose from")
 }
 
+// Whether a junction pairs these entrances only with each other.
+spec fn are_paired(entrances: [Entrance], junction: Junction) -> Bool {
+  every first in entrances {
+    if junction.partner(first.arm.heading) is some(partner) {
+      partner != first.arm.heading
+        and junction.partner(partner) == first.arm.heading
+        and any second in entrances { second.arm.heading == partner }
+    }
+  }
+}
+
 // Lays the arcs of one grid point.
 fn join(edit arcs: Map<Edge, Arc>, entrances: [Entrance], junction: Junction, finish: Finish) {
+  proved require every entrance in entrances { entrance.arm.from == entrances[0].arm.from }
+  proved require are_paired(entrances, junction)
+  claim every entrance in entrances { arcs.has(entrance.arm) }
+  claim every arm: Edge {
+    entrances.any(entrance => entrance.arm == arm) or arcs.has(arm) == (old arcs).has(arm)
+  }
+
   ending = entrances.filter(entrance => junction.partner(entrance.arm.heading) is none)
   var knot = vec2(0.0, 0.0)
   for index, first in entrances {
+    invariant every arm: Edge {
+      entrances.any(entrance => entrance.arm == arm) or arcs.has(arm) == (old arcs).has(arm)
+    }
+
+    invariant every i in 0..index {
+      every j in 0..entrances.size {
+        if junction.partner(entrances[i].arm.heading) == entrances[j].arm.heading {
+          arcs.has(entrances[i].arm) and arcs.has(entrances[j].arm)
+        }
+      }
+    }
+
     partner = junction.partner(first.arm.heading)
     second = entrances[index + 1..].first_where(other => other.arm.heading == partner) else continue
     match finish {
@@ -173,19 +203,49 @@ fn join(edit arcs: Map<Edge, Arc>, entrances: [Entrance], junction: Junction, fi
 
 // Returns the arc for every arm of every grid point.
 pub fn lay_arcs(plan: Plan) -> Map<Edge, Arc> {
+  claim every arm: Edge {
+    result.has(arm) == has_arm(plan.sprite, arm.from, arm.heading)
+  }
+
   var entrances = Map<Edge, Entrance>(), arcs = Map<Edge, Arc>()
   for border in plan.borders {
+    invariant every arm, entrance in entrances { entrance.arm == arm }
+
     for passage in smooth(border, plan.corners) {
+      invariant every arm, entrance in entrances { entrance.arm == arm }
+
       (forward, back) = (passage.edge, passage.edge.reversed())
       entrances[forward] = Entrance(forward, passage.slide, -passage.arriving)
       entrances[back] = Entrance(back, -passage.slide, passage.leaving)
     }
   }
 
-  for point in plan.junctions.points() {
+  points = plan.junctions.points()
+  for index, point in points {
+    invariant every arm: Edge {
+      arcs.has(arm)
+        == (points[..index].has(arm.from) and has_arm(plan.sprite, arm.from, arm.heading))
+    }
+
     around =
       arms(plan.sprite, point).map(arm => entrances.get(arm) else panic("every arm is on a border"))
+    prove around.map(entrance => entrance.arm) == arms(plan.sprite, point)
+    prove every heading: Heading {
+      if has_arm(plan.sprite, point, heading) {
+        arms(plan.sprite, point).has(Edge { from: point, heading })
+      }
+    }
+
+    prove every arm: Edge {
+      around.any(entrance => entrance.arm == arm)
+        == (arm.from == point and has_arm(plan.sprite, point, arm.heading))
+    }
+
     join(edit arcs, around, plan.junctions.at(point), plan.corners.finish(Spot.at(point)))
+  }
+
+  prove every arm: Edge {
+    if has_arm(plan.sprite, arm.from, arm.heading) { plan.junctions.has(arm.from) }
   }
 
   arcs

@@ -56,5 +56,9 @@ pub fn Grid.at(self, point: Point) -> read T {
 
 // Lists the points in reading order.
 pub fn Grid.points(self) -> List<Point> {
+  claim every point: Point {
+    if @has(point) { result.get(point.y * @width + point.x) == point }
+  }
+
   List.filled_by(@width * @height(), index => Point(index % @width, index / @width))
 }

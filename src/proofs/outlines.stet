@@ -41,3 +41,17 @@ spec fn is_knot(arcs: Map<Edge, Arc>, arm: Edge, point: Point) -> Bool {
     and point.x == arm.from.x * 1000 + arcs[arm][0].x
     and point.y == arm.from.y * 1000 + arcs[arm][0].y
 }
+
+// Whether these edges make up whole outlines, and one more from `start` up to `next`.
+spec fn is_partway(plan: Plan, edges: Set<Edge>, start: Edge, next: Edge) -> Bool {
+  if not edges.has(start) { return next == start and are_whole(plan, edges) }
+  (next == start or not edges.has(next)) and every a: Edge, b: Edge {
+    if leads_to(plan, a, b) and (b == next or (edges.has(b) and b != start)) { edges.has(a) }
+  }
+}
+
+spec fn spans(arcs: Map<Edge, Arc>, curves: [Curve], start: Edge, next: Edge) -> Bool {
+  curves.size > 0
+    and is_knot(arcs, start, curves[0][0])
+    and is_knot(arcs, next, curves[curves.size - 1][3])
+}

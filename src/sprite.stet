@@ -21,6 +21,7 @@ pub type Sprite {
   pub readonly pixels: Grid<InkId>,
   pub readonly surround: InkId?,
 }
+  claim if @surround is some(ink) { ink < @palette.size and @palette[ink].is_clear }
 
 // If the palette has a clear ink, that carries on beyond the grid, so a character that touches the
 // grid's edge is rounded there too. Otherwise the picture ends in a straight frame.

@@ -1,9 +1,10 @@
 // Draws the enlargement as an SVG.
 import markup
 import ./arcs { clearance, units_per_pixel }
-import ./shapes { Shape }
+import ./grid { Point }
+import ./shapes { Curve, Shape, across, down, misses }
 import ./sprite { Sprite }
-import ./style { Style }
+import ./style { Scale, Style }
 
 fn path_data(shape: Shape) -> Text {
   var path = ""
@@ -34,16 +35,45 @@ pub fn painted(sprite: Sprite, shapes: [Shape], style: Style) -> Html {
   }
 
   match style.softening {
-    :on => {
-      width = min(units_per_pixel.ceil_div(style.scale), widest_stroke)
-      "<g stroke-width='{width}' stroke-linejoin='round'>\n{paths}</g>"
-    }
+    :on => "<g stroke-width='{stroke_width(style.scale)}' stroke-linejoin='round'>\n{paths}</g>"
     :off => "<g stroke-width='0' shape-rendering='crispEdges'>\n{paths}</g>"
   }
 }
 
 // Half of a stroke lies outside its shape, and that has to stop short of any pixel's center.
 const widest_stroke = clearance / 2
+
+fn stroke_width(scale: Scale) -> Int { min(units_per_pixel.ceil_div(scale), widest_stroke) }
+
+// Every point of a curve is a weighted average of its control points. This shows that any such
+// average is more than half a stroke from a center, across or down. To keep the numbers whole, all
+// are multiplied by the total weight.
+pub proof fn strokes_miss_centers(curve: Curve, weights: [Size; 4], pixel: Point, scale: Scale) {
+  require misses(curve, pixel) and weights.sum() > 0
+
+  spec x = weighted_sum(curve, weights, point => across(point, pixel))
+  spec y = weighted_sum(curve, weights, point => down(point, pixel))
+  claim 2 * max(x.abs(), y.abs()) > stroke_width(scale) * weights.sum()
+
+  weighted_distance(across(curve[0], pixel), down(curve[0], pixel), weights[0])
+  weighted_distance(across(curve[1], pixel), down(curve[1], pixel), weights[1])
+  weighted_distance(across(curve[2], pixel), down(curve[2], pixel), weights[2])
+  weighted_distance(across(curve[3], pixel), down(curve[3], pixel), weights[3])
+  prove x.abs() + y.abs() >= 125 * weights.sum()
+}
+
+spec fn weighted_sum(curve: Curve, weights: [Size; 4], measure: fn(Point) -> Int) -> Int {
+  weights[0] * measure(curve[0])
+    + weights[1] * measure(curve[1])
+    + weights[2] * measure(curve[2])
+    + weights[3] * measure(curve[3])
+}
+
+proof fn weighted_distance(x: Int, y: Int, weight: Size) {
+  require x.abs() + y.abs() >= 125
+  claim (weight * x).abs() + (weight * y).abs() >= 125 * weight
+  claim weight == 0 or ((weight * x).sign() == x.sign() and (weight * y).sign() == y.sign())
+}
 
 pub fn picture(sprite: Sprite, shapes: [Shape], style: Style) -> Text {
   (width, height) = (sprite.width(), sprite.height())

@@ -34,6 +34,24 @@ Options is cli.Cli {
   softening as "--softening"
 }
 
+// The sprite is never overwritten: a file is saved only once it's been found to be another one.
+claim before io.save_or_print(out, _) {
+  if out is some(path) {
+    any cli.read<Options>(_, _, _, _, _) returned options {
+      io.is_same_file(path, options.sprite.path()) returned false
+    }
+  }
+}
+
+claim never uses files except [io.read_text, io.is_same_file, io.save_or_print]
+
+// Nothing is drawn until the overrides that were read have all been accepted.
+claim before io.save_or_print(_, _) {
+  any sprite_file.parse(_) returned file {
+    any Plan.new(_, _, _) returned plan { plan.overrides == file.overrides }
+  }
+}
+
 // Why a run stopped.
 table Trouble | exit_code: u8 {
   bad_sprite  | 1

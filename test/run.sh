@@ -22,6 +22,21 @@ printf 'palette:\n. white\nk black\npixels:\nk.\n.k\n' > cross.txt
 expect_exit 0 "$PROGRAM" cross.txt
 expect_text out '<svg'
 
+# The sprite is safe under any of its names.
+cp cross.txt kept.txt
+ln -s cross.txt soft.svg
+ln cross.txt hard.svg
+ln -s . here
+for name in soft.svg hard.svg here/cross.txt "$PWD/cross.txt"; do
+  for option in --out --diagram; do
+    expect_exit 2 "$PROGRAM" cross.txt "$option" "$name"
+    expect_text err "$option would overwrite the sprite"
+    expect_exit 2 "$PROGRAM" "$name" "$option" cross.txt
+    expect_text err "$option would overwrite the sprite"
+  done
+done
+cmp cross.txt kept.txt
+
 expect_exit 2 "$PROGRAM" missing
 expect_text err 'no such file or folder'
 

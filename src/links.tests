@@ -1,4 +1,5 @@
 import ./samples { Doodle, typed }
+import ./sprite_file
 
 fn link_at(rows: Str, x: Int, y: Int, tolerance: Tolerance = 15) -> Diagonal? {
   Links(typed(rows), tolerance).diagonals.at(Point(x, y))
@@ -26,6 +27,13 @@ test "a tie goes to the darker pair, and is a close call" {
   expect link_at("k. .k", 1, 1) == :falling
   expect link_at(".k k.", 1, 1) == :rising
   expect Links(typed("k. .k"), 15).crossings.map(crossing => crossing.is_close()) == [true]
+}
+
+test "a tie between equally dark pairs links neither" {
+  sprite = sprite_file.parse("palette:\na rgb(0 90 0)\nb rgb(150 0 70)\npixels:\nab\nba").sprite
+  expect Links(sprite, 15).crossings == [
+    Crossing { point: Point(1, 1), winner: none, grounds: :vote(Votes { falling: 5, rising: 5 }) },
+  ]
 }
 
 test "the blocks of a checkered flag aren't linked" {

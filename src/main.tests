@@ -1,5 +1,6 @@
 // These tests run the real main on a simulated machine.
 import server/scenarios { CommandResult, read_file, read_file_bytes, run_command, write_file }
+import ./samples { Trial }
 
 const cross = "palette:\n. white\nk black\npixels:\nk.\n.k\n"
 
@@ -98,5 +99,49 @@ test "says that the knight's buckle can't be rounded without a link" with scenar
     write_file("knight.txt", concat([knight, "corner 9,16 round\n"]))
     reason = "a border runs straight through there, so link two pixels there first"
     expect run_command("knight.txt") == refusal(1, "can't carry out 'corner 9,16 round': {reason}")
+  })
+}
+
+// Types a plan's sprite and overrides as README.md says, with no help from the program.
+fn file_for(plan: Plan) -> Text {
+  var text = "palette:\n"
+  for id, ink in plan.sprite.palette {
+    clear = if ink.is_clear { "clear" } else { "" }
+    text.add("{id} rgb({ink.color.red} {ink.color.green} {ink.color.blue}) {clear}\n")
+  }
+
+  text.add("pixels:\n")
+  for row in plan.sprite.pixels.rows { text.add("{row.map(id => "{id}").join("")}\n") }
+
+  text.add("overrides:\n")
+  for spot, finish in plan.overrides.corners {
+    place = [spot.x_halves, spot.y_halves].map(halves => "{halves / 2}{".5".repeat(halves % 2)}")
+    text.add("corner {place.join(",")} {if finish is :sharp { "sharp" } else { "round" }}\n")
+  }
+
+  for point, link in plan.overrides.links {
+    word = if link == :falling { `\` } else if link == :rising { "/" } else { "none" }
+    text.add("link {point.x},{point.y} {word}\n")
+  }
+
+  text
+}
+
+type SmallScale = Int where 1 <= it <= 6
+
+test "every color, override and option that's typed reaches the picture" (
+  trial: Trial,
+  scale: SmallScale,
+  softening: Softening,
+) with scenarios {
+  (plan, style) = (trial.plan(), Style { scale, softening })
+  var dots = List<u8>()
+  ppm.write(plan.sprite, shapes_of(plan), style, bytes => dots.extend(bytes))
+  with_tool(() => {
+    write_file("in.txt", file_for(plan))
+    command = "in.txt -s {scale} --softening {softening.name} --tolerance {trial.tolerance}"
+    expect run_command(command).stdout == svg.picture(plan.sprite, shapes_of(plan), style)
+    expect run_command("{command} -o big.ppm").exit_code == 0
+    expect read_file_bytes("big.ppm") == dots
   })
 }

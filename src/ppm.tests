@@ -103,7 +103,14 @@ test "each dot that no border passes through has the color that the SVG has ther
   scale: SmallScale,
   softening: Softening,
 ) {
-  plan = trial.plan()
+  expect_same_as_svg(trial.plan(), scale, softening)
+}
+
+test "the PPM follows the SVG's curves as closely at a large scale" {
+  expect_same_as_svg(planned("k_r _ks b_k"), each(32, 75), each(Softening.all))
+}
+
+fn expect_same_as_svg(plan: Plan, scale: Scale, softening: Softening) {
   picture = read_back(plan, scale, softening)
 
   // A PPM paints the clear inks too.

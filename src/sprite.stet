@@ -71,6 +71,8 @@ pub fn Sprite.are_similar(self, first: Point, second: Point, tolerance: Toleranc
   is_within(@contrast(first, second), tolerance)
 }
 
+expect Rgb { red: 1, green: 0xab, blue: 0x30 }.hex() == "#01ab30"
+
 test "no tolerance means the same ink, and full tolerance means any color" (a: Ink, b: Ink) {
   expect is_within(a.contrast(a), 0)
   expect is_within(a.contrast(b), 0) == (a == b)

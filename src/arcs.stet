@@ -163,10 +163,6 @@ fn join(edit arcs: Map<Edge, Arc>, entrances: [Entrance], junction: Junction, fi
   ending = entrances.filter(entrance => junction.partner(entrance.arm.heading) is none)
   var knot = vec2(0.0, 0.0)
   for index, first in entrances {
-    invariant every arm: Edge {
-      entrances.any(entrance => entrance.arm == arm) or arcs.has(arm) == (old arcs).has(arm)
-    }
-
     invariant every i in 0..index {
       every j in 0..entrances.size {
         if junction.partner(entrances[i].arm.heading) == entrances[j].arm.heading {
@@ -212,8 +208,6 @@ pub fn lay_arcs(plan: Plan) -> Map<Edge, Arc> {
     invariant every arm, entrance in entrances { entrance.arm == arm }
 
     for passage in smooth(border, plan.corners) {
-      invariant every arm, entrance in entrances { entrance.arm == arm }
-
       (forward, back) = (passage.edge, passage.edge.reversed())
       entrances[forward] = Entrance(forward, passage.slide, -passage.arriving)
       entrances[back] = Entrance(back, -passage.slide, passage.leaving)

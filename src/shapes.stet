@@ -110,6 +110,8 @@ fn trace_outline(plan: Plan, arcs: Map<Edge, Arc>, start: Edge, edit traced: Set
     invariant identical(so_far, traced) and traced.has_all(old traced)
     invariant is_border(plan, edge) and ink_along(plan, edge) == ink_along(plan, start)
     invariant is_partway(plan, traced, start, edge)
+
+    // The curves so far lead from the start's knot to this edge's.
     invariant is_unbroken(outline) and miss_all_centers(outline)
     invariant if traced.has(start) { spans(arcs, outline, start, edge) } else { outline.is_empty() }
     invariant adds_to_tally(plan, old traced, traced, arcs, outline, start, edge)

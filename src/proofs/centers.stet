@@ -174,8 +174,6 @@ proof fn tally_one_more(
   claim tally(plan, after, ink, pixel) - tally(plan, before, ink, pixel)
     == if ink_along(plan, edge) == ink { edge_rise(edge, pixel.x, pixel.y) } else { 0 }
 
-  prove edge.from.x >= 0
-
   if pixel.x > 0 {
     tally_one_more(plan, before, after, edge, ink, Point { x: pixel.x - 1, y: pixel.y })
   }

@@ -4,6 +4,9 @@
 - Should a solid 2 by 2 block need all four pixels to be similar to each other? Today they need only
   be similar to its top left one, so among graded shades a mirrored sprite can get a different call.
   Changing that would also change some checkered crossings.
+- Should `corner X,Y sharp` be refused where it can't be seen? Today it's accepted wherever a border
+  passes. Along a straight side it draws no corner, and on a step between two slopes the corner can
+  be very blunt.
 
 ## Rules that must always hold
 1. Two diagonal links never cross.
@@ -36,6 +39,8 @@
 - A link isn't an outline if its two pixels are similar, the other two there aren't similar to each
   other, and each linked pixel is the corner of a solid 2 by 2 block, as on a checkered flag. A block
   that the frame cuts off isn't solid.
+- Where a link passes between two sharp corners, each stands back 0.06 of a pixel, across and down, so
+  that the link shows. That goes for a box that another color touches diagonally too.
 - One place has one call. If two corners share it, the one that's more surely sharp decides for both.
 - A one-pixel point, such as a heart's or a cat's ear, is sharp if two full stairs lead up to it. It's
   a close call if that's all there is.

@@ -60,23 +60,40 @@ offer it. Link two pixels there as well, which you can do anywhere but on the gr
 
 ## What's proved and what's tested
 
-Proved, for every sprite:
-- Two diagonal links never cross.
-- If your overrides are accepted, each of those links and corners is decided as you said. Reading
-  them from the file, accepting the right ones and drawing the result are only tested.
-- If your `corner X,Y round` is accepted where three or more borders meet, the decision there is that
-  a border turns. That it's one of those borders, and is drawn smooth, is only tested.
-- Each curve stays among the four pixel centers around it, and at least an eighth of a pixel from
-  them, adding the distances across and down. Joining the curves into shapes of the right colors,
-  and writing those as an SVG, are only tested.
-- In each row of a PPM, every dot that touches a pixel's center has that pixel's exact color. With
-  softening off, every dot has a color from the palette. Writing the rows out in order is only tested.
+These are proved for every sprite, and each says where its proof stops. That a run finishes without
+a crash is only tested.
+- **Links.** Two diagonal links never cross. Where three or more borders meet at a link, the decision
+  is that they turn beside it, and that none carries on across it. That the linked pixels are then
+  joined in the picture, and the other two parted, is only tested.
+- **Overrides.** No picture is saved or printed until your overrides are accepted, and then each of
+  those links and corners is decided as you said. If `corner X,Y round` is accepted where three or
+  more borders meet, the decision is that one of them turns. Reading overrides from the file,
+  accepting the right ones and drawing the result are only tested.
+- **Centers.** Both kinds of picture are drawn from one shape for each color. Its outlines are closed,
+  and stay at least an eighth of a pixel from every pixel's center, adding the distances across and
+  down. Each center is inside the shape of its own color and no other, or inside none if it has the
+  first clear color. These proofs rest on one thing that's checked on every run instead: that the two
+  curves along a pixel's side meet.
+- **The SVG.** The width that's chosen for a shape's stroke is too small to reach a center, at any
+  scale. Writing the shapes, their colors and that width as an SVG is only tested.
+- **The PPM.** In each row, every dot that touches a pixel's center has that pixel's exact color,
+  because it's painted over last. With softening off, every dot has a color from the palette. That
+  the other dots follow the shapes, and that the rows are written in order, are only tested.
+- **Your sprite.** A file is saved only after the system has said that it isn't the sprite's file.
+  That this sees through links to the file is only tested. It doesn't cover a file that's moved
+  during the run, or your shell's `>`.
 
-Only tested, mostly on generated sprites: the colors fit with no gaps or overlaps, an SVG names only
-your colors, a mirrored sprite gives a mirrored picture (but see NOTES.md on graded shades), thin
-lines hold together, slopes come out straight, boxes keep their corners even where another color
-touches one diagonally, each corner line that the diagram offers is accepted, and the sprite's file
-is never overwritten.
+The tests of the picture read the SVG's text back and paint it, with a small viewer of their own in
+src/viewer.tests. On generated sprites, palettes and overrides, they check that:
+- each center has its color, with no stroke over it
+- the colors fit, with no gaps or overlaps
+- each link shows, and so does each sharp or round corner (but see NOTES.md on sharp ones)
+- boxes are drawn square, even where another color touches one diagonally
+- the PPM matches the SVG, in every dot that no border passes through
+
+Also only tested: an SVG names only your colors, a mirrored sprite gives a mirrored picture (but see
+NOTES.md on graded shades), thin lines hold together, slopes come out straight, and each corner line
+that the diagram offers is accepted.
 
 With softening off, an SVG asks its viewer for crisp edges, which a viewer may ignore. If a printer
 needs exact colors, give it the PPM.
@@ -87,6 +104,6 @@ needs exact colors, give it the PPM.
 |-|-|
 | Read the file | sprite_file, sprite, overrides |
 | Decide the links, borders and corners | plan, which uses votes, links, borders and corners |
-| Make the curves | smoothing, arcs, shapes |
+| Make the curves | smoothing, arcs, shapes (whose lemmas are in src/proofs/) |
 | Draw the picture | svg, or scanner and ppm |
 | Draw the diagram | calls, diagram |

@@ -83,6 +83,11 @@ test "among shades of one color, an equal pair is background too" {
   expect plan.corners.finish(Spot.at(Point(3, 3))) == :sharp
 }
 
+test "a box on graded shades keeps the corners that sparks touch, on both sides" {
+  rows = "wwwwwwwww ww.www.ww wrwvwvwrw wwkkkkkww wwkkkkkww wwkkkkkww wwwwwwwww"
+  expect call_at(rows, each(2, 7), 3) == (:sharp, false)
+}
+
 test "the inside of an outline that cuts a corner is round, even if one side of it is thick" {
   rows = each("rrrk_ rrrk_ rrrk_ kkk__", "rrrkk rrrkk rrrkk kkk__", "rrrk rrrk rrrk kkk_ kkk_")
   expect call_at(rows, 3, 3) == (:round, false)

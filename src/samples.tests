@@ -12,10 +12,12 @@ import ./sprite_file
 // r and s are similar shades, and so are . and w.
 const palette = "palette:\n. white\nk black\nr #e02020\ns #d01818\nb blue\nw #f4f4f4\n"
 
-// Returns the file for rows that are separated by spaces. It has the clear ink _ if they use it.
+// Returns the file for rows that are separated by spaces. If they use them, it has the clear ink _,
+// and the shade v, which is similar to w but not to white.
 pub fn source(rows: Str) -> Text {
   clear = if rows.has('_') { "_ yellow clear\n" } else { "" }
-  "{palette}{clear}pixels:\n{rows.replace(" ", "\n")}\n"
+  shade = if rows.has('v') { "v #d4d4d4\n" } else { "" }
+  "{palette}{clear}{shade}pixels:\n{rows.replace(" ", "\n")}\n"
 }
 
 pub fn typed(rows: Str) -> Sprite { sprite_file.parse(source(rows)).sprite }

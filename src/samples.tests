@@ -54,6 +54,33 @@ pub fn Doodle.rows(self) -> Text {
 
 pub fn Doodle.sprite(self) -> Sprite { typed(@rows()) }
 
+// Four patches that meet at a point. The two on the falling diagonal are in graded shades.
+pub data GradedScene { size: PatchSize, has_one_color: Bool, seed: u32 }
+
+pub type PatchSize = Int where 1 <= it <= 4
+
+pub fn GradedScene.rows(self) -> Text {
+  var rng = random.new(@seed), rows = List<Text>()
+  for y in 0..2 * @size {
+    var row = ""
+    for x in 0..2 * @size {
+      letters = if (x < @size) == (y < @size) {
+        ".wwv"
+      } else if @has_one_color or x < @size {
+        "k"
+      } else {
+        "rs"
+      }
+
+      row.push(letters[rng.below(letters.size)])
+    }
+
+    rows.push(row)
+  }
+
+  rows.join(" ")
+}
+
 // Tries overrides at random, and keeps those that are accepted.
 pub fn meddled_with(rows: Str, tolerance: Tolerance, seed: u32) -> Plan {
   var plan = Plan(typed(rows), tolerance, Overrides {}), rng = random.new(seed)

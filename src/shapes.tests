@@ -1,4 +1,4 @@
-import ./samples { Doodle, planned }
+import ./samples { Doodle, GradedScene, planned }
 
 test "a linked line is one outline, and a ring is two" {
   expect shapes_of(planned("k__ _k_ __k")).map(shape => shape.outlines.size) == [1]
@@ -24,18 +24,39 @@ fn control_points(rows: Str) -> Set<Point> {
   points
 }
 
+// Any way to flip or turn a sprite is made of these two reflections.
+type Mirror = left_to_right | diagonal
+
+fn Mirror.image_of(self, rows: Str) -> Text {
+  lines = rows.split(' ').list()
+  reflected: List<List<u8>> = match self {
+    :left_to_right => lines.map(line => line.bytes.reversed())
+    :diagonal => List.filled_by(lines[0].size, x => lines.map(line => line[x]))
+  }
+
+  reflected.map(row => row.utf8_lossy()).join(" ")
+}
+
 // A point may be one unit out, from rounding.
 fn expect_mirror_image(rows: Str) {
-  mirrored = rows.split(' ').map(row => row.bytes.reversed().utf8_lossy())
-  points = control_points(mirrored.join(" "))
+  mirror = each(Mirror.all)
+  points = control_points(mirror.image_of(rows))
   for point in control_points(rows) {
-    image = Point(mirrored[0].size * units_per_pixel - point.x, point.y)
+    image = match mirror {
+      :left_to_right => Point(rows.cut(' ').0.size * units_per_pixel - point.x, point.y)
+      :diagonal => Point(point.y, point.x)
+    }
+
     expect points.has(image) or image.neighbors().any(near => points.has(near))
   }
 }
 
-test "a character that faces the other way is its mirror image" (doodle: Doodle) {
+test "a character that faces another way is its mirror image" (doodle: Doodle) {
   expect_mirror_image(doodle.rows())
+}
+
+test "graded shades are drawn the same, whichever way they face" (scene: GradedScene) {
+  expect_mirror_image(scene.rows())
 }
 
 test "a border that ends alongside a curve lands on the same spot in a mirror" {

@@ -1,9 +1,6 @@
 # Notes
 
 ## Open questions
-- Should a solid 2 by 2 block need all four pixels to be similar to each other? Today they need only
-  be similar to its top left one, so among graded shades a mirrored sprite can get a different call.
-  Changing that would also change some checkered crossings.
 - Should `corner X,Y sharp` be refused where it can't be seen? Today it's accepted wherever a border
   passes. Along a straight side it draws no corner, and on a step between two slopes the corner can
   be very blunt.
@@ -31,6 +28,7 @@
   it), and 5 if it's some pixel's only link.
 - A tie goes to the darker pair. If they're equally dark, neither is linked.
 - Where four solid 2 by 2 blocks meet, as on a checkered flag, neither diagonal is linked.
+- A 2 by 2 block is solid if its pixel at the place being judged is similar to its other three.
 - A crossing is a close call if it's checkered, if the margin is 5 or less, or if the loser has at
   least half the winner's votes.
 - Where all four pixels are similar shades, only equal ones count as similar.

@@ -21,16 +21,16 @@ pub fn Crossing.is_close(self) -> Bool {
 // Each grid point has room for just one diagonal, which is why links can't cross.
 pub data Links { diagonals: Grid<Diagonal?>, crossings: List<Crossing> }
 
-// Whether the two pixels on a diagonal are each the corner of a solid 2 by 2 block.
+// Whether the two pixels on a diagonal are each the corner of a solid 2 by 2 block. Among graded
+// shades, it matters which pixel a block is compared with, and only that corner favors no side.
 fn has_solid_ends(likeness: Likeness, point: Point, diagonal: Diagonal) -> Bool {
-  blocks = match diagonal {
-    :falling => [point.moved(-2, -2), point]
-    :rising => [point.moved(-2, 0), point.moved(0, -2)]
-  }
-
-  blocks.all(
-    block => [(1, 0), (0, 1), (1, 1)].all(((dx, dy)) => likeness.joins(block, block.moved(dx, dy)))
-  )
+  (a, b) = diagonal.pixels(point)
+  [(a, b), (b, a)].all(((corner, opposite)) => {
+    (dx, dy) = (corner.x - opposite.x, corner.y - opposite.y)
+    [corner.moved(dx, 0), corner.moved(0, dy), corner.moved(dx, dy)].all(
+      pixel => likeness.joins(corner, pixel)
+    )
+  })
 }
 
 // Whether four solid blocks meet at a grid point, as on a racing flag.

@@ -19,6 +19,23 @@ test "a thin line holds together, whether it's dark, light or a subtle shade" {
   expect not Links(typed(rows), 15).crossings.any(crossing => crossing.is_close())
 }
 
+test "a long line isn't cut by a small ring that it passes through" {
+  rows = """
+    b..........
+    .b.........
+    ..b........
+    ...b.......
+    ....bk.....
+    ....kbk....
+    .....kb....
+    .......b...
+    ........b..
+    .........b.
+    ..........b
+    """
+  for at in 1..=10 { expect link_at(rows, at, at) == :falling }
+}
+
 test "a flat area has no crossings, and nor has the clear ground around it" {
   expect Links(typed("kk_ kk_"), 15).crossings == []
 }

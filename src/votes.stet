@@ -18,10 +18,11 @@ fn Likeness.link_count(self, pixel: Point) -> Int {
   pixel.neighbors().count(neighbor => @joins(pixel, neighbor))
 }
 
-// Counts the links that carry on in single file beyond the one from `start` to `end`.
-fn Likeness.curve_beyond(self, start: Point, end: Point) -> Int {
+// Counts the links that carry on in single file beyond the one from `start` to `end`, going no
+// further than `stop`. Also returns the pixel that they reach.
+fn Likeness.curve_beyond(self, start: Point, end: Point, stop: Point) -> (Int, Point) {
   var previous = start, current = end, length = 0
-  while length < curve_reach and current != start and @link_count(current) == 2 {
+  while length < curve_reach and current != stop and @link_count(current) == 2 {
     neighbors = current.neighbors()
     next = neighbors.find_where(neighbor => neighbor != previous and @joins(current, neighbor))
       else panic("a pixel with two links has one that leads on")
@@ -29,7 +30,14 @@ fn Likeness.curve_beyond(self, start: Point, end: Point) -> Int {
     length += 1
   }
 
-  length
+  (length, current)
+}
+
+// On a closed curve, the way back stops where the way ahead did, so that no link counts twice.
+fn Likeness.curve_length(self, a: Point, b: Point) -> Int {
+  (ahead, reached) = @curve_beyond(a, b, stop: a)
+  (behind, _) = @curve_beyond(b, a, stop: reached)
+  behind + 1 + ahead
 }
 
 // Counts the pixels that `start` is connected to within the window around a grid point.
@@ -56,7 +64,7 @@ type Evidence { curve_length: Int, patch_size: Int, has_loose_end: Bool }
 fn Likeness.evidence(self, point: Point, diagonal: Diagonal) -> Evidence {
   (a, b) = diagonal.pixels(point)
   Evidence {
-    curve_length: 1 + @curve_beyond(a, b) + @curve_beyond(b, a),
+    curve_length: @curve_length(a, b),
     patch_size: @patch_size(point, a),
     has_loose_end: @link_count(a) == 1 or @link_count(b) == 1,
   }

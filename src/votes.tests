@@ -30,7 +30,7 @@ test "the longer of two lines wins, even where they look the same up close" {
 
 test "a closed curve is followed only once around" {
   sprite = typed(".k. k.k .k.")
-  expect Likeness { sprite, tolerance: 0 }.curve_beyond(Point(1, 0), Point(0, 1)) == 3
+  expect Likeness { sprite, tolerance: 0 }.curve_length(Point(1, 0), Point(0, 1)) == 4
 }
 
 // A slow model. It gathers a curve's links into a set, 32 times adding those that carry on from a

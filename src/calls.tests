@@ -35,6 +35,13 @@ test "round is offered only for a corner that can be rounded" {
   expect offered("k_", "corner 0,0 sharp") == ["corner 0,0 round"]
 }
 
+test "no link is offered that would leave a round corner with no turn" {
+  box_on_ground = "...... .rrrr. .rrrr. .rrrr. bbbbbb bbbbbb"
+  expect offered(box_on_ground, "link 1,4 \\\ncorner 1,4 round")
+    == ["link 1,4 /", "corner 1,4 sharp"]
+  expect offered("k. .k", "corner 1,1 round") == ["link 1,1 /", "corner 1,1 sharp"]
+}
+
 fn is_accepted(rows: Str, lines: [Text]) -> Bool {
   _ = planned(rows, lines.join("\n")) catch _ { return false }
   true

@@ -1,4 +1,4 @@
-import ./samples { Doodle, meddled_with, planned }
+import ./samples { Doodle, Trial, meddled_with, planned }
 
 fn summary(rows: Str, overrides: Str = "") -> List<Text> {
   notable_calls(planned(rows, overrides)).map(call => "{call.decision}: {call.reason}")
@@ -57,5 +57,23 @@ test "a corner is offered just the lines that are accepted in its place" (doodle
     expect call.alternatives == Finish.all
       .map(finish => corner_line(call.spot, finish))
       .filter(line => line != call.decision and is_accepted(rows, others + [line]))
+  }
+}
+
+test "a link is offered just the lines that are accepted in its place" (trial: Trial) {
+  plan = trial.plan()
+  for call in notable_calls(plan) {
+    if not call.decision.starts_with("link") { continue }
+    point = Point(call.spot.x_halves / 2, call.spot.y_halves / 2)
+    var accepted = List<Text>()
+    for link in link_choices {
+      var overrides = plan.overrides
+      overrides.links[point] = link
+      _ = Plan(plan.sprite, trial.tolerance, overrides) catch _ { continue }
+      accepted.push(link_line(point, link))
+    }
+
+    expect call.alternatives == accepted.filter(line => line != call.decision)
+    expect not call.alternatives.is_empty()
   }
 }

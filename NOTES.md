@@ -15,7 +15,7 @@
 7. The sprite that I typed is never overwritten.
 8. If my `corner X,Y round` is accepted where three or more borders meet, one of them turns there,
    and that turn is drawn smooth.
-9. Any corner line that the diagram offers is accepted when I put it in place of that call.
+9. Any line that the diagram offers is accepted when I put it in place of that call.
 10. A solid box of at least 3 by 3 on an open background keeps all four corners, even if something of
     a quite different color touches one diagonally.
 

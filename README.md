@@ -92,8 +92,8 @@ src/viewer.tests. On generated sprites, palettes and overrides, they check that:
 - the PPM matches the SVG, in every dot that no border passes through
 
 Also only tested: an SVG names only your colors, a sprite that's flipped or turned gives the same
-picture flipped or turned, thin lines hold together, slopes come out straight, and each corner line
-that the diagram offers is accepted.
+picture flipped or turned, thin lines hold together, slopes come out straight, and each line that
+the diagram offers is accepted.
 
 With softening off, an SVG asks its viewer for crisp edges, which a viewer may ignore. If a printer
 needs exact colors, give it the PPM.

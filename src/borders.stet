@@ -92,7 +92,7 @@ pub spec fn Junction.obeys(self, sprite: Sprite, point: Point, link: Diagonal?) 
   }
 }
 
-fn junction_at(sprite: Sprite, point: Point, link: Diagonal?) -> Junction {
+pub fn junction_at(sprite: Sprite, point: Point, link: Diagonal?) -> Junction {
   claim result.fits(sprite, point)
   claim result.obeys(sprite, point, link)
 

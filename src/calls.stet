@@ -33,7 +33,9 @@ fn link_call(plan: Plan, point: Point, reason: Str) -> Call {
     is_overruled: plan.overrides.links.has(point),
     decision: link_line(point, chosen),
     reason,
-    alternatives: link_choices.filter(link => link != chosen).map(link => link_line(point, link)),
+    alternatives: link_choices
+      .filter(link => link != chosen and plan.would_accept_link(point, link))
+      .map(link => link_line(point, link)),
   }
 }
 
@@ -45,7 +47,7 @@ fn corner_call(plan: Plan, spot: Spot, reason: Str) -> Call {
     decision: corner_line(spot, chosen),
     reason,
     alternatives: Finish.all
-      .filter(finish => finish != chosen and plan.would_accept(spot, finish))
+      .filter(finish => finish != chosen and plan.would_accept_corner(spot, finish))
       .map(finish => corner_line(spot, finish)),
   }
 }

@@ -82,8 +82,8 @@ pub fn is_frame_corner(sprite: Sprite, point: Point) -> Bool {
 }
 
 // Whether four borders meet at a point, and none carries on through it.
-pub fn is_crossroads(sprite: Sprite, junctions: Grid<Junction>, point: Point) -> Bool {
-  junctions.at(point) is :ends and not arms(sprite, point).is_empty()
+pub fn is_crossroads(sprite: Sprite, point: Point, junction: Junction) -> Bool {
+  junction is :ends and not arms(sprite, point).is_empty()
 }
 
 fn suggest(
@@ -94,7 +94,9 @@ fn suggest(
 ) -> Corners {
   var verdicts = Verdicts {}
   for point in junctions.points() {
-    if is_crossroads(sprite, junctions, point) { verdicts.record(Spot.at(point), :surely_sharp) }
+    if is_crossroads(sprite, point, junctions.at(point)) {
+      verdicts.record(Spot.at(point), :surely_sharp)
+    }
   }
 
   for border in borders {

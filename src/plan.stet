@@ -1,8 +1,8 @@
 // Everything that's decided about a sprite before any curve is drawn.
-import ./borders { Border, Junction, arms, find_junctions, trace_all }
+import ./borders { Border, Junction, arms, find_junctions, junction_at, trace_all }
 import ./corners { Corners, Finish, is_crossroads, is_frame_corner }
 import ./edges { Spot }
-import ./grid { Grid, Point }
+import ./grid { Diagonal, Grid, Point }
 import ./links { Links }
 import ./overrides { Overrides, corner_line, link_line }
 import ./sprite { Sprite, Tolerance }
@@ -60,6 +60,20 @@ fn link_obstacle(sprite: Sprite, point: Point) -> Text? {
   }
 }
 
+fn rounding_obstacle(sprite: Sprite, point: Point, junction: Junction) -> Text? {
+  if is_frame_corner(sprite, point) { return "with no clear color, the frame has to be square" }
+  if is_crossroads(sprite, point, junction) {
+    return "four corners meet there, so link two of them first"
+  }
+
+  if arms(sprite, point).size >= 3 and junction.runs_straight() {
+    advice = if is_between_pixels(sprite, point) { ", so link two pixels there first" } else { "" }
+    return "a border runs straight through there{advice}"
+  }
+
+  none
+}
+
 fn corner_obstacle(sprite: Sprite, junctions: Grid<Junction>, spot: Spot, finish: Finish) -> Text? {
   claim if result is none and finish is :round { turns_if_borders_meet(sprite, junctions, spot) }
 
@@ -70,23 +84,10 @@ fn corner_obstacle(sprite: Sprite, junctions: Grid<Junction>, spot: Spot, finish
   }
 
   if is_on_point and finish is :round {
-    if is_frame_corner(sprite, point) { return "with no clear color, the frame has to be square" }
-    if is_crossroads(sprite, junctions, point) {
-      return "four corners meet there, so link two of them first"
-    }
-
-    if arms(sprite, point).size >= 3 and junctions.at(point).runs_straight() {
-      advice = if is_between_pixels(sprite, point) {
-        ", so link two pixels there first"
-      } else {
-        ""
-      }
-
-      return "a border runs straight through there{advice}"
-    }
+    rounding_obstacle(sprite, point, junctions.at(point))
+  } else {
+    none
   }
-
-  none
 }
 
 pub fn Plan.new(take sprite: Sprite, tolerance: Tolerance, take overrides: Overrides) -> Plan {
@@ -111,6 +112,13 @@ pub fn Plan.new(take sprite: Sprite, tolerance: Tolerance, take overrides: Overr
   Plan { sprite, overrides, links, junctions, borders, corners }
 }
 
-pub fn Plan.would_accept(self, spot: Spot, finish: Finish) -> Bool {
+pub fn Plan.would_accept_corner(self, spot: Spot, finish: Finish) -> Bool {
   corner_obstacle(@sprite, @junctions, spot, finish) is none
+}
+
+// A link also decides which borders turn, so it has to leave a turn for a round corner there.
+pub fn Plan.would_accept_link(self, point: Point, link: Diagonal?) -> Bool {
+  link_obstacle(@sprite, point) is none
+    and (@overrides.corners.get(Spot.at(point)) is not some(:round)
+      or rounding_obstacle(@sprite, point, junction_at(@sprite, point, link)) is none)
 }

@@ -137,7 +137,7 @@ pub fn Trial.plan(self) -> Plan {
   for y_halves in 0..=2 * sprite.height() {
     for x_halves in 0..=2 * sprite.width() {
       (spot, finish) = (Spot { x_halves, y_halves }, Finish.all[rng.below(2)])
-      if linked.would_accept(spot, finish) and rng.below(@rarity) == 0 {
+      if linked.would_accept_corner(spot, finish) and rng.below(@rarity) == 0 {
         overrides.corners[spot] = finish
       }
     }

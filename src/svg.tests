@@ -236,7 +236,7 @@ test "each corner is drawn sharp or round, as it was overruled or else decided" 
   for point in plan.junctions.points() {
     spot = Spot.at(point)
     finish = plan.overrides.corners.get(spot) else plan.corners.finish(spot)
-    if plan.would_accept(spot, finish) { expect_corner_drawn(plan, view, point, finish) }
+    if plan.would_accept_corner(spot, finish) { expect_corner_drawn(plan, view, point, finish) }
   }
 }
 

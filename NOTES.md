@@ -1,9 +1,20 @@
 # Notes
 
 ## Open questions
-- Should `corner X,Y sharp` be refused where it can't be seen? Today it's accepted wherever a border
-  passes. Along a straight side it draws no corner, and on a step between two slopes the corner can
-  be very blunt.
+- Does rule 10 cover a box that has just one pixel of background beside the corner that's touched?
+  Today that corner is rounded, and it isn't a close call. That happens one pixel from the frame, as
+  in the rows `r....`, `.kkk.`, `.kkk.`, `.kkk.`, `.....`, and where a diagonal line grazes the
+  corner. The same pixels could be a thin outline that cuts a corner, which has to stay round. It
+  could be made a close call instead. Meanwhile, `corner X,Y sharp` mends it.
+- Should a striped box keep its corners? Today a pale stripe that's one pixel thick, at the top of a
+  dark box on white, is judged by its own sides. So its corners are rounded, and they aren't close
+  calls. Between two bold colors they stay sharp. Meanwhile, `corner X,Y sharp` mends it.
+- Should an override be refused where it can't be seen? Today these are accepted, and listed as
+  overrides, though the picture can stay exactly the same. So a place that's typed one pixel off may
+  go unnoticed.
+  - `corner X,Y sharp` or `round` along a straight side. On a step between two slopes, a sharp corner
+    shows, but it can be very blunt.
+  - `link X,Y none` where three borders meet, and the boldest turns there without a link.
 
 ## Rules that must always hold
 1. Two diagonal links never cross.

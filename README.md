@@ -56,23 +56,25 @@ diagram's rulers do, so `3,1` is three pixels across and one down. `3.5,6` is th
 | `corner 3,1 sharp` or `corner 3,1 round` | keeps or rounds the corner there |
 
 Where three or more borders meet and none of them turns, `round` is refused, and the diagram doesn't
-offer it. Link two pixels there as well, which you can do anywhere but on the grid's edge.
+offer it. Link two pixels there as well, which you can do anywhere but on the grid's edge. While a
+round corner needs that link, `none` is refused for it, and isn't offered either.
 
 ## What's proved and what's tested
 
-These are proved for every sprite, and each says where its proof stops. That a run finishes without
-a crash is only tested.
+These are proved for every sprite, and each says where its proof stops. They all start from the
+sprite as it was read. Reading your colors, pixels and overrides from the file is only tested, and so
+is that a run finishes without a crash.
 - **Links.** Two diagonal links never cross. Where three or more borders meet at a link, the decision
   is that they turn beside it, and that none carries on across it. That the linked pixels are then
   joined in the picture, and the other two parted, is only tested.
 - **Overrides.** No picture is saved or printed until your overrides are accepted, and then each of
   those links and corners is decided as you said. If `corner X,Y round` is accepted where three or
-  more borders meet, the decision is that one of them turns. Reading overrides from the file,
-  accepting the right ones and drawing the result are only tested.
+  more borders meet, the decision is that one of them turns. Accepting the right overrides and
+  drawing the result are only tested.
 - **Centers.** Both kinds of picture are drawn from one shape for each color. Its outlines are closed,
   and stay at least an eighth of a pixel from every pixel's center, adding the distances across and
-  down. Each center is inside the shape of its own color and no other, or inside none if it has the
-  first clear color. These proofs rest on one thing that's checked on every run instead: that the two
+  down. Each center is inside the shape of its own color and no other, though the first clear color
+  needs no shape. These proofs rest on one thing that's checked on every run instead: that the two
   curves along a pixel's side meet.
 - **The SVG.** The width that's chosen for a shape's stroke is too small to reach a center, at any
   scale. Writing the shapes, their colors and that width as an SVG is only tested.
@@ -87,13 +89,14 @@ The tests of the picture read the SVG's text back and paint it, with a small vie
 src/viewer.tests. On generated sprites, palettes and overrides, they check that:
 - each center has its color, with no stroke over it
 - the colors fit, with no gaps or overlaps
-- each link shows, and so does each sharp or round corner (but see NOTES.md on sharp ones)
-- boxes are drawn square, even where another color touches one diagonally
+- each link shows, and so does each corner (but see NOTES.md on those that can't be seen)
+- boxes of one color are drawn square, even where another color touches one diagonally, if there are
+  two pixels of background on each side of that corner
 - the PPM matches the SVG, in every dot that no border passes through
 
 Also only tested: an SVG names only your colors, a sprite that's flipped or turned gives the same
-picture flipped or turned, thin lines hold together, slopes come out straight, and each line that
-the diagram offers is accepted.
+picture flipped or turned, thin lines hold together, a curve's links are counted once each, slopes
+come out straight, and each line that the diagram offers is accepted.
 
 With softening off, an SVG asks its viewer for crisp edges, which a viewer may ignore. If a printer
 needs exact colors, give it the PPM.

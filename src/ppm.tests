@@ -1,6 +1,6 @@
 import ./grid { Grid }
 import ./plan { Plan }
-import ./samples { Doodle, Trial, planned }
+import ./samples { Doodle, Trial, planned, planned_in }
 import ./shapes { shapes_of }
 import ./sprite { Ink }
 import ./svg
@@ -45,7 +45,7 @@ test "softening mixes colors along a curve" {
 }
 
 test "a box is only enlarged" (scale: SmallScale, softening: Softening) {
-  expect_only_enlarged("..... .kkk. .kkk. .kkk. .....", scale, softening)
+  expect_only_enlarged(planned("..... .kkk. .kkk. .kkk. ....."), scale, softening)
 }
 
 test "two boxes that touch diagonally are both drawn square" {
@@ -53,14 +53,31 @@ test "two boxes that touch diagonally are both drawn square" {
     "........ .kkk.... .kkk.... .kkk.... ....rrr. ....rrr. ....rrr. ........",
     ".......... .....kkkk. .....kkkk. .....kkkk. .rrrr..... .rrrr..... .rrrr..... ..........",
   )
-  expect_only_enlarged(rows, 3, :off)
+  expect_only_enlarged(planned(rows), 3, :off)
 }
 
-fn expect_only_enlarged(rows: Str, scale: Scale, softening: Softening) {
-  sprite = planned(rows).sprite
-  picture = drawn(rows, scale, softening)
+const banded_box =
+  ".......... .......... ..llllll.. ..kkkkkk.. ..kkkkkk.. ..kkkkkk.. .......... .........."
+
+const flag = "........ ........ ..rrrr.. ..llll.. ..uuuu.. ........ ........"
+const upright_flag = "....... ....... ..lkl.. ..lkl.. ..lkl.. ....... ......."
+
+test "a striped box is only enlarged" {
+  (palette, rows) = each(
+    (". white\nl silver\nk #202030", banded_box),
+    (". white\nr red\nl silver\nu #2040c0", flag),
+    (". #7e7e7e\nl #646464\nk #212121", banded_box),
+    (". #7e7e7e\nr #7e2121\nl #6c6c6c\nu #21217e", flag),
+    (". #7e7e7e\nl #646464\nk #212121", upright_flag),
+    (". #7e7e7e clear\nl #646464\nk #212121", upright_flag),
+  )
+  expect_only_enlarged(planned_in(palette, rows), each(3, 6), :off)
+}
+
+fn expect_only_enlarged(plan: Plan, scale: Scale, softening: Softening) {
+  picture = read_back(plan, scale, softening)
   for dot in picture.points() {
-    expect picture.at(dot) == sprite.color_at(Point(dot.x / scale, dot.y / scale))
+    expect picture.at(dot) == plan.sprite.color_at(Point(dot.x / scale, dot.y / scale))
   }
 }
 

@@ -27,6 +27,12 @@ pub fn planned(rows: Str, overrides: Str = "") -> Plan {
   Plan(file.sprite, 15, file.overrides)
 }
 
+// Plans rows that have a palette of their own.
+pub fn planned_in(colors: Str, rows: Str) -> Plan {
+  file = sprite_file.parse("palette:\n{colors}\npixels:\n{rows.replace(" ", "\n")}")
+  Plan(file.sprite, 15, file.overrides)
+}
+
 pub type Extent = Int where 1 <= it <= 9
 pub type InkCount = Int where 2 <= it <= 6
 

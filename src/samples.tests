@@ -3,7 +3,7 @@ import random
 import ./borders { arms }
 import ./corners { Finish }
 import ./edges { Spot }
-import ./grid { Point }
+import ./grid { Grid, Point }
 import ./overrides { Overrides, link_choices }
 import ./plan { Plan }
 import ./sprite { Ink, Rgb, Sprite, Tolerance }
@@ -115,17 +115,21 @@ pub type Rarity = Int where 0 <= it <= 4
 // A doodle in generated colors, some of them close shades, with overrides strewn all over it.
 pub data Trial { doodle: Doodle, clear_inks: ClearCount, tolerance: Tolerance, rarity: Rarity }
 
-fn Trial.sprite(self, edit rng: random.Rng) -> Sprite {
-  typed = @doodle.sprite()
+fn random_inks(count: Size, clear_inks: ClearCount, edit rng: random.Rng) -> List<Ink> {
   levels: [u8; 5] = [0, 20, 40, 130, 255]
   var inks = List<Ink>()
-  while inks.size < typed.palette.size {
+  while inks.size < count {
     (red, rest) = (levels[rng.below(5)], levels[rng.below(5)])
     _ = inks.push_unique(Ink { color: Rgb { red, green: rest, blue: rest } })
   }
 
-  for edit ink in inks[..@clear_inks] { ink.is_clear = true }
-  Sprite(inks, typed.pixels)
+  for edit ink in inks[..clear_inks] { ink.is_clear = true }
+  inks
+}
+
+fn Trial.sprite(self, edit rng: random.Rng) -> Sprite {
+  typed = @doodle.sprite()
+  Sprite(random_inks(typed.palette.size, @clear_inks, edit rng), typed.pixels)
 }
 
 pub fn Trial.plan(self) -> Plan {
@@ -194,4 +198,45 @@ pub fn BoxScene.rows(self) -> Text {
   }
 
   rows
+}
+
+// A box of stripes, with two pixels of background around it, and perhaps noise beyond those. Its
+// colors are generated, so a stripe may be clear, or a close shade of the background.
+pub data StripedScene {
+  length: Side,
+  breadth: Side,
+  is_upright: Bool,
+  has_noise: Bool,
+  clear_inks: ClearCount,
+  tolerance: Tolerance,
+  seed: u32,
+}
+
+// The box's top left and bottom right grid points.
+pub fn StripedScene.bounds(self) -> (Point, Point) {
+  first = if @has_noise { Point(3, 3) } else { Point(2, 2) }
+  (first, if @is_upright { first.moved(@breadth, @length) } else { first.moved(@length, @breadth) })
+}
+
+pub fn StripedScene.sprite(self) -> Sprite {
+  var rng = random.new(@seed), stripes = List<Size>()
+  inks = random_inks(5, @clear_inks, edit rng)
+  ground = rng.below(5)
+  for index in 0..@breadth {
+    is_thick = index > 0 and rng.below(3) == 0
+    stripes.push(if is_thick { stripes[index - 1] } else { (ground + 1 + rng.below(4)) % 5 })
+  }
+
+  (first, last) = @bounds()
+  pixels = Grid.filled_by<Size>(last.x + first.x, last.y + first.y, pixel => {
+    across = max(first.x - pixel.x, pixel.x + 1 - last.x)
+    down = max(first.y - pixel.y, pixel.y + 1 - last.y)
+    match max(across, down) {
+      1 | 2 => ground
+      3 => rng.below(5)
+      else => stripes[if @is_upright { pixel.x - first.x } else { pixel.y - first.y }]
+    }
+  })
+
+  Sprite(inks, pixels)
 }

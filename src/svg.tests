@@ -2,12 +2,12 @@ import vectors { vec2 }
 import ./corners { Finish }
 import ./edges { Spot }
 import ./grid { Diagonal, Grid, Point }
-import ./overrides { corner_line, link_choices, link_line }
+import ./overrides { Overrides, corner_line, link_choices, link_line }
 import ./plan { Plan }
-import ./samples { BoxScene, Doodle, Side, Trial, inner_points, planned }
+import ./samples { BoxScene, Doodle, Side, StripedScene, Trial, inner_points, planned }
 import ./shapes { shapes_of }
 import ./sprite_file
-import ./viewer { Fill, Kink, Lattice, Position, View }
+import ./viewer { Bezier, Fill, Kink, Lattice, Position, View }
 
 fn drawn(rows: Str, style: Style) -> Text {
   plan = planned(rows)
@@ -326,4 +326,22 @@ test "a box is drawn square, however near the grid's edge it is" (
   corners =
     [(0, 0), (width, 0), (width, height), (0, height)].map(((x, y)) => Point(left + x, top + y))
   expect_box_drawn(viewed(Plan(file.sprite, 15, file.overrides)), corners, [0.0; 4])
+}
+
+fn is_on_grid_line(curve: Bezier) -> Bool {
+  line = curve[0].map(units => (units / 1000.0).round() * 1000.0)
+  curve.all(point => point.x == line.x) or curve.all(point => point.y == line.y)
+}
+
+// If each center has its color, and all the outlines keep to the grid's lines, each pixel is
+// square.
+test "a striped box is drawn as it was typed, in any colors" (scene: StripedScene) {
+  plan = Plan(scene.sprite(), scene.tolerance, Overrides {})
+  expect_centers_kept(plan, Style { scale: 32, softening: :on })
+
+  (first, last) = scene.bounds()
+  (low, high) = (place_of(Spot.at(first.moved(-1, -1))), place_of(Spot.at(last.moved(1, 1))))
+  for curve in viewed(plan).layers.flat_map(layer => layer.curves()) {
+    if low.x < curve[0].x < high.x and low.y < curve[0].y < high.y { expect is_on_grid_line(curve) }
+  }
 }

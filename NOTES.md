@@ -6,9 +6,6 @@
   in the rows `r....`, `.kkk.`, `.kkk.`, `.kkk.`, `.....`, and where a diagonal line grazes the
   corner. The same pixels could be a thin outline that cuts a corner, which has to stay round. It
   could be made a close call instead. Meanwhile, `corner X,Y sharp` mends it.
-- Should a striped box keep its corners? Today a pale stripe that's one pixel thick, at the top of a
-  dark box on white, is judged by its own sides. So its corners are rounded, and they aren't close
-  calls. Between two bold colors they stay sharp. Meanwhile, `corner X,Y sharp` mends it.
 - Should an override be refused where it can't be seen? Today these are accepted, and listed as
   overrides, though the picture can stay exactly the same. So a place that's typed one pixel off may
   go unnoticed.
@@ -29,6 +26,7 @@
 9. Any line that the diagram offers is accepted when I put it in place of that call.
 10. A solid box of at least 3 by 3 on an open background keeps all four corners, even if something of
     a quite different color touches one diagonally.
+11. A striped box on an open background is drawn as I typed it, unless I overrule it.
 
 ## Other rules
 - Edge softening is anti-aliasing: colors mix only in the dots that a border passes through. Similar
@@ -48,6 +46,9 @@
 - A link isn't an outline if its two pixels are similar, the other two there aren't similar to each
   other, and each linked pixel is the corner of a solid 2 by 2 block, as on a checkered flag. A block
   that the frame cuts off isn't solid.
+- A striped box needs all of the two pixels around it to be background, even diagonally. With a clear
+  color, what's beyond the grid counts as that color. Any other box is judged a corner at a time.
+- If I link two pixels at the end of a stripe, the turn there is judged by its sides, like any other.
 - Where a link passes between two sharp corners, each stands back 0.06 of a pixel, across and down, so
   that the link shows. That goes for a box that another color touches diagonally too.
 - One place has one call. If two corners share it, the one that's more surely sharp decides for both.

@@ -43,6 +43,10 @@ It exits with 1 for a mistake in the sprite, 2 for a wrong command or a file tha
 A letter is any one character but a space or `/`. A color is written as in CSS. A `clear` color is
 left unpainted in an SVG. A PPM can't be transparent, so there it's painted like any other.
 
+A striped box, such as a flag, is drawn just as you typed it, with sharp corners and square ends. It
+has to be at least 3 by 3, with two pixels of one background color all around. Its stripes all run
+right across it or all right down it, in any thickness and any colors but the background's.
+
 ## Overruling a call
 
 Overrides are optional. The diagram lists the lines that would overrule each close call, ready to
@@ -92,6 +96,7 @@ src/viewer.tests. On generated sprites, palettes and overrides, they check that:
 - each link shows, and so does each corner (but see NOTES.md on those that can't be seen)
 - boxes of one color are drawn square, even where another color touches one diagonally, if there are
   two pixels of background on each side of that corner
+- striped boxes are drawn as you typed them, and your overrides on them win
 - the PPM matches the SVG, in every dot that no border passes through
 
 Also only tested: an SVG names only your colors, a sprite that's flipped or turned gives the same
@@ -106,7 +111,7 @@ needs exact colors, give it the PPM.
 | Stage | Modules in src/ |
 |-|-|
 | Read the file | sprite_file, sprite, overrides |
-| Decide the links, borders and corners | plan, which uses votes, links, borders and corners |
+| Decide the links, borders and corners | plan, which uses votes, links, borders, boxes and corners |
 | Make the curves | smoothing, arcs, shapes (whose lemmas are in src/proofs/) |
 | Draw the picture | svg, or scanner and ppm |
 | Draw the diagram | calls, diagram |

@@ -1,5 +1,6 @@
 // Tells the corners that were meant from those that come of drawing on a grid.
 import ./borders { Border, Junction, arms }
+import ./boxes { striped_box_rims }
 import ./edges { Spot }
 import ./grid { Grid, Point }
 import ./links { is_background }
@@ -50,7 +51,11 @@ fn judge_middle(border: Border, index: Int) -> Verdict {
 }
 
 // Any spot that isn't sharp is round.
-pub data Corners { sharp: Set<Spot> = Set(), close_calls: Set<Spot> = Set() }
+pub data Corners {
+  sharp: Set<Spot> = Set(),
+  close_calls: Set<Spot> = Set(),
+  box_rims: Set<Point> = Set(),  // the grid points on the sides of striped boxes
+}
 
 pub fn Corners.finish(self, spot: Spot) -> Finish {
   if @sharp.has(spot) { :sharp } else { :round }
@@ -91,7 +96,9 @@ fn suggest(
   tolerance: Tolerance,
   junctions: Grid<Junction>,
   borders: [Border],
+  overrides: Overrides,
 ) -> Corners {
+  box_rims = striped_box_rims(sprite)
   var verdicts = Verdicts {}
   for point in junctions.points() {
     if is_crossroads(sprite, point, junctions.at(point)) {
@@ -105,7 +112,10 @@ fn suggest(
 
       before = border.run(index - 1) else continue
       var verdict = judge_turn(border, index, before.length)
-      if is_frame_corner(sprite, run.from) {
+
+      // A stripe's end is square, unless the artist has asked for a link there, which has to show.
+      is_square = box_rims.has(run.from) and overrides.links.get(run.from) is not some(some(_))
+      if is_square or is_frame_corner(sprite, run.from) {
         verdict = :surely_sharp
       } else if junctions.at(run.from) is :split(link)
           and not is_background(sprite, tolerance, run.from, link) {
@@ -117,7 +127,7 @@ fn suggest(
     }
   }
 
-  verdicts.corners()
+  Corners { ..verdicts.corners(), box_rims }
 }
 
 pub fn Corners.new(
@@ -130,7 +140,7 @@ pub fn Corners.new(
   // An override always wins.
   claim every spot, chosen in overrides.corners { result.finish(spot) == chosen }
 
-  var corners = suggest(sprite, tolerance, junctions, borders)
+  var corners = suggest(sprite, tolerance, junctions, borders, overrides)
   for spot, chosen in overrides.corners {
     match chosen {
       :sharp => _ = corners.sharp.add(spot)

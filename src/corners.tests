@@ -105,3 +105,12 @@ test "a box keeps all four corners, whatever lies diagonally beyond them" (scene
     expect not corners.close_calls.has(Spot.at(point))
   }
 }
+
+const flag = "........ ........ ..kkkk.. ..wwww.. ..kkkk.. ........ ........"
+
+test "the end of a stripe is square, unless it's overruled or given a link" {
+  expect call_at(flag, 2, 3, each("", "link 2,3 none", "corner 2,2 round")) == (:sharp, false)
+  expect call_at(flag, 2, 3, each("corner 2,3 round", `link 2,3 \`, "link 2,3 /"))
+    == (:round, false)
+  expect call_at(flag, 2, each(2, 4), "link 2,3 /") == (:sharp, false)
+}

@@ -93,6 +93,16 @@ fn is_detail(border: Border, corners: Corners, index: Int, step: Int) -> Bool {
     or (step == border.runs[index].length - 1 and is_hairpin(border, corners, index + 1))
 }
 
+// Whether a run is the end of a thin stripe in a box, or is next to one. If those gates could move,
+// rounding a corner there would slant the stripe's end and raise a lump beside it.
+fn is_by_stripe_end(border: Border, corners: Corners, index: Int) -> Bool {
+  [-1, 0, 1].any(
+    way => border.run(index + way) is some(run)
+      and run.length == 1
+      and corners.box_rims.has(run.from)
+  )
+}
+
 // A point that the curve passes through: a gate, or else a sharp corner on a grid point.
 type Waypoint {
   spot: Spot,
@@ -127,7 +137,8 @@ fn Course.new(border: Border, corners: Corners) -> Course {
         is_sharp,
         is_fixed: is_sharp
           or is_on_straight(border, index, slide)
-          or is_detail(border, corners, index, step),
+          or is_detail(border, corners, index, step)
+          or is_by_stripe_end(border, corners, index),
         first_slide: slide,
         slide,
       })

@@ -1,4 +1,7 @@
+import random
 import vectors { vec2 }
+import ./borders { arms }
+import ./calls { notable_calls }
 import ./corners { Finish }
 import ./edges { Spot }
 import ./grid { Diagonal, Grid, Point }
@@ -344,4 +347,35 @@ test "a striped box is drawn as it was typed, in any colors" (scene: StripedScen
   for curve in viewed(plan).layers.flat_map(layer => layer.curves()) {
     if low.x < curve[0].x < high.x and low.y < curve[0].y < high.y { expect is_on_grid_line(curve) }
   }
+}
+
+test "a striped box has no close calls, and each override on it still wins" (scene: StripedScene) {
+  typed = Plan(scene.sprite(), scene.tolerance, Overrides {})
+  (first, last) = scene.bounds()
+  on_box = inner_points(typed.sprite)
+    .filter(point => first.x <= point.x <= last.x and first.y <= point.y <= last.y)
+  expect not notable_calls(typed).any(call => on_box.any(point => Spot.at(point) == call.spot))
+
+  var rng = random.new(scene.seed), overrides = Overrides {}
+  corner = Point([first.x, last.x][rng.below(2)], [first.y, last.y][rng.below(2)])
+  overrides.corners[Spot.at(corner)] = :round
+  stripe_ends = on_box.filter(point => arms(typed.sprite, point).size == 3)
+  if rng.choice(stripe_ends) is some(end) {
+    overrides.links[end] = Diagonal.all[rng.below(2)]
+    overrides.corners[Spot.at(end)] = Finish.all[rng.below(2)]
+  }
+
+  plan = Plan(typed.sprite, scene.tolerance, overrides)
+  view = viewed(plan)
+  for point, link in overrides.links { expect_link_drawn(plan.sprite, view, point, link) }
+  for spot, finish in overrides.corners {
+    expect_corner_drawn(plan, view, Point(spot.x_halves / 2, spot.y_halves / 2), finish)
+  }
+}
+
+test "rounding the corner of a thin stripe raises no lump on it" {
+  flag = "........ ........ ..kkkk.. ..wwww.. ..kkkk.. ........ ........"
+  view = viewed(planned(flag, "corner 2,2 round"))
+  just_above = Lattice { first: vec2(2000.0, 1960.0), spacing: 20.0, columns: 200, rows: 1 }
+  expect view.fills(just_above).rows[0].all(fill => fill == :color("#ffffff"))
 }

@@ -1,0 +1,76 @@
+import random
+import ./grid { Grid }
+import ./samples { StripedScene, typed }
+
+fn has_box(rows: Str) -> Bool { not striped_box_rims(typed(rows)).is_empty() }
+
+// Puts two pixels of white all around some rows.
+fn in_the_open(rows: Str) -> Text {
+  padded = rows.words().map(row => "..{row}..")
+  blank = ".".repeat(padded[0].size)
+  "{blank} {blank} {padded.join(" ")} {blank} {blank}"
+}
+
+test "a box is at least 3 by 3, and its stripes all run right across it or right down it" {
+  expect has_box(in_the_open(each("rrr www bbb", "rwb rwb rwb", "kkk kkk kkk")))
+  expect not has_box(
+    in_the_open(
+      each("rrr bbb", "rb rb rb", "rrr wwb bbb", "rrr rwb rwb", "rrr ... bbb", "rrr www bb.")
+    )
+  )
+}
+
+test "a box needs two pixels of background, which may be the clear ground beyond the grid" {
+  expect not has_box("..... .rrr. .www. .bbb. .....")
+  expect not has_box("k{in_the_open("rrr www bbb")[1..]}")
+  expect has_box("rrr_ www_ bbb_")
+}
+
+// This tries a rectangle against the rule, a pixel at a time.
+fn is_striped_box(sprite: Sprite, first: Point, last: Point) -> Bool {
+  ground = sprite.ink_at(first.moved(-2, -2))
+  var is_across = true, is_down = true
+  for y in first.y - 2..last.y + 2 {
+    for x in first.x - 2..last.x + 2 {
+      ink = sprite.ink_at(Point(x, y))
+      is_inside = first.x <= x < last.x and first.y <= y < last.y
+      if is_inside == (ink == ground) { return false }
+      if is_inside and x > first.x and ink != sprite.ink_at(Point(x - 1, y)) { is_across = false }
+      if is_inside and y > first.y and ink != sprite.ink_at(Point(x, y - 1)) { is_down = false }
+    }
+  }
+
+  is_across or is_down
+}
+
+type Flaws = Int where 0 <= it <= 2
+
+test "just the striped boxes are found, and not those with a stray pixel" (
+  scene: StripedScene,
+  flaws: Flaws,
+) {
+  var rng = random.new(scene.seed)
+  whole = scene.sprite()
+  (width, height) = (whole.width(), whole.height())
+  strays = List.filled_by(flaws, _ => Point(rng.below(width), rng.below(height)))
+  sprite = Sprite(whole.palette, Grid.filled_by<Size>(width, height, pixel => {
+    if strays.has(pixel) { rng.below(whole.palette.size) } else { whole.pixels.at(pixel) }
+  }))
+
+  var expected = Set<Point>()
+  points = Grid.filled_by(width + 1, height + 1, _ => 0).points()
+  for first in points {
+    for last in points.filter(last => last.x >= first.x + 3 and last.y >= first.y + 3) {
+      if not is_striped_box(sprite, first, last) { continue }
+      expected.extend(
+        points.filter(
+          point => first.x <= point.x <= last.x
+            and first.y <= point.y <= last.y
+            and ([first.x, last.x].has(point.x) or [first.y, last.y].has(point.y))
+        )
+      )
+    }
+  }
+
+  expect striped_box_rims(sprite) == expected
+}

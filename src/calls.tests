@@ -11,6 +11,21 @@ test "lists close calls, and leaves out clear ones" {
   expect summary("k... .k.. ..k. ...k") == []
 }
 
+test "a right angle that's only rounded by a link across it is a close call" {
+  (rows, place) = each(
+    ("r.... .kkk. .kkk. .kkk. .....", "1,1"),
+    ("...r.... ..r..... .r.kkk.. r..kkk.. ...kkk.. ........ ........", "3,2"),
+  )
+  expect summary(rows) == ["corner {place} round: a link cuts across it"]
+  expect offered(rows, "") == ["corner {place} sharp"]
+}
+
+test "so is the inside of a real outline" {
+  rows = "......... ..kkkkk.. {".krrrrrk. ".repeat(5)}..kkkkk.. ........."
+  expect summary(rows)
+    == ["2,2", "7,2", "2,7", "7,7"].map(place => "corner {place} round: a link cuts across it")
+}
+
 test "an override takes the place of its close call" {
   expect summary(".k k.", "link 1,1 none") == ["link 1,1 none: your override"]
   expect summary("kkk. kkk. ....", "corner 3,2 sharp") == ["corner 3,2 sharp: your override"]

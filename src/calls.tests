@@ -92,3 +92,20 @@ test "a link is offered just the lines that are accepted in its place" (trial: T
     expect not call.alternatives.is_empty()
   }
 }
+
+test "a right angle with long sides is sharp, or else it's listed and sharp is offered" (
+  doodle: Doodle,
+  has_overrides: Bool,
+) {
+  rows = doodle.blocky_rows()
+  plan = if has_overrides { meddled_with(rows, 15, doodle.seed) } else { planned(rows) }
+  offers = notable_calls(plan).flat_map(call => call.alternatives)
+  for border in plan.borders {
+    for index, run in border.runs {
+      if run.length >= 3 and border.run(index - 1) is some(before) and before.length >= 3 {
+        spot = Spot.at(run.from)
+        expect plan.corners.finish(spot) is :sharp or offers.has(corner_line(spot, :sharp))
+      }
+    }
+  }
+}

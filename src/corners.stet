@@ -61,6 +61,24 @@ pub fn Corners.finish(self, spot: Spot) -> Finish {
   if @sharp.has(spot) { :sharp } else { :round }
 }
 
+// Whether a run and the one before it make a right angle with both sides at least 3.
+spec fn starts_long_angle(border: Border, index: Int) -> Bool {
+  before = if index > 0 { index - 1 } else { border.runs.size - 1 }
+  (index > 0 or border.is_closed)
+    and border.runs[before].length >= 3
+    and border.runs[index].length >= 3
+}
+
+// Whether each such angle in a border is sharp, or else is a close call or has an override.
+pub spec fn Corners.account_for(self, border: Border, overrides: Overrides) -> Bool {
+  every index in 0..border.runs.size {
+    spot = Spot.at(border.runs[index].from)
+    if starts_long_angle(border, index) {
+      @finish(spot) is :sharp or @close_calls.has(spot) or overrides.corners.has(spot)
+    }
+  }
+}
+
 // Any spot that has no verdict is surely round.
 type Verdicts { by_spot: Map<Spot, Verdict> = Map() }
 
@@ -139,6 +157,7 @@ pub fn Corners.new(
 ) -> Corners {
   // An override always wins.
   claim every spot, chosen in overrides.corners { result.finish(spot) == chosen }
+  claim every border in borders { result.account_for(border, overrides) }
 
   var corners = suggest(sprite, tolerance, junctions, borders, overrides)
   for spot, chosen in overrides.corners {

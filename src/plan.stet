@@ -34,6 +34,9 @@ pub type Plan {
     if chosen is :round { turns_if_borders_meet(@sprite, @junctions, spot) }
   }
 
+  // A right angle with both sides at least 3 is never rounded without an override or a close call.
+  claim every border in @borders { @corners.account_for(border, @overrides) }
+
 // If three or more borders meet at a spot, a level one carries on into an upright one.
 spec fn turns_if_borders_meet(sprite: Sprite, junctions: Grid<Junction>, spot: Spot) -> Bool {
   point = Point(spot.x_halves / 2, spot.y_halves / 2)

@@ -58,6 +58,18 @@ pub fn Doodle.rows(self) -> Text {
   rows.map(row => row.map(letter => "{letter}").join("")).join(" ")
 }
 
+// The doodle with some rows and columns tripled, so that it has long sides beside thin lines.
+pub fn Doodle.blocky_rows(self) -> Text {
+  var rng = random.new(@seed), rows = ""
+  widths = List.filled_by(@width, _ => 1 + 2 * rng.below(2))
+  for row in @rows().words() {
+    wide = List.filled_by(@width, x => row[x..x + 1].repeat(widths[x])).join("")
+    rows.add("{wide} ".repeat(1 + 2 * rng.below(2)))
+  }
+
+  rows
+}
+
 pub fn Doodle.sprite(self) -> Sprite { typed(@rows()) }
 
 // Four patches that meet at a point. The two on the falling diagonal are in graded shades.

@@ -1,11 +1,6 @@
 # Notes
 
 ## Open questions
-- Does rule 10 cover a box that has just one pixel of background beside the corner that's touched?
-  Today that corner is rounded, and it isn't a close call. That happens one pixel from the frame, as
-  in the rows `r....`, `.kkk.`, `.kkk.`, `.kkk.`, `.....`, and where a diagonal line grazes the
-  corner. The same pixels could be a thin outline that cuts a corner, which has to stay round. It
-  could be made a close call instead. Meanwhile, `corner X,Y sharp` mends it.
 - Should an override be refused where it can't be seen? Today these are accepted, and listed as
   overrides, though the picture can stay exactly the same. So a place that's typed one pixel off may
   go unnoticed.
@@ -24,9 +19,12 @@
 8. If my `corner X,Y round` is accepted where three or more borders meet, one of them turns there,
    and that turn is drawn smooth.
 9. Any line that the diagram offers is accepted when I put it in place of that call.
-10. A solid box of at least 3 by 3 on an open background keeps all four corners, even if something of
-    a quite different color touches one diagonally.
+10. A solid box of at least 3 by 3 on an open background keeps all four corners. One that something
+    of a quite different color touches diagonally is sure to stay sharp only with two pixels of
+    background on each side of it.
 11. A striped box on an open background is drawn as I typed it, unless I overrule it.
+12. A border's right angle with both sides at least 3 is never rounded without my override or a close
+    call.
 
 ## Other rules
 - Edge softening is anti-aliasing: colors mix only in the dots that a border passes through. Similar
@@ -42,7 +40,9 @@
   least half the winner's votes.
 - Where all four pixels are similar shades, only equal ones count as similar.
 - A right angle is sharp if its sides are at least 3 and 3, or 2 and 4, and no outline cuts across it
-  diagonally. A side of 2 with a longer one is a close call.
+  diagonally. With no such outline, a side of 2 with a longer one is a close call.
+- A right angle of at least 3 and 3 that an outline cuts across is a close call even if I typed the
+  link that cuts it.
 - A link isn't an outline if its two pixels are similar, the other two there aren't similar to each
   other, and each linked pixel is the corner of a solid 2 by 2 block, as on a checkered flag. A block
   that the frame cuts off isn't solid.

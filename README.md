@@ -47,6 +47,11 @@ A striped box, such as a flag, is drawn just as you typed it, with sharp corners
 has to be at least 3 by 3, with two pixels of one background color all around. Its stripes all run
 right across it or all right down it, in any thickness and any colors but the background's.
 
+If something touches a solid box's corner diagonally, that corner is sure to stay sharp only with two
+pixels of background (a 2 by 2 block) on each side of it. With less, the same pixels could be a thin
+outline. So a right angle whose sides are both at least 3, and that's rounded only because a link cuts
+across it, stays round and is a close call. That goes for the inside of a real outline too.
+
 ## Overruling a call
 
 Overrides are optional. The diagram lists the lines that would overrule each close call, ready to
@@ -75,6 +80,9 @@ is that a run finishes without a crash.
   those links and corners is decided as you said. If `corner X,Y round` is accepted where three or
   more borders meet, the decision is that one of them turns. Accepting the right overrides and
   drawing the result are only tested.
+- **Corners.** Where a border turns a right angle with both sides at least 3, the decision is that
+  it's sharp, unless it's a close call or you've overruled it. Tracing the borders, choosing between
+  sharp and a close call, and listing the call in the diagram are only tested.
 - **Centers.** Both kinds of picture are drawn from one shape for each color. Its outlines are closed,
   and stay at least an eighth of a pixel from every pixel's center, adding the distances across and
   down. Each center is inside the shape of its own color and no other, though the first clear color

@@ -1,5 +1,5 @@
 // Describes the decisions that are worth a second look: the close ones, and the overruled ones.
-import ./corners { Finish }
+import ./corners { Doubt, Finish }
 import ./edges { Spot }
 import ./grid { Point }
 import ./links { Grounds }
@@ -52,9 +52,10 @@ fn corner_call(plan: Plan, spot: Spot, reason: Str) -> Call {
   }
 }
 
-table explain_corner(finish: Finish) -> Str {
-  :sharp => "its sides are just long enough"
-  :round => "its sides are just too short"
+table explain_corner(doubt: Doubt) -> Str {
+  :just_long_enough => "its sides are just long enough"
+  :just_too_short   => "its sides are just too short"
+  :cut_by_link      => "a link cuts across it"
 }
 
 // The calls are in reading order.
@@ -68,9 +69,9 @@ pub fn notable_calls(plan: Plan) -> List<Call> {
   }
 
   for spot, _ in plan.overrides.corners { calls.push(corner_call(plan, spot, overruled)) }
-  for spot in plan.corners.close_calls {
+  for spot, doubt in plan.corners.close_calls {
     if not plan.overrides.corners.has(spot) {
-      calls.push(corner_call(plan, spot, explain_corner(plan.corners.finish(spot))))
+      calls.push(corner_call(plan, spot, explain_corner(doubt)))
     }
   }
 

@@ -9,12 +9,16 @@ import ./sprite { Sprite, Tolerance }
 
 pub type Finish = sharp | round
 
+// Why a corner is a close call.
+pub type Doubt = just_long_enough | just_too_short | cut_by_link
+
 // These are in order, from the sharpest.
-table Verdict  | finish: Finish | is_close: Bool {
-  surely_sharp | :sharp         | false
-  barely_sharp | :sharp         | true
-  barely_round | :round         | true
-  surely_round | :round         | false
+table Verdict  | finish: Finish | doubt: Doubt? {
+  surely_sharp | :sharp         | none
+  barely_sharp | :sharp         | :just_long_enough
+  barely_round | :round         | :just_too_short
+  cut_round    | :round         | :cut_by_link
+  surely_round | :round         | none
 }
 
 // A right angle, by the lengths of its sides.
@@ -43,6 +47,38 @@ fn judge_turn(border: Border, index: Int, length_before: Int) -> Verdict {
   right_angle(min(length_before, length), max(length_before, length))
 }
 
+// Whether a run and the one before it make a right angle with both sides at least 3.
+spec fn starts_long_angle(border: Border, index: Int) -> Bool {
+  opaque
+  before = if index > 0 { index - 1 } else { border.runs.size - 1 }
+  (index > 0 or border.is_closed)
+    and border.runs[before].length >= 3
+    and border.runs[index].length >= 3
+}
+
+// Whether one of a border's first `count` runs starts such an angle at a spot.
+spec fn has_long_angle(border: Border, count: Int, spot: Spot) -> Bool {
+  opaque
+  any index in 0..count {
+    from = border.runs[index].from
+    starts_long_angle(border, index) and spot.x_halves == 2 * from.x and spot.y_halves == 2 * from.y
+  }
+}
+
+// Judges the start of a run, where the border may have to be square, or be cut by a link.
+fn judge_start(border: Border, index: Int, is_square: Bool, is_cut: Bool) -> Verdict {
+  require 0 <= index < border.runs.size
+  claim if starts_long_angle(border, index) { result is not :surely_round }
+
+  before = border.run(index - 1) else return :surely_round
+  if is_square { return :surely_sharp }
+  if not is_cut { return judge_turn(border, index, before.length) }
+
+  // An outline that cuts the corner was meant to be round, so its inside is too. But with long
+  // sides, it may be a box that something touches.
+  if min(before.length, border.runs[index].length) >= 3 { :cut_round } else { :surely_round }
+}
+
 // Judges the middle of a run, which is a corner if two staircases meet there, as at a heart's
 // point.
 fn judge_middle(border: Border, index: Int) -> Verdict {
@@ -53,7 +89,7 @@ fn judge_middle(border: Border, index: Int) -> Verdict {
 // Any spot that isn't sharp is round.
 pub data Corners {
   sharp: Set<Spot> = Set(),
-  close_calls: Set<Spot> = Set(),
+  close_calls: Map<Spot, Doubt> = Map(),
   box_rims: Set<Point> = Set(),  // the grid points on the sides of striped boxes
 }
 
@@ -61,20 +97,11 @@ pub fn Corners.finish(self, spot: Spot) -> Finish {
   if @sharp.has(spot) { :sharp } else { :round }
 }
 
-// Whether a run and the one before it make a right angle with both sides at least 3.
-spec fn starts_long_angle(border: Border, index: Int) -> Bool {
-  before = if index > 0 { index - 1 } else { border.runs.size - 1 }
-  (index > 0 or border.is_closed)
-    and border.runs[before].length >= 3
-    and border.runs[index].length >= 3
-}
-
-// Whether each such angle in a border is sharp, or else is a close call or has an override.
+// Whether each long angle in a border is sharp, or else is a close call or has an override.
 pub spec fn Corners.account_for(self, border: Border, overrides: Overrides) -> Bool {
-  every index in 0..border.runs.size {
-    spot = Spot.at(border.runs[index].from)
-    if starts_long_angle(border, index) {
-      @finish(spot) is :sharp or @close_calls.has(spot) or overrides.corners.has(spot)
+  every spot: Spot {
+    if has_long_angle(border, border.runs.size, spot) {
+      @sharp.has(spot) or @close_calls.has(spot) or overrides.corners.has(spot)
     }
   }
 }
@@ -82,17 +109,63 @@ pub spec fn Corners.account_for(self, border: Border, overrides: Overrides) -> B
 // Any spot that has no verdict is surely round.
 type Verdicts { by_spot: Map<Spot, Verdict> = Map() }
 
+spec fn Verdicts.is_notable(self, spot: Spot) -> Bool {
+  opaque
+  @by_spot.get(spot) is some(verdict) and verdict is not :surely_round
+}
+
+// Whether the long angles among a border's first `count` runs are all sharp or close calls.
+spec fn Verdicts.cover(self, border: Border, count: Int) -> Bool {
+  every spot: Spot {
+    if has_long_angle(border, count, spot) { @is_notable(spot) }
+  }
+}
+
 // One spot has one call, so of two corners there, the one that's more surely sharp decides.
 fn Verdicts.record(edit self, spot: Spot, verdict: Verdict) {
+  claim every other: Spot {
+    if (old self).is_notable(other) { @is_notable(other) }
+  }
+
+  claim verdict is :surely_round or @is_notable(spot)
+
   standing: Verdict = @by_spot.get(spot) else :surely_round
   if Int(verdict) < Int(standing) { @by_spot[spot] = verdict }
 }
 
+fn Verdicts.record_along(
+  edit self,
+  border: Border,
+  is_square: fn(Point) -> Bool,
+  is_cut: fn(Point) -> Bool,
+) {
+  claim every spot: Spot {
+    if (old self).is_notable(spot) { @is_notable(spot) }
+  }
+
+  claim @cover(border, border.runs.size)
+
+  for index, run in border.runs {
+    invariant every spot: Spot {
+      if (old self).is_notable(spot) { @is_notable(spot) }
+    }
+
+    invariant @cover(border, index)
+
+    @record(run.edge(0).middle(), judge_middle(border, index))
+    @record(Spot.at(run.from), judge_start(border, index, is_square(run.from), is_cut(run.from)))
+  }
+}
+
 fn Verdicts.corners(self) -> Corners {
+  claim every spot: Spot {
+    if @is_notable(spot) { result.sharp.has(spot) or result.close_calls.has(spot) }
+  }
+
   var corners = Corners {}
   for spot, verdict in @by_spot {
     if verdict.finish is :sharp { _ = corners.sharp.add(spot) }
-    if verdict.is_close { _ = corners.close_calls.add(spot) }
+    if verdict.doubt is some(doubt) { corners.close_calls[spot] = doubt }
   }
 
   corners
@@ -116,6 +189,8 @@ fn suggest(
   borders: [Border],
   overrides: Overrides,
 ) -> Corners {
+  claim every border in borders { result.account_for(border, overrides) }
+
   box_rims = striped_box_rims(sprite)
   var verdicts = Verdicts {}
   for point in junctions.points() {
@@ -124,25 +199,17 @@ fn suggest(
     }
   }
 
-  for border in borders {
-    for index, run in border.runs {
-      verdicts.record(run.edge(0).middle(), judge_middle(border, index))
+  for done, border in borders {
+    invariant every earlier in borders[..done] { verdicts.cover(earlier, earlier.runs.size) }
 
-      before = border.run(index - 1) else continue
-      var verdict = judge_turn(border, index, before.length)
-
+    verdicts.record_along(
+      border,
       // A stripe's end is square, unless the artist has asked for a link there, which has to show.
-      is_square = box_rims.has(run.from) and overrides.links.get(run.from) is not some(some(_))
-      if is_square or is_frame_corner(sprite, run.from) {
-        verdict = :surely_sharp
-      } else if junctions.at(run.from) is :split(link)
-          and not is_background(sprite, tolerance, run.from, link) {
-        // An outline that cuts the corner was meant to be round, so its inside is too.
-        verdict = :surely_round
-      }
-
-      verdicts.record(Spot.at(run.from), verdict)
-    }
+      is_square: point => is_frame_corner(sprite, point)
+        or (box_rims.has(point) and overrides.links.get(point) is not some(some(_))),
+      is_cut: point => junctions.at(point) is :split(link)
+        and not is_background(sprite, tolerance, point, link),
+    )
   }
 
   Corners { ..verdicts.corners(), box_rims }
@@ -161,6 +228,8 @@ pub fn Corners.new(
 
   var corners = suggest(sprite, tolerance, junctions, borders, overrides)
   for spot, chosen in overrides.corners {
+    invariant every border in borders { corners.account_for(border, overrides) }
+
     match chosen {
       :sharp => _ = corners.sharp.add(spot)
       :round => _ = corners.sharp.swap_remove(spot)

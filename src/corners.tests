@@ -2,9 +2,9 @@ import ./plan { Plan }
 import ./samples { BoxScene, planned }
 import ./sprite_file
 
-fn labels(spots: Set<Spot>) -> Text { spots.map(spot => spot.label()).sorted().join(" ") }
-fn sharp_spots(rows: Str) -> Text { labels(planned(rows).corners.sharp) }
-fn close_calls(rows: Str) -> Text { labels(planned(rows).corners.close_calls) }
+fn labels(spots: [Spot]) -> Text { spots.map(spot => spot.label()).sorted().join(" ") }
+fn sharp_spots(rows: Str) -> Text { labels(planned(rows).corners.sharp.keys()) }
+fn close_calls(rows: Str) -> Text { labels(planned(rows).corners.close_calls.keys()) }
 
 test "a box keeps its corners, outside and in" {
   expect sharp_spots("kkk_ kkk_ kkk_") == "0,0 0,3 3,0 3,3"
@@ -74,7 +74,7 @@ test "of two corners that touch, the one that's more surely sharp decides" {
 test "corners that touch can be overruled, and so can the link between them" {
   expect call_at(two_boxes, 3, 3, "corner 3,3 round") == (:round, false)
   expect call_at(two_boxes, 3, 3, "link 3,3 /") == (:sharp, false)
-  expect call_at(two_boxes, 3, 3, `link 3,3 \`) == (:round, false)
+  expect call_at(two_boxes, 3, 3, `link 3,3 \`) == (:round, true)
 }
 
 test "among shades of one color, an equal pair is background too" {
@@ -90,12 +90,18 @@ test "a box on graded shades keeps the corners that sparks touch, on both sides"
 
 test "the inside of an outline that cuts a corner is round, even if one side of it is thick" {
   rows = each("rrrk_ rrrk_ rrrk_ kkk__", "rrrkk rrrkk rrrkk kkk__", "rrrk rrrk rrrk kkk_ kkk_")
-  expect call_at(rows, 3, 3) == (:round, false)
+  expect call_at(rows, 3, 3) == (:round, true)
+}
+
+test "a corner that's cut by a link isn't a close call if a side is shorter than 3" {
+  expect call_at("rrrrk_ rrrrk_ kkkk__", 4, 2) == (:round, false)
+  expect call_at("rrk_ rrk_ rrk_ kk__", 2, 3) == (:round, false)
 }
 
 test "the corners beside a crossing's link are round" {
-  expect call_at("kkk_ kkk_ kkk_ ___k", 3, 3, each("", "link 3,3 /")) == (:round, false)
-  expect call_at(two_boxes.replace("r", "k"), 3, 3, "link 3,3 /") == (:round, false)
+  expect call_at("kkk_ kkk_ kkk_ ___k", 3, 3) == (:round, false)
+  expect call_at("kkk_ kkk_ kkk_ ___k", 3, 3, "link 3,3 /") == (:round, true)
+  expect call_at(two_boxes.replace("r", "k"), 3, 3, "link 3,3 /") == (:round, true)
 }
 
 test "a box keeps all four corners, whatever lies diagonally beyond them" (scene: BoxScene) {

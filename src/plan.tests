@@ -16,7 +16,7 @@ test "any close call can be overruled, either way" (doodle: Doodle) {
     }
   }
 
-  for spot in plan.corners.close_calls {
+  for spot, _ in plan.corners.close_calls {
     for finish in Finish.all {
       expect planned(rows, corner_line(spot, finish)).corners.finish(spot) == finish
     }

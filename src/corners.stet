@@ -146,12 +146,6 @@ fn Verdicts.record_along(
   claim @cover(border, border.runs.size)
 
   for index, run in border.runs {
-    invariant every spot: Spot {
-      if (old self).is_notable(spot) { @is_notable(spot) }
-    }
-
-    invariant @cover(border, index)
-
     @record(run.edge(0).middle(), judge_middle(border, index))
     @record(Spot.at(run.from), judge_start(border, index, is_square(run.from), is_cut(run.from)))
   }

@@ -1,4 +1,4 @@
-import ./samples { Doodle, Trial, meddled_with, planned }
+import ./samples { Doodle, Trial, meddled_with, planned, planned_in }
 
 fn summary(rows: Str, overrides: Str = "") -> List<Text> {
   notable_calls(planned(rows, overrides)).map(call => "{call.decision}: {call.reason}")
@@ -9,6 +9,12 @@ test "lists close calls, and leaves out clear ones" {
   expect summary("k.. .k.") == [`link 1,1 \: won the vote 7 to 5`]
   expect summary("kkk. kkk. ....") == ["corner 3,2 round: its sides are just too short"]
   expect summary("k... .k.. ..k. ...k") == []
+}
+
+test "a tie between equally dark pairs says so" {
+  calls = notable_calls(planned_in("a #a70000\nb #002fc4", "ab ba"))
+  expect calls.map(call => "{call.decision}: {call.reason}")
+    == ["link 1,1 none: a tie, and neither pair is darker"]
 }
 
 test "a right angle that's only rounded by a link across it is a close call" {

@@ -1,3 +1,4 @@
+import ./grid { Diagonal }
 import ./samples { Doodle, Trial, meddled_with, planned, planned_in }
 
 fn summary(rows: Str, overrides: Str = "") -> List<Text> {
@@ -112,6 +113,43 @@ test "a right angle with long sides is sharp, or else it's listed and sharp is o
         spot = Spot.at(run.from)
         expect plan.corners.finish(spot) is :sharp or offers.has(corner_line(spot, :sharp))
       }
+    }
+  }
+}
+
+// The first four are equally dark, and none is similar to another.
+const matched_colors = ". #a70000\nk #002fc4\nr #0a4f05\ns #4e1773\nb white\n_ yellow clear"
+
+fn darkness(plan: Plan, point: Point, diagonal: Diagonal) -> Int {
+  (a, b) = diagonal.pixels(point)
+  [a, b].sum(pixel => -plan.sprite.color_at(pixel).brightness())
+}
+
+test "the reason that's given for a link is true of the pixels and the votes" (doodle: Doodle) {
+  plan = planned_in(matched_colors, doodle.rows())
+  for call in notable_calls(plan) {
+    if not call.decision.starts_with("link") { continue }
+    crossing = plan.links.crossings.first_where(crossing => Spot.at(crossing.point) == call.spot)
+      else panic("a link that's a close call is a crossing")
+    link = plan.links.diagonals.at(crossing.point)
+    :vote(votes) = crossing.grounds else {
+      expect call.reason == "four solid blocks meet" and link is none
+      continue
+    }
+
+    (ours, theirs) = if link == :rising {
+      (votes.rising, votes.falling)
+    } else {
+      (votes.falling, votes.rising)
+    }
+
+    pair = link else :falling
+    darker_by = darkness(plan, crossing.point, pair) - darkness(plan, crossing.point, pair.other())
+    expect match call.reason {
+      "a tie, which favors the darker pair" => ours == theirs and link is not none and darker_by > 0
+      "a tie, and neither pair is darker" => ours == theirs and link is none and darker_by == 0
+      else =>
+        call.reason == "won the vote {ours} to {theirs}" and link is not none and ours > theirs
     }
   }
 }

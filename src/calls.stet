@@ -2,7 +2,7 @@
 import ./corners { Doubt, Finish }
 import ./edges { Spot }
 import ./grid { Point }
-import ./links { Grounds }
+import ./links { Crossing }
 import ./overrides { corner_line, link_choices, link_line }
 import ./plan { Plan }
 
@@ -17,9 +17,10 @@ pub data Call {
 
 const overruled = "your override"
 
-fn explain(grounds: Grounds) -> Text {
-  match grounds {
+fn explain(crossing: Crossing) -> Text {
+  match crossing.grounds {
     :checkered => "four solid blocks meet"
+    :vote(_) if crossing.winner is none => "a tie, and neither pair is darker"
     :vote(votes) if votes.falling == votes.rising => "a tie, which favors the darker pair"
     :vote(votes) =>
       "won the vote {max(votes.falling, votes.rising)} to {min(votes.falling, votes.rising)}"
@@ -64,7 +65,7 @@ pub fn notable_calls(plan: Plan) -> List<Call> {
   for point, _ in plan.overrides.links { calls.push(link_call(plan, point, overruled)) }
   for crossing in plan.links.crossings {
     if crossing.is_close() and not plan.overrides.links.has(crossing.point) {
-      calls.push(link_call(plan, crossing.point, explain(crossing.grounds)))
+      calls.push(link_call(plan, crossing.point, explain(crossing)))
     }
   }
 

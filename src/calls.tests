@@ -126,7 +126,7 @@ fn darkness(plan: Plan, point: Point, diagonal: Diagonal) -> Int {
 }
 
 test "the reason that's given for a link is true of the pixels and the votes" (doodle: Doodle) {
-  plan = planned_in(matched_colors, doodle.rows())
+  plan = planned_in(matched_colors, each(doodle.rows(), doodle.blocky_rows()))
   for call in notable_calls(plan) {
     if not call.decision.starts_with("link") { continue }
     crossing = plan.links.crossings.first_where(crossing => Spot.at(crossing.point) == call.spot)

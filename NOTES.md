@@ -62,4 +62,6 @@
   bulges past the edge is cropped. With none, the picture fills a square-cornered frame.
 - Letters with the same color count as one.
 - At scales 1 and 2 every dot touches a pixel's center, so a PPM isn't smoothed.
+- A ring's number touches it from outside, on the side with the most room, or else at the upper right.
+  Where calls are packed half a pixel apart, it may overlap another ring or number.
 - The picture is saved before the diagram, and stays if the diagram can't be saved.

@@ -57,6 +57,7 @@ across it, stays round and is a close call. That goes for the inside of a real o
 Overrides are optional. The diagram lists the lines that would overrule each close call, ready to
 copy, and you can overrule other calls too. A place counts grid lines from the top left, as the
 diagram's rulers do, so `3,1` is three pixels across and one down. `3.5,6` is the middle of a side.
+Each call is ringed on the enlargement, with its number from the list beside the ring.
 
 | Override | Meaning |
 |-|-|
@@ -122,4 +123,4 @@ needs exact colors, give it the PPM.
 | Decide the links, borders and corners | plan, which uses votes, links, borders, boxes and corners |
 | Make the curves | smoothing, arcs, shapes (whose lemmas are in src/proofs/) |
 | Draw the picture | svg, or scanner and ppm |
-| Draw the diagram | calls, diagram |
+| Draw the diagram | calls, diagram, labels |

@@ -4,6 +4,7 @@ import markup
 import ./arcs { units_per_pixel }
 import ./calls { Call }
 import ./grid { Point }
+import ./labels { label_places }
 import ./plan { Plan }
 import ./shapes { Shape }
 import ./sprite { Sprite }
@@ -68,6 +69,11 @@ fn badge(number: Int, call: Call, x: Int, y: Int) -> Html {
     """
 }
 
+// Where a call's marker goes in either panel.
+fn place_of(call: Call) -> Point {
+  Point(call.spot.x_halves * cell / 2, call.spot.y_halves * cell / 2)
+}
+
 // A ring leaves the decision inside it in view.
 fn ring(call: Call, x: Int, y: Int) -> Html {
   """
@@ -82,9 +88,8 @@ fn typed_panel(plan: Plan, calls: [Call]) -> Html {
   for index, call in calls {
     // A link and a corner can share a place, and then the second badge moves aside.
     shift = if index > 0 and calls[index - 1].spot == call.spot { 16 } else { 0 }
-    badges.push(
-      badge(index + 1, call, call.spot.x_halves * cell / 2 + shift, call.spot.y_halves * cell / 2)
-    )
+    place = place_of(call)
+    badges.push(badge(index + 1, call, place.x + shift, place.y))
   }
 
   """
@@ -99,14 +104,20 @@ fn typed_panel(plan: Plan, calls: [Call]) -> Html {
 fn smooth_panel(sprite: Sprite, shapes: [Shape], calls: [Call]) -> Html {
   ground: Text = if sprite.surround is some(ink) { sprite.palette[ink].color.hex() } else { "none" }
   picture = svg.painted(sprite, shapes, Style { scale: cell, softening: :on })
-  rings =
-    calls.map(call => ring(call, call.spot.x_halves * cell / 2, call.spot.y_halves * cell / 2))
+  centers = calls.map(place_of)
+  var rings = List<Html>(), numbers = List<Html>()
+  for index, label in label_places(centers) {
+    rings.push(ring(calls[index], centers[index].x, centers[index].y))
+    numbers.push(badge(index + 1, calls[index], label.x, label.y))
+  }
+
   """
     <text y='-42' font-weight='bold'>Enlargement</text>
     <rect width='{sprite.width() * cell}' height='{sprite.height() * cell}' fill='{ground}'
       stroke='#ddd'/>
     <g transform='scale({F64(cell) / F64(units_per_pixel)})'>{picture}</g>
-    {rings}
+    <g id='rings'>{rings}</g>
+    <g id='ring-numbers'>{numbers}</g>
     """
 }
 

@@ -57,7 +57,8 @@ across it, stays round and is a close call. That goes for the inside of a real o
 Overrides are optional. The diagram lists the lines that would overrule each close call, ready to
 copy, and you can overrule other calls too. A place counts grid lines from the top left, as the
 diagram's rulers do, so `3,1` is three pixels across and one down. `3.5,6` is the middle of a side.
-Each call is ringed on the enlargement, with its number from the list beside the ring.
+Each call is ringed on the enlargement, with its number from the list beside the ring. A key explains
+the faint and bold links, and the two colors of marker.
 
 | Override | Meaning |
 |-|-|

@@ -1,5 +1,5 @@
 // Draws the close calls as an SVG: the typed pixels with their links, the enlargement beside them,
-// and a numbered list below.
+// and a key and a numbered list below.
 import markup
 import ./arcs { units_per_pixel }
 import ./calls { Call }
@@ -16,6 +16,7 @@ const margin = 44
 const panel_top = 76
 const line_height = 26
 const list_width = 760
+const key_height = 2 * line_height + 12
 
 table marker_color(is_overruled: Bool) -> Str {
   false => "#d9480f"
@@ -43,6 +44,11 @@ fn rulers(sprite: Sprite) -> Html {
 
 fn center(pixel: Point) -> Text { "{pixel.x * cell + cell / 2} {pixel.y * cell + cell / 2}" }
 
+fn link_path(from: Str, to: Str, color: Str, is_bold: Bool) -> Html {
+  (width, opacity) = if is_bold { (3, 0.9) } else { (1, 0.35) }
+  "<path d='M{from}L{to}' stroke='{color}' stroke-width='{width}' opacity='{opacity}'/>\n"
+}
+
 // Every link is drawn faintly, and those that won a crossing or were asked for are drawn boldly.
 fn link_lines(plan: Plan) -> Html {
   bold = Set.of(plan.links.crossings.map(crossing => crossing.point) + plan.overrides.links.keys())
@@ -52,10 +58,7 @@ fn link_lines(plan: Plan) -> Html {
     (a, b) = link.pixels(point)
     if not (plan.sprite.pixels.has(a) and plan.sprite.pixels.has(b)) { continue }
     color = if plan.sprite.color_at(a).is_dark() { "#fff" } else { "#000" }
-    (width, opacity) = if bold.has(point) { (3, 0.9) } else { (1, 0.35) }
-    lines.push(
-      "<path d='M{center(a)}L{center(b)}' stroke='{color}' stroke-width='{width}' opacity='{opacity}'/>\n"
-    )
+    lines.push(link_path(center(a), center(b), color, bold.has(point)))
   }
 
   "<g id='links' stroke-linecap='round'>\n{lines}</g>"
@@ -121,6 +124,21 @@ fn smooth_panel(sprite: Sprite, shapes: [Shape], calls: [Call]) -> Html {
     """
 }
 
+fn key() -> Html {
+  """
+    <g id='key' fill='#666' stroke-linecap='round'>
+    {link_path("2 2", "16 -12", "#000", is_bold: false)}
+    <text x='28'>A faint link joins similar pixels, with no rival.</text>
+    {link_path("2 {line_height + 2}", "16 {line_height - 12}", "#000", is_bold: true)}
+    <text x='28' y='{line_height}'>A bold link won a crossing, or you asked for it.</text>
+    <circle cx='469' cy='-5' r='9' fill='{marker_color(false)}'/>
+    <text x='488'>Orange marks a close call.</text>
+    <circle cx='469' cy='{line_height - 5}' r='9' fill='{marker_color(true)}'/>
+    <text x='488' y='{line_height}'>Purple marks an override of yours.</text>
+    </g>
+    """
+}
+
 fn call_list(calls: [Call]) -> Html {
   if calls.is_empty() {
     return "<text font-weight='bold'>There were no close calls.</text>"
@@ -151,7 +169,8 @@ fn call_list(calls: [Call]) -> Html {
 
 pub fn picture(plan: Plan, shapes: [Shape], calls: [Call]) -> Text {
   panel_width = max(plan.sprite.width(), 4) * cell  // This leaves room for the heading.
-  list_top = panel_top + plan.sprite.height() * cell + margin
+  key_top = panel_top + plan.sprite.height() * cell + margin + 8  // This clears a ring's number.
+  list_top = key_top + key_height
   width = max(2 * panel_width + margin, list_width) + 2 * margin
   height = list_top + (calls.size + 1) * line_height
   document: Html = """
@@ -162,6 +181,7 @@ pub fn picture(plan: Plan, shapes: [Shape], calls: [Call]) -> Text {
     <g transform='translate({panel_width + 2 * margin} {panel_top})'>
     {smooth_panel(plan.sprite, shapes, calls)}
     </g>
+    <g transform='translate({margin} {key_top})'>{key()}</g>
     <g transform='translate({margin} {list_top})'>{call_list(calls)}</g>
     </svg>
     """

@@ -10,27 +10,45 @@ fn between(text: Str, start: Str, end: Str) -> Text {
   (text.cut_text(start).1 else panic("the diagram lacks a part")).cut_text(end).0
 }
 
-fn group(diagram: Str, id: Str) -> Text { between(diagram, "<g id='{id}'>", "</g>") }
+fn group(diagram: Str, id: Str) -> Text { between(diagram, "<g id='{id}'", "</g>") }
+fn without_key(diagram: Str) -> Text { diagram.replace(group(diagram, "key"), "") }
 
 fn shows_link(diagram: Str, left: Point, right: Point) -> Bool {
   diagram.contains("'M{center(left)}L{center(right)}'")
 }
 
 test "shows a close call, and how to overrule it" {
-  diagram = drawn("k. .k")
+  diagram = without_key(drawn("k. .k"))
   expect shows_link(diagram, Point(0, 0), Point(1, 1))
   expect diagram.contains(each(`>link 1,1 \<`, ">link 1,1 /<", ">link 1,1 none<"))
   expect not diagram.contains(marker_color(true))
 }
 
 test "shows an override in its own color" {
-  diagram = drawn("k. .k", "link 1,1 /")
+  diagram = without_key(drawn("k. .k", "link 1,1 /"))
   expect shows_link(diagram, Point(0, 1), Point(1, 0))
   expect not shows_link(diagram, Point(0, 0), Point(1, 1))
   expect diagram.contains(marker_color(true)) and not diagram.contains(marker_color(false))
 }
 
 test "says so if nothing was close" { expect drawn("k_").contains("There were no close calls.") }
+
+// The words in the key that follow a sample.
+fn meaning_of(sample: Str) -> Text {
+  between(between(group(drawn("k_"), "key"), sample, "/text>"), "<text", "<").cut('>').1 else ""
+}
+
+fn stroke_of_link(rows: Str, overrides: Str = "") -> Text {
+  "stroke-width{between(group(drawn(rows, overrides), "links"), "stroke-width", "/>")}"
+}
+
+test "the key explains the links and markers as they're drawn" {
+  expect meaning_of(stroke_of_link("kr bk")) == "A faint link joins similar pixels, with no rival."
+  expect meaning_of(each(stroke_of_link("k. .k"), stroke_of_link("kr bk", "link 1,1 /")))
+    == "A bold link won a crossing, or you asked for it."
+  expect meaning_of(marker_color(false)) == "Orange marks a close call."
+  expect meaning_of(marker_color(true)) == "Purple marks an override of yours."
+}
 
 test "no two links in a diagram cross" (doodle: Doodle) {
   diagram = drawn(doodle.rows())

@@ -1,12 +1,7 @@
 # Notes
 
 ## Open questions
-- Should an override be refused where it can't be seen? Today these are accepted, and listed as
-  overrides, though the picture can stay exactly the same. So a place that's typed one pixel off may
-  go unnoticed.
-  - `corner X,Y sharp` or `round` along a straight side. On a step between two slopes, a sharp corner
-    shows, but it can be very blunt.
-  - `link X,Y none` where three borders meet, and the boldest turns there without a link.
+None.
 
 ## Rules that must always hold
 1. Two diagonal links never cross.
@@ -63,5 +58,5 @@
 - Letters with the same color count as one.
 - At scales 1 and 2 every dot touches a pixel's center, so a PPM isn't smoothed.
 - A ring's number touches it from outside, on the side with the most room, or else at the upper right.
-  Where calls are packed half a pixel apart, it may overlap another ring or number.
+  Where calls are packed closer than one to a pixel, it may overlap another ring or number.
 - The picture is saved before the diagram, and stays if the diagram can't be saved.

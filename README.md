@@ -47,18 +47,20 @@ A striped box, such as a flag, is drawn just as you typed it, with sharp corners
 has to be at least 3 by 3, with two pixels of one background color all around. Its stripes all run
 right across it or all right down it, in any thickness and any colors but the background's.
 
-If something touches a solid box's corner diagonally, that corner is sure to stay sharp only with two
-pixels of background (a 2 by 2 block) on each side of it. With less, the same pixels could be a thin
-outline. So a right angle whose sides are both at least 3, and that's rounded only because a link cuts
-across it, stays round and is a close call. That goes for the inside of a real outline too.
+If something touches a solid box's corner diagonally, that corner is sure to stay sharp only with
+two pixels of background (a 2 by 2 block) on each side of it. With less, the same pixels could be a
+thin outline. So a right angle whose sides are both at least 3, and that's rounded only because a
+link cuts across it, stays round and is a close call. That goes for the inside of a real outline
+too.
 
 ## Overruling a call
 
 Overrides are optional. The diagram lists the lines that would overrule each close call, ready to
 copy, and you can overrule other calls too. A place counts grid lines from the top left, as the
 diagram's rulers do, so `3,1` is three pixels across and one down. `3.5,6` is the middle of a side.
-Each call is ringed on the enlargement, with its number from the list beside the ring. A key explains
-the faint and bold links, and the two colors of marker.
+
+Each call is ringed on the enlargement, with its number from the list beside the ring. A key
+explains the faint and bold links, and the two colors of marker.
 
 | Override | Meaning |
 |-|-|
@@ -69,6 +71,11 @@ the faint and bold links, and the two colors of marker.
 Where three or more borders meet and none of them turns, `round` is refused, and the diagram doesn't
 offer it. Link two pixels there as well, which you can do anywhere but on the grid's edge. While a
 round corner needs that link, `none` is refused for it, and isn't offered either.
+
+An override that can't be seen is still accepted, with no warning. A corner override keeps or rounds
+a turn, and never makes one, so it changes nothing where a border is straight. Some `link X,Y none`
+lines change nothing either. The diagram shows where each override landed, in purple, so look there
+to spot a mistyped place.
 
 ## What's proved and what's tested
 
@@ -103,7 +110,7 @@ The tests of the picture read the SVG's text back and paint it, with a small vie
 src/viewer.tests. On generated sprites, palettes and overrides, they check that:
 - each center has its color, with no stroke over it
 - the colors fit, with no gaps or overlaps
-- each link shows, and so does each corner (but see NOTES.md on those that can't be seen)
+- each link shows, and so does each corner (apart from those that can't be seen, as above)
 - boxes of one color are drawn square, even where another color touches one diagonally, if there are
   two pixels of background on each side of that corner
 - striped boxes are drawn as you typed them, and your overrides on them win
@@ -111,7 +118,8 @@ src/viewer.tests. On generated sprites, palettes and overrides, they check that:
 
 Also only tested: an SVG names only your colors, a sprite that's flipped or turned gives the same
 picture flipped or turned, thin lines hold together, a curve's links are counted once each, slopes
-come out straight, and each line that the diagram offers is accepted.
+come out straight, each line that the diagram offers is accepted, the reason that it gives for a link
+is true, and each ring has its number outside it.
 
 With softening off, an SVG asks its viewer for crisp edges, which a viewer may ignore. If a printer
 needs exact colors, give it the PPM.

@@ -81,6 +81,21 @@ test "nothing is drawn if an override can't be carried out" with scenarios {
   })
 }
 
+test "an override that can't be seen is accepted with no warning, and the diagram shows it"
+    with scenarios {
+  rows = "........\n........\n..kkkk..\n..kkkk..\n..kkkk..\n........\n........\n"
+  box = "palette:\n. #7e7e7e\nk #212121\npixels:\n{rows}"
+  with_tool(() => {
+    write_file("plain.txt", box)
+    write_file("ruled.txt", "{box}overrides:\ncorner 3,2 round\n")
+    options = "--format ppm --scale 3 --softening off"
+    plain = run_command("plain.txt {options}").stdout
+    expect run_command("ruled.txt {options}") == CommandResult { stdout: plain }
+    expect run_command("ruled.txt -d calls.svg").exit_code == 0
+    expect read_file("calls.svg")?.contains(">corner 3,2 round<") == true
+  })
+}
+
 const examples = embed "../examples/"
 
 test "every example is drawn" with scenarios {

@@ -56,10 +56,10 @@ spec fn starts_long_angle(border: Border, index: Int) -> Bool {
     and border.runs[index].length >= 3
 }
 
-// Whether one of a border's first `count` runs starts such an angle at a spot.
-spec fn has_long_angle(border: Border, count: Int, spot: Spot) -> Bool {
+// Whether a border has such an angle at a spot.
+spec fn has_long_angle(border: Border, spot: Spot) -> Bool {
   opaque
-  any index in 0..count {
+  any index in 0..border.runs.size {
     from = border.runs[index].from
     starts_long_angle(border, index) and spot.x_halves == 2 * from.x and spot.y_halves == 2 * from.y
   }
@@ -100,7 +100,7 @@ pub fn Corners.finish(self, spot: Spot) -> Finish {
 // Whether each long angle in a border is sharp, or else is a close call or has an override.
 pub spec fn Corners.account_for(self, border: Border, overrides: Overrides) -> Bool {
   every spot: Spot {
-    if has_long_angle(border, border.runs.size, spot) {
+    if has_long_angle(border, spot) {
       @sharp.has(spot) or @close_calls.has(spot) or overrides.corners.has(spot)
     }
   }
@@ -114,10 +114,10 @@ spec fn Verdicts.is_notable(self, spot: Spot) -> Bool {
   @by_spot.get(spot) is some(verdict) and verdict is not :surely_round
 }
 
-// Whether the long angles among a border's first `count` runs are all sharp or close calls.
-spec fn Verdicts.cover(self, border: Border, count: Int) -> Bool {
+// Whether a border's long angles are all sharp or close calls.
+spec fn Verdicts.cover(self, border: Border) -> Bool {
   every spot: Spot {
-    if has_long_angle(border, count, spot) { @is_notable(spot) }
+    if has_long_angle(border, spot) { @is_notable(spot) }
   }
 }
 
@@ -143,7 +143,7 @@ fn Verdicts.record_along(
     if (old self).is_notable(spot) { @is_notable(spot) }
   }
 
-  claim @cover(border, border.runs.size)
+  claim @cover(border)
 
   for index, run in border.runs {
     @record(run.edge(0).middle(), judge_middle(border, index))
@@ -194,7 +194,7 @@ fn suggest(
   }
 
   for done, border in borders {
-    invariant every earlier in borders[..done] { verdicts.cover(earlier, earlier.runs.size) }
+    invariant every earlier in borders[..done] { verdicts.cover(earlier) }
 
     verdicts.record_along(
       border,

@@ -6,11 +6,13 @@ None.
 ## Rules that must always hold
 1. Two diagonal links never cross.
 2. My overrides always win. If one can't be carried out, I'm told, and nothing is drawn.
-3. The center of every pixel that I typed keeps its exact color.
-4. With edge softening off, the picture has no color that's missing from my palette.
+3. The center of every pixel that I typed keeps its exact color. On a banner, a clear pixel's center
+   shows the background.
+4. With edge softening off, the picture has no color that's missing from my palette. A banner has only
+   its background and my colors that aren't clear.
 5. The colors fit together with no gaps between them.
 6. A corner that I clearly meant, such as a box's, stays sharp.
-7. The sprite that I typed is never overwritten.
+7. Nothing that I typed is ever overwritten: not my sprite, my banner or any of its sprites.
 8. If my `corner X,Y round` is accepted where three or more borders meet, one of them turns there,
    and that turn is drawn smooth.
 9. Any line that the diagram offers is accepted when I put it in place of that call.
@@ -20,11 +22,14 @@ None.
 11. A striped box on an open background is drawn as I typed it, unless I overrule it.
 12. A border's right angle with both sides at least 3 is never rounded without my override or a close
     call.
+13. Each sprite on a banner is drawn as it is alone, stays inside the margins, and overlaps no other.
+14. Where exactly three of the four pixels around a grid point have a lettering color, the corner is
+    sharp and isn't a close call, unless I overrule it.
 
 ## Other rules
 - Edge softening is anti-aliasing: colors mix only in the dots that a border passes through. Similar
   shades aren't blended into gradients.
-- One sprite's file makes one picture.
+- One file, a sprite's or a banner's, makes one picture.
 - A crossing goes to a vote. A diagonal gets a vote for each link by which its curve is longer
   (looking 32 links each way), one for each pixel by which its patch is smaller (in the 8 by 8 around
   it), and 5 if it's some pixel's only link.
@@ -55,8 +60,20 @@ None.
   no link can go. My links count when this is judged, in whatever order I type the lines.
 - With a clear color in the palette, shapes are rounded at the grid's edge too, and a curve that
   bulges past the edge is cropped. With none, the picture fills a square-cornered frame.
-- Letters with the same color count as one.
+- Letters with the same color count as one, so if one of them is lettering, they all are. A clear
+  letter is never lettering, whatever its color.
 - At scales 1 and 2 every dot touches a pixel's center, so a PPM isn't smoothed.
 - A ring's number touches it from outside, on the side with the most room, or else at the upper right.
   Where calls are packed closer than one to a pixel, it may overlap another ring or number.
 - The picture is saved before the diagram, and stays if the diagram can't be saved.
+- A banner's sprites may be anywhere: a name can climb out of its folder with `..`, or start at the
+  root with `/`. If the banner's name is a link, its folder is the one that the link is in.
+- Two names for one file are one sprite, whose close calls are counted under the first name.
+- A length has only digits and a point, as in `5`, `0.25` or `.5`.
+- `mirrored` and `xN` come at most once each after a name. A comma needs a name on each side.
+- A size of 0, a margin that leaves no room, and an `xN` above 10,000 all get "doesn't fit".
+- Listing another banner is reported at the line that lists it. An override that can't be carried out
+  is quoted, with its sprite's name and no line number.
+- All of a banner's sprites are found and read before any is checked for mistakes.
+- A banner's SVG has exactly the size that I typed. Where that isn't a whole number of dots, the
+  layout is stretched to fill it, by at most half a dot.

@@ -43,6 +43,10 @@ It exits with 1 for a mistake in the sprite, 2 for a wrong command or a file tha
 A letter is any one character but a space or `/`. A color is written as in CSS. A `clear` color is
 left unpainted in an SVG. A PPM can't be transparent, so there it's painted like any other.
 
+End a palette line in `lettering`, as in `k black lettering`, to keep letters such as T and I from
+flaring. Wherever exactly three of the four pixels around a grid point have that color, the corner
+is sharp and isn't a close call, unless you overrule it.
+
 A striped box, such as a flag, is drawn just as you typed it, with sharp corners and square ends. It
 has to be at least 3 by 3, with two pixels of one background color all around. Its stripes all run
 right across it or all right down it, in any thickness and any colors but the background's.

@@ -176,6 +176,17 @@ pub fn is_crossroads(sprite: Sprite, point: Point, junction: Junction) -> Bool {
   junction is :ends and not arms(sprite, point).is_empty()
 }
 
+// Whether exactly three of the four pixels around a point are in one lettering ink, as they are
+// under the bar of a T.
+fn is_inside_letter(sprite: Sprite, point: Point) -> Bool {
+  around = [point.moved(-1, -1), point.moved(0, -1), point.moved(-1, 0), point]
+  around.any(
+    pixel => sprite.ink_at(pixel) is some(ink)
+      and sprite.lettering.has(ink)
+      and around.count(other => sprite.ink_at(other) == ink) == 3
+  )
+}
+
 fn suggest(
   sprite: Sprite,
   tolerance: Tolerance,
@@ -188,7 +199,7 @@ fn suggest(
   box_rims = striped_box_rims(sprite)
   var verdicts = Verdicts {}
   for point in junctions.points() {
-    if is_crossroads(sprite, point, junctions.at(point)) {
+    if is_crossroads(sprite, point, junctions.at(point)) or is_inside_letter(sprite, point) {
       verdicts.record(Spot.at(point), :surely_sharp)
     }
   }

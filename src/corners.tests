@@ -1,5 +1,5 @@
 import ./plan { Plan }
-import ./samples { BoxScene, planned }
+import ./samples { BoxScene, Trial, planned, planned_in }
 import ./sprite_file
 
 fn labels(spots: [Spot]) -> Text { spots.map(spot => spot.label()).sorted().join(" ") }
@@ -119,4 +119,42 @@ test "the end of a stripe is square, unless it's overruled or given a link" {
   expect call_at(flag, 2, 3, each("corner 2,3 round", `link 2,3 \`, "link 2,3 /"))
     == (:round, false)
   expect call_at(flag, 2, each(2, 4), "link 2,3 /") == (:sharp, false)
+}
+
+test "lettering is sharp under the bar of a T, and its ends stay round" {
+  tee = "kkk .k. .k. .k. .k."
+  expect planned_in(". white clear\nk black", tee).corners.sharp.is_empty()
+
+  corners = planned_in(". white clear\nk black lettering", tee).corners
+  expect labels(corners.sharp.keys()) == "1,1 2,1"
+  expect corners.close_calls.is_empty()
+}
+
+test "lettering settles a close call inside it, and not one outside it" {
+  rows = "kkkkk k...k k...k kkkkk"
+  expect labels(planned_in(". white clear\nk black", rows).corners.close_calls.keys())
+    == "1,1 1,3 4,1 4,3"
+  expect planned_in(". white clear\nk black lettering", rows).corners.close_calls.is_empty()
+  expect planned_in(". white clear\nk black lettering", "kkk kkk").corners.close_calls.size == 4
+}
+
+test "lettering changes a call only where three pixels of four have its color" (trial: Trial) {
+  plan = Trial { ..trial, has_lettering: true }.plan()
+  sprite = plan.sprite
+  plain = Plan(Sprite(sprite.palette, sprite.pixels), trial.tolerance, plan.overrides)
+  expect plan.links == plain.links
+
+  var expected = plain.corners
+  for y in 1..sprite.height() {
+    for x in 1..sprite.width() {
+      four = sprite.pixels.rows[y - 1][x - 1..x + 1] + sprite.pixels.rows[y][x - 1..x + 1]
+      if sprite.lettering.any(letter => four.count(ink => ink == letter) == 3) {
+        spot = Spot.at(Point(x, y))
+        _ = expected.close_calls.swap_remove(spot)
+        if plan.overrides.corners.get(spot) != :round { _ = expected.sharp.add(spot) }
+      }
+    }
+  }
+
+  expect plan.corners == expected
 }

@@ -121,8 +121,15 @@ test "says that the knight's buckle can't be rounded without a link" with scenar
 fn file_for(plan: Plan) -> Text {
   var text = "palette:\n"
   for id, ink in plan.sprite.palette {
-    clear = if ink.is_clear { "clear" } else { "" }
-    text.add("{id} rgb({ink.color.red} {ink.color.green} {ink.color.blue}) {clear}\n")
+    ending = if ink.is_clear {
+      "clear"
+    } else if plan.sprite.lettering.has(id) {
+      "lettering"
+    } else {
+      ""
+    }
+
+    text.add("{id} rgb({ink.color.red} {ink.color.green} {ink.color.blue}) {ending}\n")
   }
 
   text.add("pixels:\n")
@@ -158,5 +165,55 @@ test "every color, override and option that's typed reaches the picture" (
     expect run_command(command).stdout == svg.picture(plan.sprite, shapes_of(plan), style)
     expect run_command("{command} -o big.ppm").exit_code == 0
     expect read_file_bytes("big.ppm") == dots
+  })
+}
+
+// The PPM for rows of letters, which each stand for a dot.
+fn ppm_of(sketch: Str) -> Text {
+  colors = Map.of_pairs([('.', "~~~"), ('k', "!!!")])
+  rows = sketch.lines()
+  dots = rows.join("").char_list().map(letter => colors[letter])
+  "P6\n{rows[0].size} {rows.size}\n255\n{dots.join("")}"
+}
+
+test "lettering is sharp inside, unless it's overruled" with scenarios {
+  palette = "palette:\n. #7e7e7e clear\nk #212121 lettering\n"
+  pixels = "pixels:\nk.k.kkk\nk.k..k.\nkkk..k.\nk.k..k.\nk.k..k.\n"
+  expected = ppm_of("""
+    .kkkk........kkkk.........kkkkkkkkkkkkkk..
+    kkkkk........kkkkk.......kkkkkkkkkkkkkkkk.
+    kkkkkk......kkkkkk.......kkkkkkkkkkkkkkkk.
+    kkkkkk......kkkkkk.......kkkkkkkkkkkkkkkk.
+    kkkkkk......kkkkkk.......kkkkkkkkkkkkkkk..
+    kkkkkk......kkkkkk........kkkkkkkkkkkkk...
+    kkkkkk......kkkkkk............kkkkkkkkk...
+    kkkkkk......kkkkkk............kkkkkkkk....
+    kkkkkk......kkkkkk............kkkkkkkk....
+    kkkkkk......kkkkkk............kkkkkkkk....
+    kkkkkk......kkkkkk............kkkkkkk.....
+    kkkkkk......kkkkkk............kkkkkkk.....
+    kkkkkkkkkkkkkkkkkk............kkkkkkk.....
+    kkkkkkkkkkkkkkkkkk............kkkkkkk.....
+    kkkkkkkkkkkkkkkkkk............kkkkkk......
+    kkkkkkkkkkkkkkkkkk............kkkkkk......
+    kkkkkkkkkkkkkkkkkk............kkkkkk......
+    kkkkkkkkkkkkkkkkkk............kkkkkk......
+    kkkkkk......kkkkkk............kkkkkk......
+    kkkkkk......kkkkkk............kkkkkk......
+    kkkkkk......kkkkkk............kkkkkk......
+    kkkkkk......kkkkkk............kkkkkk......
+    kkkkkk......kkkkkk............kkkkkk......
+    kkkkkk......kkkkkk............kkkkkk......
+    kkkkkk......kkkkkk............kkkkkk......
+    kkkkkk......kkkkkk............kkkkkk......
+    kkkkkk......kkkkkk............kkkkkk......
+    kkkkkk......kkkkkk............kkkkkk......
+    kkkkk........kkkkk............kkkkkk......
+    .kkkk........kkkk..............kkkk.......
+    """)
+  with_tool(() => {
+    write_file("name.txt", "{palette}{pixels}overrides:\ncorner 6,1 round\n")
+    expect run_command("name.txt --format ppm --scale 6 --softening off")
+      == CommandResult { stdout: expected }
   })
 }

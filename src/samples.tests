@@ -125,7 +125,13 @@ pub type ClearCount = Int where 0 <= it <= 2
 pub type Rarity = Int where 0 <= it <= 4
 
 // A doodle in generated colors, some of them close shades, with overrides strewn all over it.
-pub data Trial { doodle: Doodle, clear_inks: ClearCount, tolerance: Tolerance, rarity: Rarity }
+pub data Trial {
+  doodle: Doodle,
+  clear_inks: ClearCount,
+  tolerance: Tolerance,
+  rarity: Rarity,
+  has_lettering: Bool = false,
+}
 
 fn random_inks(count: Size, clear_inks: ClearCount, edit rng: random.Rng) -> List<Ink> {
   levels: [u8; 5] = [0, 20, 40, 130, 255]
@@ -141,7 +147,13 @@ fn random_inks(count: Size, clear_inks: ClearCount, edit rng: random.Rng) -> Lis
 
 fn Trial.sprite(self, edit rng: random.Rng) -> Sprite {
   typed = @doodle.sprite()
-  Sprite(random_inks(typed.palette.size, @clear_inks, edit rng), typed.pixels)
+  inks = random_inks(typed.palette.size, @clear_inks, edit rng)
+  var lettering = Set<Size>()
+  for id, ink in inks {
+    if @has_lettering and not ink.is_clear and rng.below(3) > 0 { _ = lettering.add(id) }
+  }
+
+  Sprite(inks, typed.pixels, lettering)
 }
 
 pub fn Trial.plan(self) -> Plan {

@@ -20,14 +20,19 @@ pub type Sprite {
   pub readonly palette: List<Ink>,
   pub readonly pixels: Grid<InkId>,
   pub readonly surround: InkId?,
+  pub readonly lettering: Set<InkId>,  // the inks whose inside corners are sharp
 }
   claim if @surround is some(ink) { ink < @palette.size and @palette[ink].is_clear }
 
 // If the palette has a clear ink, that carries on beyond the grid, so a character that touches the
 // grid's edge is rounded there too. Otherwise the picture ends in a straight frame.
-pub fn Sprite.new(take palette: List<Ink>, take pixels: Grid<InkId>) -> Sprite {
+pub fn Sprite.new(
+  take palette: List<Ink>,
+  take pixels: Grid<InkId>,
+  take lettering: Set<InkId> = Set(),
+) -> Sprite {
   surround: InkId? = palette.find_where(ink => ink.is_clear)
-  Sprite { palette, pixels, surround }
+  Sprite { palette, pixels, surround, lettering }
 }
 
 pub fn Sprite.width(self) -> Size { @pixels.width }

@@ -43,9 +43,13 @@ fn content_lines(source: Str) -> List<Line> {
 }
 
 // Letters with the same ink share its id, so that no border is drawn between them.
-type Palette { inks: List<Ink> = [], letters: Map<Char, InkId> = Map() }
+type Palette {
+  inks: List<Ink> = [],
+  letters: Map<Char, InkId> = Map(),
+  lettering: Set<InkId> = Set(),
+}
 
-// Adds a line such as `r #d82800` or `. white clear`.
+// Adds a line such as `r #d82800`, `. white clear` or `k black lettering`.
 fn Palette.add(edit self, line: Line) {
   words = line.text.words().list()
   [letter] = words[0].char_list()
@@ -56,16 +60,19 @@ fn Palette.add(edit self, line: Line) {
 
   if @letters.has(letter) { fail line.mistake("'{letter}' is already in the palette") }
 
-  is_clear = words.last() == "clear"
-  color = colors.parse(words[1..words.size - if is_clear { 1 } else { 0 }].join(" "))
-    else fail line.mistake("expected a color, such as '#d82800', 'gold' or 'white clear'")
+  (is_clear, is_lettering) = (words.last() == "clear", words.last() == "lettering")
+  color = colors.parse(
+    words[1..words.size - if is_clear or is_lettering { 1 } else { 0 }].join(" ")
+  ) else fail line.mistake("expected a color, such as '#d82800', 'gold' or 'white clear'")
   if color.alpha() != 255 {
     fail line.mistake("a color has to be solid. For a see-through one, write 'white clear'")
   }
 
   ink = Ink { color: Rgb { red: color.red(), green: color.green(), blue: color.blue() }, is_clear }
-  @letters[letter] = @inks.find(ink) else @inks.size
+  id = @inks.find(ink) else @inks.size
+  @letters[letter] = id
   _ = @inks.push_unique(ink)
+  if is_lettering { _ = @lettering.add(id) }
 }
 
 fn Palette.read_row(self, line: Line) -> List<InkId> {
@@ -95,7 +102,7 @@ fn read_sprite(lines: [Line]) -> Sprite {
 
   top = rows.first() else fail Mistake { line: none, message: "there are no rows under 'pixels:'" }
   pixels = Grid.filled_by(top.size, rows.size, pixel => rows[pixel.y][pixel.x])
-  Sprite(palette.inks, pixels)
+  Sprite(palette.inks, pixels, palette.lettering)
 }
 
 // Reads a number such as 3 or 3.5, from 0 to `limit`, as a count of halves.

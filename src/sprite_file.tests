@@ -32,6 +32,13 @@ test "two letters for one color are one ink, unless only one is clear" {
     == [[0, 0, 1]]
 }
 
+test "a color is lettering if any of its letters says so, apart from a clear one" {
+  lines = each("a red lettering\nb #f00", "a red\nb rgb(255 0 0) lettering")
+  sprite = parse("palette:\n{lines}\nc red clear\nd blue\npixels:\nabcd").sprite
+  expect sprite.pixels.rows == [[0, 0, 1, 2]]
+  expect sprite.lettering.keys() == [0]
+}
+
 test "says what's wrong with the layout" {
   expect complaint("") == "there are no rows under 'pixels:'"
   expect complaint("\naa") == "line 2: expected the heading 'palette:' or 'pixels:'"
@@ -47,6 +54,8 @@ test "says what's wrong with the palette" {
     == "line 2: '/' can't be a letter, since '//' starts a comment"
   expect complaint("palette:\na red\na blue") == "line 3: 'a' is already in the palette"
   expect complaint("palette:\na {each("", "clear", "#12", "reddish")}")
+    == "line 2: expected a color, such as '#d82800', 'gold' or 'white clear'"
+  expect complaint("palette:\na {each("lettering", "red clear lettering", "red lettering clear")}")
     == "line 2: expected a color, such as '#d82800', 'gold' or 'white clear'"
   expect complaint("palette:\na {each("transparent", "#ff000080")}")
     == "line 2: a color has to be solid. For a see-through one, write 'white clear'"

@@ -1,46 +1,10 @@
 // Reads the text that a sprite is typed as. README.md describes the format.
-import colors
 import ./corners { Finish }
 import ./edges { Spot }
 import ./grid { Grid, Point }
+import ./lines { Line, Mistake, read_color, sections }
 import ./overrides { Overrides, link_choices, link_word }
-import ./sprite { Ink, InkId, Rgb, Sprite }
-
-// Something wrong in the file. It has no line if it's about the file as a whole.
-pub data Mistake { line: Int?, message: Text }
-
-pub fn Mistake.describe(self) -> Text {
-  if @line is some(number) { "line {number}: {@message}" } else { @message }
-}
-
-type Section = palette | pixels | overrides
-type Line { number: Int, section: Section, text: Str }
-
-fn Line.mistake(self, message: Str) -> Mistake { Mistake { line: @number, message } }
-
-// Returns the lines under the headings, without comments or blank lines.
-fn content_lines(source: Str) -> List<Line> {
-  var lines = List<Line>(), headings = List<Section>()
-  for index, typed in source.trim_prefix("\u{feff}").lines() {
-    number = index + 1
-    text = typed.cut_text("//").0.trim()
-    if text.is_empty() { continue }
-
-    if text.strip_suffix(":") is some(name) and Section.from_name(name) is some(heading) {
-      if headings.has(heading) {
-        fail Mistake { line: number, message: "there's already a '{text}' heading" }
-      }
-
-      headings.push(heading)
-    } else {
-      section = headings.last()
-        else fail Mistake { line: number, message: "expected the heading 'palette:' or 'pixels:'" }
-      lines.push(Line { number, section, text })
-    }
-  }
-
-  lines
-}
+import ./sprite { Ink, InkId, Sprite }
 
 // Letters with the same ink share its id, so that no border is drawn between them.
 type Palette {
@@ -61,14 +25,15 @@ fn Palette.add(edit self, line: Line) {
   if @letters.has(letter) { fail line.mistake("'{letter}' is already in the palette") }
 
   (is_clear, is_lettering) = (words.last() == "clear", words.last() == "lettering")
-  color = colors.parse(
-    words[1..words.size - if is_clear or is_lettering { 1 } else { 0 }].join(" ")
-  ) else fail line.mistake("expected a color, such as '#d82800', 'gold' or 'white clear'")
-  if color.alpha() != 255 {
-    fail line.mistake("a color has to be solid. For a see-through one, write 'white clear'")
+  end = if is_clear or is_lettering { words.size - 1 } else { words.size }
+  color = read_color(words[1..end]) catch problem {
+    fail line.mistake(match problem {
+      :unknown => "expected a color, such as '#d82800', 'gold' or 'white clear'"
+      :see_through => "a color has to be solid. For a see-through one, write 'white clear'"
+    })
   }
 
-  ink = Ink { color: Rgb { red: color.red(), green: color.green(), blue: color.blue() }, is_clear }
+  ink = Ink { color, is_clear }
   id = @inks.find(ink) else @inks.size
   @letters[letter] = id
   _ = @inks.push_unique(ink)
@@ -84,14 +49,10 @@ fn Palette.read_row(self, line: Line) -> List<InkId> {
   row
 }
 
-fn read_sprite(lines: [Line]) -> Sprite {
+fn read_sprite(palette_lines: [Line], pixel_lines: [Line]) -> Sprite {
   var palette = Palette {}, rows = List<List<InkId>>()
-  for line in lines {
-    if line.section is :palette { palette.add(line) }
-  }
-
-  for line in lines {
-    if line.section is not :pixels { continue }
+  for line in palette_lines { palette.add(line) }
+  for line in pixel_lines {
     row = palette.read_row(line)
     if rows.first() is some(first) and first.size != row.size {
       fail line.mistake("this row is {row.size} wide, but the first is {first.size} wide")
@@ -146,13 +107,12 @@ fn add_override(edit overrides: Overrides, line: Line, sprite: Sprite) {
 
 pub data SpriteFile { sprite: Sprite, overrides: Overrides }
 
-pub fn parse(source: Str) -> SpriteFile {
-  lines = content_lines(source)
-  sprite = read_sprite(lines)
-  var overrides = Overrides {}
-  for line in lines {
-    if line.section is :overrides { add_override(edit overrides, line, sprite) }
-  }
+pub const headings: [Str; 3] = ["palette:", "pixels:", "overrides:"]
 
+pub fn parse(source: Str) -> SpriteFile {
+  under = sections(source, headings, "expected the heading 'palette:' or 'pixels:'")
+  sprite = read_sprite(palette_lines: under[0], pixel_lines: under[1])
+  var overrides = Overrides {}
+  for line in under[2] { add_override(edit overrides, line, sprite) }
   SpriteFile { sprite, overrides }
 }

@@ -1,3 +1,5 @@
+import ./sprite { Rgb }
+
 const flag = """
   // A tiny flag.
   palette:

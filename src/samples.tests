@@ -4,8 +4,10 @@ import ./borders { arms }
 import ./corners { Finish }
 import ./edges { Spot }
 import ./grid { Grid, Point }
+import ./layout { Artwork, Figure, Layout, Sheet }
 import ./overrides { Overrides, link_choices }
 import ./plan { Plan }
+import ./shapes { shapes_of }
 import ./sprite { Ink, Rgb, Sprite, Tolerance }
 import ./sprite_file
 
@@ -263,4 +265,48 @@ pub fn StripedScene.sprite(self) -> Sprite {
   })
 
   Sprite(inks, pixels)
+}
+
+pub fn artwork_of(plan: Plan) -> Frozen<Artwork> {
+  Frozen.of(Artwork { sprite: plan.sprite, shapes: shapes_of(plan) })
+}
+
+pub type FewRows = Int where 1 <= it <= 3
+pub type SmallLength = Int where 0 <= it <= 3
+
+// A generated banner, whose sprites are drawn from two trials. Its sheet always has room for them.
+pub data Parade {
+  trials: (Trial, Trial),
+  rows: FewRows,
+  gap: SmallLength,
+  margin: SmallLength,
+  seed: u32,
+}
+
+pub fn Parade.figures(self) -> List<List<Figure>> {
+  var rng = random.new(@seed)
+  artworks = [artwork_of(@trials.0.plan()), artwork_of(@trials.1.plan())]
+  List.filled_by(@rows, _ => List.filled_by(1 + rng.below(3), _ => Figure {
+    artwork: artworks[rng.below(2)],
+    zoom: 1 + rng.below(3),
+    is_mirrored: rng.below(2) == 0,
+  }))
+}
+
+pub fn Parade.layout(self) -> Layout {
+  var rng = random.new(@seed), width = 0, height = 0
+  figures = @figures()
+  for row in figures {
+    width = max(width, row.sum(figure => figure.artwork.sprite.width() * figure.zoom + @gap))
+    height += @gap + (row.map(figure => figure.artwork.sprite.height() * figure.zoom).max() else 0)
+  }
+
+  pixel = 1 + rng.below(3)
+  sheet = Sheet {
+    width: width * pixel + 2 * @margin + rng.below(4),
+    height: height * pixel + 2 * @margin + rng.below(4),
+    margin: @margin,
+  }
+
+  Layout(sheet, @gap, figures)
 }

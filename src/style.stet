@@ -2,7 +2,9 @@
 
 // The dots across one pixel. At the most, a pixel printed at 300 dots an inch is nearly a yard
 // wide.
-pub type Scale = Int where 1 <= it <= 10_000
+pub type Scale = Int where 1 <= it <= max_scale
+
+pub const max_scale = 10_000
 
 // Whether colors mix in the dots that a border passes through.
 pub type Softening = on | off

@@ -1,8 +1,9 @@
 // Draws the enlargement as a PPM, a row at a time, so that a banner needn't fit in memory.
 import ./grid { Point }
+import ./layout { Layout, Placement }
 import ./scanner { Scanner }
 import ./shapes { Shape }
-import ./sprite { Rgb, Sprite }
+import ./sprite { Ink, Rgb, Sprite }
 import ./style { Scale, Softening, Style }
 
 // A dot's color is the average of a square of samples, with this many along each side.
@@ -11,12 +12,20 @@ table samples_per_dot(softening: Softening) -> Size {
   :off => 1
 }
 
-spec fn is_in_palette(sprite: Sprite, color: Rgb) -> Bool {
-  any ink in sprite.palette { ink.color == color }
+// A banner's background shows through a clear ink. A lone sprite has none, so it paints that ink.
+fn color_of(ink: Ink, background: Rgb?) -> Rgb {
+  claim if not ink.is_clear or background is none { result == ink.color }
+  claim if ink.is_clear and background is some(behind) { result == behind }
+
+  if ink.is_clear { background else ink.color } else { ink.color }
 }
 
-fn sample_row(sprite: Sprite, edit scanner: Scanner, row: Int) -> List<Rgb> {
-  claim every color in result { is_in_palette(sprite, color) }
+spec fn is_in_palette(sprite: Sprite, background: Rgb?, color: Rgb) -> Bool {
+  any ink in sprite.palette { color_of(ink, background) == color }
+}
+
+fn sample_row(sprite: Sprite, background: Rgb?, edit scanner: Scanner, row: Int) -> List<Rgb> {
+  claim every color in result { is_in_palette(sprite, background, color) }
 
   // With no surround, the shapes paint over the whole row.
   var inks = List.filled(scanner.samples_per_row, sprite.surround else 0)
@@ -24,12 +33,13 @@ fn sample_row(sprite: Sprite, edit scanner: Scanner, row: Int) -> List<Rgb> {
     for edit ink in inks[span.start..span.end] { ink = span.ink }
   }
 
-  inks.map(ink => sprite.palette[ink].color)
+  inks.map(ink => color_of(sprite.palette[ink], background))
 }
 
-fn softened_row(sprite: Sprite, edit scanner: Scanner, y: Int) -> List<Rgb> {
+fn softened_row(sprite: Sprite, background: Rgb?, edit scanner: Scanner, y: Int) -> List<Rgb> {
   side = samples_per_dot(:on)
-  rows = List.filled_by(side, index => sample_row(sprite, edit scanner, side * y + index))
+  rows =
+    List.filled_by(side, index => sample_row(sprite, background, edit scanner, side * y + index))
   List.filled_by(scanner.samples_per_row / side, x => {
     var red = 0, green = 0, blue = 0
     for row in rows {
@@ -52,31 +62,43 @@ fn is_central(position: Size, scale: Scale) -> Bool {
   position % scale == scale / 2 or position % scale == (scale - 1) / 2
 }
 
-fn dot_row(sprite: Sprite, edit scanner: Scanner, style: Style, y: Size) -> List<Rgb> {
+fn dot_row(
+  sprite: Sprite,
+  background: Rgb?,
+  edit scanner: Scanner,
+  style: Style,
+  y: Size,
+) -> List<Rgb> {
   claim result.size == sprite.width() * style.scale
 
   // Every dot that touches a pixel's center has that pixel's exact color.
   claim every x in 0..result.size {
     if is_central(x, style.scale) and is_central(y, style.scale) {
-      result[x] == sprite.palette[sprite.pixels.rows[y / style.scale][x / style.scale]].color
+      result[x] == color_of(
+        sprite.palette[sprite.pixels.rows[y / style.scale][x / style.scale]],
+        background,
+      )
     }
   }
 
   // With softening off, every dot has a color from the palette.
   claim if style.softening is :off {
-    every color in result { is_in_palette(sprite, color) }
+    every color in result { is_in_palette(sprite, background, color) }
   }
 
   drawn = match style.softening {
-    :on => softened_row(sprite, edit scanner, y)
-    :off => sample_row(sprite, edit scanner, y)
+    :on => softened_row(sprite, background, edit scanner, y)
+    :off => sample_row(sprite, background, edit scanner, y)
   }
 
   // No border comes near a center, but at a small scale a central dot is large enough to reach one.
   has_centers = is_central(y, style.scale)
   List.filled_by(sprite.width() * style.scale, x => {
     if has_centers and is_central(x, style.scale) {
-      sprite.color_at(Point(x / style.scale, y / style.scale))
+      color_of(
+        sprite.palette[sprite.pixels.at(Point(x / style.scale, y / style.scale))],
+        background,
+      )
     } else {
       drawn[x]
     }
@@ -94,9 +116,62 @@ fn encode(dots: [Rgb]) -> List<u8> {
   bytes
 }
 
+fn header(width: Size, height: Size) -> Text { "P6\n{width} {height}\n255\n" }
+
+fn scanner_for(sprite: Sprite, shapes: [Shape], style: Style) -> Scanner {
+  Scanner(shapes, sprite.width(), style.scale * samples_per_dot(style.softening))
+}
+
 pub fn write<E>(sprite: Sprite, shapes: [Shape], style: Style, add: fn([u8]) fails E) {
-  var scanner = Scanner(shapes, sprite.width(), style.scale * samples_per_dot(style.softening))
+  var scanner = scanner_for(sprite, shapes, style)
   height = sprite.height() * style.scale
-  add("P6\n{sprite.width() * style.scale} {height}\n255\n")
-  for y in 0..height { add(encode(dot_row(sprite, edit scanner, style, y))) }
+  add(header(sprite.width() * style.scale, height))
+  for y in 0..height { add(encode(dot_row(sprite, none, edit scanner, style, y))) }
+}
+
+// The dots that are `y` down a banner, where only the sprites of `row` may be. Each has a scanner.
+fn banner_row(
+  width: Size,
+  background: Rgb,
+  row: [Placement],
+  edit scanners: List<Scanner>,
+  softening: Softening,
+  y: Size,
+) -> List<Rgb> {
+  var dots = List.filled(width, background)
+  for index, placed in row {
+    if not (placed.top <= y < placed.bottom()) { continue }
+    (sprite, style) = (placed.figure.artwork.sprite, Style { scale: placed.scale, softening })
+    var drawn = dot_row(sprite, background, edit scanners[index], style, y - placed.top)
+    if placed.figure.is_mirrored { drawn.reverse() }
+    for x, color in drawn { dots[placed.left + x] = color }
+  }
+
+  dots
+}
+
+pub fn write_banner<E>(
+  layout: Layout,
+  background: Rgb,
+  softening: Softening,
+  add: fn([u8]) fails E,
+) {
+  (width, height) = (layout.sheet.width, layout.sheet.height)
+  add(header(width, height))
+
+  var y: Size = 0
+  for row in layout.rows {
+    var scanners = row.map(placed => {
+      artwork = placed.figure.artwork
+      scanner_for(artwork.sprite, artwork.shapes, Style { scale: placed.scale, softening })
+    })
+
+    while row.any(placed => y < placed.bottom()) {
+      add(encode(banner_row(width, background, row, edit scanners, softening, y)))
+      y += 1
+    }
+  }
+
+  blank = encode(List.filled(width, background))
+  for _ in y..height { add(blank) }
 }

@@ -1,8 +1,8 @@
 import ./grid { Grid }
+import ./layout { Artwork, Figure, Sheet }
 import ./plan { Plan }
-import ./samples { Doodle, Trial, planned, planned_in }
+import ./samples { Doodle, Parade, Trial, artwork_of, planned, planned_in }
 import ./shapes { shapes_of }
-import ./sprite { Ink }
 import ./svg
 import ./viewer { Lattice, View }
 
@@ -12,12 +12,18 @@ fn drawn(rows: Str, scale: Scale, softening: Softening, overrides: Str = "") -> 
   read_back(planned(rows, overrides), scale, softening)
 }
 
-// Writes a picture, and reads its bytes back.
 fn read_back(plan: Plan, scale: Scale, softening: Softening) -> Grid<Rgb> {
-  var file = List<u8>()
-  write(plan.sprite, shapes_of(plan), Style { scale, softening }, bytes => file.extend(bytes))
+  drawn_alone(plan.sprite, shapes_of(plan), Style { scale, softening })
+}
 
-  (width, height) = (plan.sprite.width() * scale, plan.sprite.height() * scale)
+// Writes a picture, and reads its bytes back.
+fn drawn_alone(sprite: Sprite, shapes: [Shape], style: Style) -> Grid<Rgb> {
+  var file = List<u8>()
+  write(sprite, shapes, style, bytes => file.extend(bytes))
+  decode(file, sprite.width() * style.scale, sprite.height() * style.scale)
+}
+
+fn decode(file: [u8], width: Size, height: Size) -> Grid<Rgb> {
   body = file.strip_prefix("P6\n{width} {height}\n255\n") else panic("the header is wrong")
   expect body.size == 3 * width * height
   Grid.filled_by(width, height, dot => {
@@ -145,4 +151,47 @@ fn expect_same_as_svg(plan: Plan, scale: Scale, softening: Softening) {
 
     expect is_same or view.has_outline_near(dots.position(dot), dots.spacing * (0.5).sqrt())
   }
+}
+
+fn drawn_banner(layout: Layout, background: Rgb, softening: Softening) -> Grid<Rgb> {
+  var file = List<u8>()
+  write_banner(layout, background, softening, bytes => file.extend(bytes))
+  decode(file, layout.sheet.width, layout.sheet.height)
+}
+
+test "a banner is its sprites as they're drawn alone, pasted on the background" (
+  parade: Parade,
+  background: Rgb,
+  softening: Softening,
+) {
+  layout = parade.layout()
+  var expected = List.filled(layout.sheet.height, List.filled(layout.sheet.width, background))
+  for placed in layout.rows.flat_map(row => row) {
+    Artwork { sprite, shapes } = placed.figure.artwork.value
+    inks =
+      sprite.palette.map(ink => if ink.is_clear { Ink { ..ink, color: background } } else { ink })
+    alone =
+      drawn_alone(Sprite(inks, sprite.pixels), shapes, Style { scale: placed.scale, softening })
+    for dot in alone.points() {
+      x = if placed.figure.is_mirrored { alone.width - 1 - dot.x } else { dot.x }
+      expected[placed.top + dot.y][placed.left + x] = alone.at(dot)
+    }
+  }
+
+  expect drawn_banner(layout, background, softening).rows == expected
+}
+
+test "softened edges mix with the background, and never with a clear color" {
+  plan = planned_in(". lime clear\n_ yellow clear\nk red", ".k. k_k .k.")
+  sheet = Sheet { width: 40, height: 40, margin: 5 }
+  layout = Layout(sheet, 1, [[Figure { artwork: artwork_of(plan) }]])
+  blue = Rgb { red: 0, green: 0, blue: 255 }
+
+  softened = drawn_banner(layout, blue, :on)
+  expect softened.at(Point(20, 20)) == blue
+  expect softened.rows.all(row => row.all(dot => dot.green == 0))
+  expect softened.rows.any(row => row.any(dot => dot.red > 0 and dot.blue > 0))
+
+  crisp = drawn_banner(layout, blue, :off).rows.flat_map(row => row.map(dot => dot.hex()))
+  expect Set.of(crisp).keys() == ["#0000ff", "#ff0000"]
 }

@@ -1,10 +1,12 @@
 // Draws the enlargement as an SVG.
 import markup
 import ./arcs { clearance, units_per_pixel }
+import ./banner { Length, Paper }
 import ./grid { Point }
+import ./layout { Layout, Placement }
 import ./shapes { Curve, Shape, across, down, misses }
-import ./sprite { Sprite }
-import ./style { Scale, Style }
+import ./sprite { Rgb, Sprite }
+import ./style { Scale, Softening, Style }
 
 fn path_data(shape: Shape) -> Text {
   var path = ""
@@ -81,6 +83,43 @@ pub fn picture(sprite: Sprite, shapes: [Shape], style: Style) -> Text {
     <svg xmlns='http://www.w3.org/2000/svg' width='{width * style.scale}' height='{height * style.scale}'
       viewBox='0 0 {width * units_per_pixel} {height * units_per_pixel}'>
     {painted(sprite, shapes, style)}
+    </svg>
+    """
+  "{document.xml()}\n"
+}
+
+// A sprite on a banner is an <svg> of its own, which crops it to its grid.
+fn placed_picture(placed: Placement, softening: Softening) -> Html {
+  artwork = placed.figure.artwork
+  (width, height) =
+    (artwork.sprite.width() * units_per_pixel, artwork.sprite.height() * units_per_pixel)
+  var paths = painted(artwork.sprite, artwork.shapes, Style { scale: placed.scale, softening })
+  if placed.figure.is_mirrored {
+    paths = "<g transform='translate({width} 0) scale(-1 1)'>{paths}</g>"
+  }
+
+  """
+    <svg x='{placed.left}' y='{placed.top}' width='{placed.width()}' height='{placed.height()}'
+      viewBox='0 0 {width} {height}' overflow='hidden'>
+    {paths}
+    </svg>
+    """
+}
+
+fn printed(length: Length, paper: Paper) -> Text {
+  "{length.text().without_trailing_zeros()}{paper.unit.word}"
+}
+
+// The viewBox is in dots. Those were rounded, so it's stretched to leave no paper unpainted.
+pub fn banner(layout: Layout, paper: Paper, background: Rgb, softening: Softening) -> Text {
+  (width, height) = (layout.sheet.width, layout.sheet.height)
+  pictures = layout.rows.flat_map(row => row.map(placed => placed_picture(placed, softening)))
+  document: Html = """
+    <svg xmlns='http://www.w3.org/2000/svg'
+      width='{printed(paper.width, paper)}' height='{printed(paper.height, paper)}'
+      viewBox='0 0 {width} {height}' preserveAspectRatio='none'>
+    <rect width='{width}' height='{height}' fill='{background.hex()}' shape-rendering='crispEdges'/>
+    {pictures}
     </svg>
     """
   "{document.xml()}\n"

@@ -5,12 +5,15 @@ import ./calls { notable_calls }
 import ./corners { Finish }
 import ./edges { Spot }
 import ./grid { Diagonal, Grid, Point }
+import ./layout { Figure, Sheet }
 import ./overrides { Overrides, corner_line, link_choices, link_line }
 import ./plan { Plan }
-import ./samples { BoxScene, Doodle, Side, StripedScene, Trial, inner_points, planned }
+import ./samples {
+  BoxScene, Doodle, Parade, Side, artwork_of, StripedScene, Trial, inner_points, planned,
+}
 import ./shapes { shapes_of }
 import ./sprite_file
-import ./viewer { Bezier, Fill, Kink, Lattice, Position, View }
+import ./viewer { BannerView, Bezier, Fill, Kink, Lattice, Position, View }
 
 fn drawn(rows: Str, style: Style) -> Text {
   plan = planned(rows)
@@ -378,4 +381,36 @@ test "rounding the corner of a thin stripe raises no lump on it" {
   view = viewed(planned(flag, "corner 2,2 round"))
   just_above = Lattice { first: vec2(2000.0, 1960.0), spacing: 20.0, columns: 200, rows: 1 }
   expect view.fills(just_above).rows[0].all(fill => fill == :color("#ffffff"))
+}
+
+test "a banner has its printed size, in the unit that was typed" {
+  (paper, size) = each(
+    (Paper { width: 200, height: 60, margin: 5, unit: :centimeter }, "200cm 60cm"),
+    (Paper { width: 9.5, height: 0.25, margin: 0, unit: :inch }, "9.5in 0.25in"),
+  )
+  layout = Layout(Sheet(paper, 100), 1, [[Figure { artwork: artwork_of(planned("k_")) }]])
+  expect BannerView(banner(layout, paper, Rgb { red: 0, green: 0, blue: 0 }, :on)).printed_size
+    == size
+}
+
+test "a banner has each sprite in its place, as it's drawn alone" (
+  parade: Parade,
+  paper: Paper,
+  background: Rgb,
+  softening: Softening,
+) {
+  layout = parade.layout()
+  view = BannerView(banner(layout, paper, background, softening))
+  expect view.dots == vec2(F64(layout.sheet.width), F64(layout.sheet.height))
+  expect view.background == background.hex()
+
+  placements = layout.rows.flat_map(row => row)
+  expect view.insets.size == placements.size
+  for index, placed in placements {
+    (inset, artwork) = (view.insets[index], placed.figure.artwork)
+    expect inset.corner == vec2(F64(placed.left), F64(placed.top))
+    expect inset.is_mirrored == placed.figure.is_mirrored
+    expect inset.view
+      == View(picture(artwork.sprite, artwork.shapes, Style { scale: placed.scale, softening }))
+  }
 }

@@ -106,6 +106,52 @@ pub fn View.new(svg: Str) -> View {
   }
 }
 
+// A sprite on a banner. Its top left corner is in the banner's dots.
+pub data Inset { corner: Position, is_mirrored: Bool, view: View }
+
+// Reads what follows the name in an inner <svg>, as if that were a file of its own.
+fn read_inset(markup: Str) -> Inset {
+  (tag, some(inside)) = markup.cut('>') else panic("expected a whole tag")
+  some([x, y, width, height, view_box, "hidden"]) = values_in(
+    "{tag}>",
+    "x=? y=? width=? height=? viewBox=? overflow=?>",
+  ) else panic("unknown <svg>")
+  flip = "<g transform='translate({view_box.words().list()[2]} 0) scale(-1 1)'>"
+  flipped = inside.trim().strip_prefix(flip)
+  content: Text = if flipped is some(rest) { rest.replace("</g></g>", "</g>") } else { inside }
+  size = "width='{width}' height='{height}' viewBox='{view_box}'"
+  Inset {
+    corner: vec2(number(x), number(y)),
+    is_mirrored: flipped is not none,
+    view: View("<svg xmlns='http://www.w3.org/2000/svg' {size}>{content}"),
+  }
+}
+
+pub data BannerView { printed_size: Text, dots: Position, background: Text, insets: List<Inset> }
+
+pub fn BannerView.new(svg: Str) -> BannerView {
+  parts =
+    (svg.trim().strip_suffix("</svg>") else panic("expected an end")).split_text("<svg").list()
+  ["", head, ..] = parts else panic("expected an <svg>")
+  [root, rectangle] = head.split('<').list() else panic("expected just a background")
+  some(["http://www.w3.org/2000/svg", width, height, view_box, "none"]) = values_in(
+    root,
+    "xmlns=? width=? height=? viewBox=? preserveAspectRatio=?>",
+  ) else panic("unknown <svg>")
+  some([across, down, background, "crispEdges"]) = values_in(
+    rectangle,
+    "rect width=? height=? fill=? shape-rendering=?/>",
+  ) else panic("unknown <rect>")
+  if view_box != "0 0 {across} {down}" { panic("the background doesn't fill the banner") }
+
+  BannerView {
+    printed_size: "{width} {height}",
+    dots: vec2(number(across), number(down)),
+    background,
+    insets: parts[2..].map(read_inset),
+  }
+}
+
 // What fills a place. It's muddled if shapes overlap there, or an outline is twisted.
 pub type Fill = bare | color(Text) | muddled
 

@@ -2,8 +2,12 @@
 import cli
 import io
 import system
-import ./calls { notable_calls }
+import ./banner { Banner, Dpi }
+import ./banner_file
+import ./calls { Call, notable_calls }
 import ./diagram
+import ./layout { Artwork, Figure, Layout, Sheet }
+import ./lines { Mistake }
 import ./plan { Plan }
 import ./ppm
 import ./shapes { shapes_of }
@@ -16,13 +20,14 @@ type Format = svg | ppm
 
 // Enlarges typed pixel art into a smooth picture.
 data Options {
-  sprite: cli.File,            // a text file with a palette and a grid of letters
-  out: cli.File?,              // save the picture here, and don't print it
-  diagram: cli.File?,          // save an SVG diagram of the close calls here
-  format: Format?,             // the kind of picture, if the name after --out doesn't say
-  scale: Scale = 32,           // make the picture this many times as large
+  sprite: cli.File,  // a text file with a palette and a grid of letters, or a banner's file
+  out: cli.File?,  // save the picture here, and don't print it
+  diagram: cli.File?,  // save an SVG diagram of the close calls here
+  format: Format?,  // the kind of picture, if the name after --out doesn't say
+  scale: Scale?,  // make a sprite this many times as large (default 32)
+  dpi: Dpi?,  // give a banner this many dots to an inch (default 100)
   softening: Softening = :on,  // whether colors mix along the edges
-  tolerance: Tolerance = 15,   // how far apart similar colors may be
+  tolerance: Tolerance = 15,  // how far apart similar colors may be
 }
 
 Options is cli.Cli {
@@ -31,8 +36,12 @@ Options is cli.Cli {
   diagram as "-d --diagram",
   format as "--format",
   scale as "-s --scale",
+  dpi as "--dpi",
   softening as "--softening"
 }
+
+const default_scale = 32
+const default_dpi = 100
 
 // The sprite is never overwritten: a file is saved only once it's been found to be another one.
 claim before io.save_or_print(out, _) {
@@ -54,28 +63,38 @@ claim before io.save_or_print(_, _) {
 
 // Why a run stopped.
 table Trouble | exit_code: u8 {
-  bad_sprite  | 1
+  bad_file    | 1
   bad_command | 2
   not_saved   | 3
 }
 
 type Failure { trouble: Trouble, message: Text }
 
-fn read_plan(path: Path, tolerance: Tolerance) -> Plan {
-  source = io.read_text(path) catch e { fail Failure { trouble: :bad_command, message: "{e}" } }
-  file = sprite_file.parse(source) catch mistake {
-    fail Failure { trouble: :bad_sprite, message: mistake.describe() }
-  }
+fn bad_command(message: Str) -> Failure { Failure { trouble: :bad_command, message } }
 
+// With a banner there are several files, so a mistake has to say which it's in.
+fn mistake_in(name: Str, mistake: Mistake) -> Failure {
+  Failure { trouble: :bad_file, message: "{name}: {mistake.describe()}" }
+}
+
+fn read_source(path: Path) -> Text {
+  io.read_text(path) catch e { fail bad_command("{e}") }
+}
+
+fn read_plan(source: Str, tolerance: Tolerance) -> Plan {
+  file = sprite_file.parse(source)
   Plan(file.sprite, tolerance, file.overrides) catch e {
-    fail Failure { trouble: :bad_sprite, message: "can't carry out '{e.override}': {e.reason}" }
+    fail Mistake { line: none, message: "can't carry out '{e.override}': {e.reason}" }
   }
+}
+
+fn is_same_file(first: Path, second: Path) -> Bool {
+  io.is_same_file(first, second) catch e { fail bad_command("{e}") }
 }
 
 fn refuse_same_file(first: Path?, second: Path?, complaint: Str) {
   (some(a), some(b)) = (first, second) else return
-  is_same = io.is_same_file(a, b) catch e { fail Failure { trouble: :bad_command, message: "{e}" } }
-  if is_same { fail Failure { trouble: :bad_command, message: complaint } }
+  if is_same_file(a, b) { fail bad_command(complaint) }
 }
 
 // Prints if there's no path.
@@ -86,15 +105,23 @@ fn save(path: Path?, fill: fn(fn([u8]) fails io.Error) fails io.Error) {
 fn Options.chosen_format(self) -> Format {
   if @format is some(format) { return format }
   out = @out else return :svg
-  Format.from_name(out.text().cut_last('.').1?.lower_ascii() else "") else fail Failure {
-    trouble: :bad_command,
-    message: "end the name after --out with .svg or .ppm, or add --format",
-  }
+  Format.from_name(out.text().cut_last('.').1?.lower_ascii() else "")
+    else fail bad_command("end the name after --out with .svg or .ppm, or add --format")
+}
+
+// Says how many close calls there are, if there are any.
+fn describe_close_calls(calls: [Call]) -> Text? {
+  count = calls.count(call => not call.is_overruled)
+  if count > 0 { count.with_noun("close call", "close calls") } else { none }
 }
 
 const outputs_clash = "--out and --diagram are the same file"
 
-fn run(options: Options) {
+fn draw_sprite(options: Options, source: Str) {
+  if options.dpi is not none {
+    fail bad_command("--dpi is for a banner. For a sprite, use --scale")
+  }
+
   out = options.out?.path()
   diagram_path = options.diagram?.path()
   refuse_same_file(out, options.sprite.path(), "--out would overwrite the sprite")
@@ -102,24 +129,113 @@ fn run(options: Options) {
   refuse_same_file(diagram_path, out, outputs_clash)
   format = options.chosen_format()
 
-  plan = read_plan(options.sprite.path(), options.tolerance)
+  plan = read_plan(source, options.tolerance) catch mistake {
+    fail Failure { trouble: :bad_file, message: mistake.describe() }
+  }
+
   shapes = shapes_of(plan)
-  style = Style { scale: options.scale, softening: options.softening }
+  style = Style { scale: options.scale else default_scale, softening: options.softening }
   match format {
     :svg => save(out, add => add(svg.picture(plan.sprite, shapes, style)))
     :ppm => save(out, add => ppm.write(plan.sprite, shapes, style, add))
   }
 
   calls = notable_calls(plan)
-  close_count = calls.count(call => not call.is_overruled)
   if diagram_path is not none {
     // Two names for a new file can only be told to be the same once it exists.
     refuse_same_file(diagram_path, out, outputs_clash)
     save(diagram_path, add => add(diagram.picture(plan, shapes, calls)))
-  } else if close_count > 0 {
-    io.print_error(
-      "smooth-sprites: {close_count.with_noun("close call", "close calls")}, which --diagram FILE shows"
-    )
+  } else if describe_close_calls(calls) is some(close_calls) {
+    io.print_error("smooth-sprites: {close_calls}, which --diagram FILE shows")
+  }
+}
+
+// Finds a sprite's name from the banner's folder. It may lead out of that, as ../cat.txt does.
+fn sprite_path(banner_path: Str, name: Str) -> Text {
+  (folder, file) = banner_path.cut_last('/')
+  if file is none or name.starts_with("/") { name } else { "{folder}/{name}" }
+}
+
+// A sprite's file, and the line of the banner that first lists it.
+type Listed { path: Path, source: Text, line: Int }
+
+// The files that a banner lists. Each is here once, however many names lead to it.
+type Cast { files: List<Listed> = [], by_name: Map<Text, Size> = Map() }
+
+fn read_cast(banner: Banner, banner_path: Str, out: Path?) -> Cast {
+  var cast = Cast {}
+  for entry in banner.rows.flat_map(row => row) {
+    if cast.by_name.has(entry.name) { continue }
+    path = system.any_path(sprite_path(banner_path, entry.name))
+    refuse_same_file(out, path, "--out would overwrite the sprite {path.display()}")
+    source = read_source(path)
+    known = cast.files.find_where(file => file.source == source and is_same_file(file.path, path))
+    cast.by_name[entry.name] = known else cast.files.size
+    if known is none { cast.files.push(Listed { path, source, line: entry.line }) }
+  }
+
+  cast
+}
+
+fn Listed.plan(self, banner_path: Str, tolerance: Tolerance) -> Plan {
+  if banner_file.is_banner(@source) {
+    message = "{@path.display()} is a banner, and a row can only list sprites"
+    fail mistake_in(banner_path, Mistake { line: @line, message })
+  }
+
+  read_plan(@source, tolerance) catch mistake { fail mistake_in(@path.display(), mistake) }
+}
+
+fn draw_banner(options: Options, source: Str) {
+  if options.scale is not none {
+    fail bad_command("--scale is for a sprite. For a banner, use --dpi")
+  }
+
+  if options.diagram is not none {
+    fail bad_command("--diagram is for a sprite, and not a banner")
+  }
+
+  (name, out) = (options.sprite.text(), options.out?.path())
+  refuse_same_file(out, options.sprite.path(), "--out would overwrite the banner")
+  banner = banner_file.parse(source) catch mistake { fail mistake_in(name, mistake) }
+  cast = read_cast(banner, name, out)
+  format = options.chosen_format()
+
+  var artworks = List<Frozen<Artwork>>(), notes = List<Text>()
+  for file in cast.files {
+    plan = file.plan(name, options.tolerance)
+    artworks.push(Frozen.of(Artwork { sprite: plan.sprite, shapes: shapes_of(plan) }))
+    if describe_close_calls(notable_calls(plan)) is some(close_calls) {
+      notes.push("{file.path.display()} has {close_calls}")
+    }
+  }
+
+  figures = banner.rows.map(row => row.map(entry => Figure {
+    artwork: artworks[cast.by_name[entry.name]],
+    zoom: entry.zoom,
+    is_mirrored: entry.is_mirrored,
+  }))
+
+  layout = Layout(Sheet(banner.paper, options.dpi else default_dpi), banner.gap, figures) catch _ {
+    message = "it doesn't fit, even at one dot to a pixel"
+    fail mistake_in(name, Mistake { line: none, message })
+  }
+
+  match format {
+    :svg =>
+      save(out, add => add(svg.banner(layout, banner.paper, banner.background, options.softening)))
+    :ppm => save(out, add => ppm.write_banner(layout, banner.background, options.softening, add))
+  }
+
+  for note in notes { io.print_error("smooth-sprites: {note}") }
+}
+
+fn run(options: Options) {
+  source = read_source(options.sprite.path())
+  if banner_file.is_banner(source) {
+    draw_banner(options, source)
+  } else {
+    draw_sprite(options, source)
   }
 }
 

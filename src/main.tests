@@ -1,6 +1,7 @@
 // These tests run the real main on a simulated machine.
 import server/scenarios { CommandResult, read_file, read_file_bytes, run_command, write_file }
 import ./samples { Trial }
+import ./viewer { BannerView, View }
 
 const cross = "palette:\n. white\nk black\npixels:\nk.\n.k\n"
 
@@ -170,7 +171,14 @@ test "every color, override and option that's typed reaches the picture" (
 
 // The PPM for rows of letters, which each stand for a dot.
 fn ppm_of(sketch: Str) -> Text {
-  colors = Map.of_pairs([('.', "~~~"), ('k', "!!!")])
+  colors = Map.of_pairs([
+    ('.', "~~~"),
+    ('-', "PPP"),
+    ('k', "!!!"),
+    ('r', "~!!"),
+    ('g', "!~!"),
+    ('b', "!!~"),
+  ])
   rows = sketch.lines()
   dots = rows.join("").char_list().map(letter => colors[letter])
   "P6\n{rows[0].size} {rows.size}\n255\n{dots.join("")}"
@@ -215,5 +223,199 @@ test "lettering is sharp inside, unless it's overruled" with scenarios {
     write_file("name.txt", "{palette}{pixels}overrides:\ncorner 6,1 round\n")
     expect run_command("name.txt --format ppm --scale 6 --softening off")
       == CommandResult { stdout: expected }
+  })
+}
+
+const red_dot = "palette:\n  r #7e2121\npixels:\n  r\n"
+const blue_block = "palette:\n  b #21217e\npixels:\n  bb\n  bb\n"
+const three_colors = "palette:\n  . #7e7e7e clear\n  b #21217e\n  g #217e21\n  r #7e2121\n"
+
+fn banner_of(rows: Str) -> Text { "banner:\n  size 200 60 cm\nrows:\n  {rows}\n" }
+
+test "lays out a banner's rows" with scenarios {
+  settings = "// Our banner\nbanner:\n  size 9.5 8.5 in\n  margin 1\n  background #505050\n"
+  expected = ppm_of("""
+    -------------------
+    -------------------
+    -------rrrr--------
+    -------rrrr--------
+    -------rrrr--------
+    -------rrrr--------
+    -------------------
+    -------------------
+    ---gg--------------
+    ---gg--------------
+    ---gg--bbbb--------
+    ---gg--bbbb--------
+    ---gg--bbbb--rr----
+    ---gg--bbbb--rr----
+    -------------------
+    -------------------
+    -------------------
+    """)
+  with_tool(() => {
+    write_file("team.txt", "{settings}\nrows:\n  r.txt x2\n  g.txt, b.txt, r.txt  // the team\n")
+    write_file("r.txt", red_dot)
+    write_file("g.txt", "palette:\n  g #217e21\npixels:\n  g\n  g\n  g\n")
+    write_file("b.txt", blue_block)
+    expect run_command("team.txt --format ppm --dpi 2 --softening off")
+      == CommandResult { stdout: expected }
+  })
+}
+
+test "finds sprites from the banner's folder, and mirrors them" with scenarios {
+  settings = "banner:\n  gap 0\n  background #505050\n  margin 1.27\n  size 29.21 20.32 cm\n"
+  second = each("cast/hero.txt", "./cast/hero.txt", "../hero.txt")
+  expected = ppm_of("""
+    ------------
+    --------rr--
+    --------rr--
+    ------ggrr--
+    -r----ggrr--
+    -rg-bbggrr--
+    -rgbbbggrr--
+    ------------
+    """)
+  with_tool(() => {
+    write_file("art/team.txt", "{settings}rows:\n  cast/hero.txt, {second} x2 mirrored\n")
+    for name in ["art/cast/hero.txt", "hero.txt"] {
+      write_file(name, "{three_colors}pixels:\n  r..\n  rg.\n  rgb\n")
+    }
+
+    expect run_command("art/team.txt --format ppm --dpi 1").stdout == expected
+  })
+}
+
+test "a banner has 100 dots to an inch, and its background shows where a sprite is clear"
+    with scenarios {
+  settings = "banner:\n  size 0.25 0.12 in\n  background #505050\n  gap 2\n"
+  expected = ppm_of("""
+    -------------------------
+    ---rrrrrrrrr-------------
+    ---rrrrrrrrr-------------
+    ---rrrrrrrrr-------------
+    ---ggggggggg-------------
+    ---ggggggggg-------------
+    ---ggggggggg-------------
+    ---bbbbbbbbb---------kkk-
+    ---bbbbbbbbb---------kkk-
+    ---bbbbbbbbb---------kkk-
+    -------------------------
+    -------------------------
+    """)
+  with_tool(() => {
+    write_file("team.txt", "{settings}rows:\n  flag.txt, k.txt\n")
+    write_file("flag.txt", "{three_colors}pixels:\n  .rrr.\n  .ggg.\n  .bbb.\n")
+    write_file("k.txt", "palette:\n  k #212121\npixels:\n  k\n")
+    expect run_command("team.txt --format ppm") == CommandResult { stdout: expected }
+  })
+}
+
+test "a sprite that fills a banner is drawn as it is alone, with its overrides and the options" (
+  trial: Trial,
+  scale: SmallScale,
+  softening: Softening,
+) with scenarios {
+  plan = Trial { ..trial, clear_inks: 0 }.plan()
+  size = "{plan.sprite.width()} {plan.sprite.height()} in"
+  options = "--softening {softening.name} --tolerance {trial.tolerance}"
+  with_tool(() => {
+    write_file("in.txt", file_for(plan))
+    write_file("team.txt", "banner:\nsize {size}\nrows:\nin.txt")
+    expect run_command("in.txt -s {scale} {options} -o alone.ppm").exit_code == 0
+    expect run_command("team.txt --dpi {scale} {options} -o team.ppm").exit_code == 0
+    expect read_file_bytes("team.ppm") == read_file_bytes("alone.ppm")
+
+    alone = View(run_command("in.txt -s {scale} {options}").stdout)
+    team = BannerView(run_command("team.txt --dpi {scale} {options}").stdout)
+    expect team.insets.map(inset => inset.view) == [alone]
+  })
+}
+
+test "names each file that has close calls once, with their number" with scenarios {
+  bar = "palette:\n. white clear\nk black\npixels:\nkkk\nkkk\noverrides:\ncorner 0,0 sharp"
+  with_tool(() => {
+    write_file(
+      "team.txt",
+      banner_of("cross.txt, r.txt, bar.txt x2\n./cross.txt, bar.txt, twin.txt"),
+    )
+    write_file("r.txt", red_dot)
+    write_file("bar.txt", bar)
+    write_file("twin.txt", cross)
+    expect run_command("team.txt -o team.svg") == CommandResult {
+      stderr: """
+        smooth-sprites: cross.txt has 1 close call
+        smooth-sprites: bar.txt has 3 close calls
+        smooth-sprites: twin.txt has 1 close call
+
+        """,
+    }
+  })
+}
+
+test "a mistake in a banner or a sprite is reported with its file, and nothing is drawn"
+    with scenarios {
+  (rows, message) = each(
+    ("r.txt, other.txt", "other.txt: line 4: 'q' isn't in the palette"),
+    ("r.txt,", "team.txt: line 4: expected a sprite's file on each side of a comma"),
+    (
+      "r.txt\nsmall.txt",
+      "team.txt: line 5: small.txt is a banner, and a row can only list sprites",
+    ),
+    ("team.txt", "team.txt: line 4: team.txt is a banner, and a row can only list sprites"),
+    ("bold.txt", "bold.txt: can't carry out 'link 0,1 /': that isn't a point between four pixels"),
+    ("r.txt x99999999999999999999", "team.txt: it doesn't fit, even at one dot to a pixel"),
+  )
+  with_tool(() => {
+    write_file("team.txt", banner_of(rows))
+    write_file("small.txt", banner_of("r.txt"))
+    write_file("r.txt", red_dot)
+    write_file("other.txt", "palette:\n  g green\npixels:\n  gq\n")
+    write_file("bold.txt", "{cross}overrides:\nlink 0,1 /\n")
+    expect run_command("team.txt {each("", "-o team.svg")}") == refusal(1, message)
+    expect read_file("team.svg") is none
+  })
+}
+
+test "says that a banner doesn't fit" with scenarios {
+  with_tool(() => {
+    write_file("team.txt", "banner:\n  size 6 6 in\n  margin 1\nrows:\n  b.txt, b.txt\n")
+    write_file("b.txt", blue_block)
+    expect run_command("team.txt --format ppm --dpi 1")
+      == refusal(1, "team.txt: it doesn't fit, even at one dot to a pixel")
+  })
+}
+
+test "refuses an option that's for the other kind of file, and a sprite that's missing"
+    with scenarios {
+  with_tool(() => {
+    write_file("team.txt", banner_of("cross.txt"))
+    expect run_command("team.txt --scale 32")
+      == refusal(2, "--scale is for a sprite. For a banner, use --dpi")
+    expect run_command("team.txt -d calls.svg")
+      == refusal(2, "--diagram is for a sprite, and not a banner")
+    expect run_command("cross.txt --dpi 100")
+      == refusal(2, "--dpi is for a banner. For a sprite, use --scale")
+    for option in ["--dpi 0", "--dpi 1201", "-o team.png"] {
+      expect run_command("team.txt {option}").exit_code == 2
+    }
+
+    expect run_command("team.txt -o nowhere/team.svg").exit_code == 3
+    write_file("team.txt", banner_of("cross.txt, nothing"))
+    expect run_command("team.txt") == refusal(2, "\"nothing\": no such file or folder")
+  })
+}
+
+test "neither a banner nor any of its sprites is overwritten" with scenarios {
+  team = banner_of("r.txt, cross.txt")
+  format = each("", "--format svg")
+  with_tool(() => {
+    write_file("team.txt", team)
+    write_file("r.txt", red_dot)
+    expect run_command("team.txt {format} --out ./team.txt")
+      == refusal(2, "--out would overwrite the banner")
+    expect run_command("team.txt {format} --out ./cross.txt")
+      == refusal(2, "--out would overwrite the sprite cross.txt")
+    expect read_file("team.txt") == team and read_file("cross.txt") == cross
   })
 }

@@ -37,6 +37,29 @@ for name in soft.svg hard.svg here/cross.txt "$PWD/cross.txt"; do
 done
 cmp cross.txt kept.txt
 
+# So are a banner and its sprites, which may be outside its folder, or be links.
+mkdir art
+ln -s ../cross.txt art/linked.txt
+for sprite in ../cross.txt linked.txt "$PWD/cross.txt"; do
+  printf 'banner:\nsize 2 1 in\nrows:\n%s, ../hard.svg\n' "$sprite" > art/team.txt
+  expect_exit 0 "$PROGRAM" art/team.txt
+  expect_text out "width='2in' height='1in'"
+  test "$(grep -c 'close call' err)" -eq 1
+  for name in soft.svg hard.svg here/cross.txt "$PWD/cross.txt"; do
+    expect_exit 2 "$PROGRAM" art/team.txt --format svg --out "$name"
+    expect_text err "--out would overwrite the sprite"
+  done
+done
+cmp cross.txt kept.txt
+
+ln -s art/team.txt soft-team.svg
+ln art/team.txt hard-team.svg
+for name in soft-team.svg hard-team.svg; do
+  expect_exit 2 "$PROGRAM" art/team.txt --out "$name"
+  expect_text err "--out would overwrite the banner"
+done
+expect_text art/team.txt banner:
+
 expect_exit 2 "$PROGRAM" missing
 expect_text err 'no such file or folder'
 

@@ -2,23 +2,26 @@
 
 Enlarges typed pixel art into a smooth SVG or PPM. It links similar neighbors, settles crossing
 diagonals in favor of long curves and thin features, and rounds the borders, apart from corners that
-look deliberate. A diagram shows the close calls, and you can overrule any of them.
+look deliberate. A diagram shows the close calls, and you can overrule any of them. It also lays
+out a whole banner of sprites, at its printed size.
 
     stet build
     tmp/main examples/knight.txt --out knight.svg --diagram knight-calls.svg
     tmp/main examples/ghost.txt --out ghost.ppm --scale 200 --softening off
+    tmp/main examples/banner.txt --out banner.ppm --dpi 150
 
 | Option | What it does | Default |
 |-|-|-|
 | `-o`, `--out FILE` | saves the picture | prints it |
-| `-d`, `--diagram FILE` | saves the diagram of close calls, as an SVG | only counts them |
+| `-d`, `--diagram FILE` | saves a sprite's diagram of close calls, as an SVG | only counts them |
 | `--format svg` or `ppm` | chooses the kind of picture | the file's ending, or SVG if it's printed |
-| `-s`, `--scale N` | makes the picture N times as large, up to 10,000 | 32 |
+| `-s`, `--scale N` | makes a sprite N times as large, up to 10,000 | 32 |
+| `--dpi N` | gives a banner N dots to an inch, up to 1200 | 100 |
 | `--softening on` or `off` | mixes colors along the edges | on |
 | `--tolerance N` | says how far apart similar colors may be, from 0 (equal) to 100 (any) | 15 |
 
-It exits with 1 for a mistake in the sprite, 2 for a wrong command or a file that can't be read, and
-3 if a picture can't be saved.
+It exits with 1 for a mistake in a sprite or a banner, 2 for a wrong command or a file that can't be
+read, and 3 if a picture can't be saved.
 
 ## Typing a sprite
 
@@ -41,7 +44,8 @@ It exits with 1 for a mistake in the sprite, 2 for a wrong command or a file tha
       link 3,1 /
 
 A letter is any one character but a space or `/`. A color is written as in CSS. A `clear` color is
-left unpainted in an SVG. A PPM can't be transparent, so there it's painted like any other.
+left unpainted in an SVG. A PPM can't be transparent, so there it's painted like any other, except
+on a banner.
 
 End a palette line in `lettering`, as in `k black lettering`, to keep letters such as T and I from
 flaring. Wherever exactly three of the four pixels around a grid point have that color, the corner
@@ -80,6 +84,46 @@ An override that can't be seen is still accepted, with no warning. A corner over
 a turn, and never makes one, so it changes nothing where a border is straight. Some `link X,Y none`
 lines change nothing either. The diagram shows where each override landed, in purple, so look there
 to spot a mistyped place.
+
+## Typing a banner
+
+Give a banner's file in place of a sprite's. Its first heading is `banner:`.
+
+    banner:
+      size 200 60 cm
+      margin 5
+      background navy
+      gap 2
+
+    rows:
+      name.txt x2
+      knight.txt, cat.txt mirrored
+
+| Setting | What it gives | Default |
+|-|-|-|
+| `size` | the width, the height, and `cm` or `in` | it's required |
+| `margin` | the empty space on all four sides, in that unit | 0 |
+| `background` | a solid color | white |
+| `gap` | the whole pixels between sprites, and between rows | 1 |
+
+Settings come once each, in any order. Lengths go up to 2000, with two decimals at most.
+
+Each row lists sprites' files, parted by commas and found from the banner's folder. Names have no
+spaces, and may repeat. After a name, in either order, `mirrored` flips its finished picture left to
+right, and `xN` makes its pixels N times as large.
+
+The width, height and margin are each rounded to the nearest dot, halves up. A sprite takes up its
+whole grid, and a row's sprites stand on one line. A pixel is the largest whole number of dots at
+which everything fits inside the margins and no sprite's scale passes 10,000. If one dot is too
+large, you're told that it doesn't fit. Each row is centered across, and the stack is centered down.
+An odd dot goes to the right, or below.
+
+Each sprite is drawn as it would be alone at that scale, with its own overrides, cropped to its grid.
+The background shows wherever it's clear, in a PPM too. An SVG gives its width and height in your
+unit. A PPM has only dots, so print it at the `--dpi` that it was made with.
+
+Standard error names each sprite's file that has close calls, with their number. To see them, draw
+that sprite alone with `--diagram`. A banner takes neither `--diagram` nor `--scale`.
 
 ## What's proved and what's tested
 
@@ -132,8 +176,9 @@ needs exact colors, give it the PPM.
 
 | Stage | Modules in src/ |
 |-|-|
-| Read the file | sprite_file, sprite, overrides |
+| Read the files | lines, sprite_file, sprite, overrides, banner_file, banner |
 | Decide the links, borders and corners | plan, which uses votes, links, borders, boxes and corners |
 | Make the curves | smoothing, arcs, shapes (whose lemmas are in src/proofs/) |
+| Place the sprites on a banner | layout |
 | Draw the picture | svg, or scanner and ppm |
 | Draw the diagram | calls, diagram, labels |

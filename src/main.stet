@@ -24,8 +24,8 @@ data Options {
   out: cli.File?,  // save the picture here, and don't print it
   diagram: cli.File?,  // save an SVG diagram of the close calls here
   format: Format?,  // the kind of picture, if the name after --out doesn't say
-  scale: Scale?,  // make a sprite this many times as large (default 32)
-  dpi: Dpi?,  // give a banner this many dots to an inch (default 100)
+  scale: Scale?,  // make a sprite this many times as large, and not 32
+  dpi: Dpi?,  // give a banner this many dots to an inch, and not 100
   softening: Softening = :on,  // whether colors mix along the edges
   tolerance: Tolerance = 15,  // how far apart similar colors may be
 }

@@ -103,8 +103,13 @@ test "every example is drawn" with scenarios {
   with_tool(() => {
     for (name, source) in examples {
       write_file(name, source)
-      expect run_command("{name} -o big.svg -d calls.svg") == CommandResult {}
+      if name != "banner.txt" {
+        expect run_command("{name} -o big.svg -d calls.svg") == CommandResult {}
+      }
     }
+
+    banner = run_command("banner.txt")
+    expect banner.exit_code == 0 and BannerView(banner.stdout).insets.size == 6
   })
 }
 

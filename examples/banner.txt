@@ -1,0 +1,10 @@
+// The team's name, above its players.
+banner:
+  size 200 80 cm
+  margin 5
+  background #3b5b9d
+  gap 3
+
+rows:
+  name.txt x2
+  invader.txt, knight.txt, ghost.txt, knight.txt mirrored, invader.txt

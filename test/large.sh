@@ -1,5 +1,5 @@
 #!/bin/sh
-# Runs the built program, $PROGRAM, on a very large sprite and at the largest scale.
+# Runs the built program, $PROGRAM, on a very large sprite, at the largest scale, and on large banners.
 set -eu
 
 # A checkerboard is the worst case, since every grid point inside it is a crossing.
@@ -21,3 +21,21 @@ test "$(wc -c < board.ppm)" -eq $((17 + 3 * 1600 * 1600))
 printf 'palette:\n. white clear\nk black\npixels:\nk\n' > dot.txt
 size=$("$PROGRAM" dot.txt -s 10000 --format ppm | wc -c)
 test "$size" -eq $((19 + 3 * 10000 * 10000))
+
+# The widest banner has 2,400,000 dots in a row.
+printf 'banner:\nsize 2000 0.02 in\nrows:\ndot.txt, dot.txt mirrored\n' > wide.txt
+size=$("$PROGRAM" wide.txt --dpi 1200 --format ppm | wc -c)
+test "$size" -eq $((18 + 3 * 2400000 * 24))
+
+# A crowd of 40,000 sprites, on the largest banner.
+awk 'BEGIN {
+  print "banner:\nsize 2000 2000 in\nrows:"
+  for (y = 0; y < 200; y++) {
+    for (x = 1; x < 200; x++) printf "dot.txt mirrored, "
+    print "dot.txt"
+  }
+}' > crowd.txt
+
+test "$("$PROGRAM" crowd.txt --dpi 1200 | grep -c '<svg x=')" -eq 40000
+size=$("$PROGRAM" crowd.txt --dpi 1 --format ppm | wc -c)
+test "$size" -eq $((17 + 3 * 2000 * 2000))

@@ -33,7 +33,8 @@ fn sample_row(sprite: Sprite, background: Rgb?, edit scanner: Scanner, row: Int)
     for edit ink in inks[span.start..span.end] { ink = span.ink }
   }
 
-  inks.map(ink => color_of(sprite.palette[ink], background))
+  colors = sprite.palette.map(ink => color_of(ink, background))
+  inks.map(ink => colors[ink])
 }
 
 fn softened_row(sprite: Sprite, background: Rgb?, edit scanner: Scanner, y: Int) -> List<Rgb> {

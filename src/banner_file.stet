@@ -90,6 +90,10 @@ fn read_entry(line: Line, text: Str) -> Entry {
 }
 
 pub fn parse(source: Str) -> Banner {
+  claim if succeeds {
+    result.rows.size > 0 and every row in result.rows { row.size > 0 }
+  }
+
   expected = "expected the heading '{first_heading}'"
   if content_lines(source).first() is some(line) and line.text != first_heading {
     fail line.mistake(expected)

@@ -43,7 +43,8 @@ Options is cli.Cli {
 const default_scale = 32
 const default_dpi = 100
 
-// The sprite is never overwritten: a file is saved only once it's been found to be another one.
+// The sprite or banner is never overwritten: a file is saved only once it's been found to be
+// another one.
 claim before io.save_or_print(out, _) {
   if out is some(path) {
     any cli.read<Options>(_, _, _, _, _) returned options {
@@ -52,11 +53,25 @@ claim before io.save_or_print(out, _) {
   }
 }
 
+// Nor is any other file that was read, such as a banner's sprite.
+claim before io.save_or_print(out, _) {
+  if out is some(path) {
+    every io.read_text(input, _) returned _ { io.is_same_file(path, input) returned false }
+  }
+}
+
 claim never uses files except [io.read_text, io.is_same_file, io.save_or_print]
 
 // Nothing is drawn until the overrides that were read have all been accepted.
 claim before io.save_or_print(_, _) {
   any sprite_file.parse(_) returned file {
+    any Plan.new(_, _, _) returned plan { plan.overrides == file.overrides }
+  }
+}
+
+// On a banner, that goes for every sprite.
+claim before io.save_or_print(_, _) {
+  every sprite_file.parse(_) returned file {
     any Plan.new(_, _, _) returned plan { plan.overrides == file.overrides }
   }
 }
@@ -163,8 +178,12 @@ type Listed { path: Path, source: Text, line: Int }
 type Cast { files: List<Listed> = [], by_name: Map<Text, Size> = Map() }
 
 fn read_cast(banner: Banner, banner_path: Str, out: Path?) -> Cast {
+  claim if succeeds and banner.rows.any(row => row.size > 0) { result.files.size > 0 }
+
   var cast = Cast {}
-  for entry in banner.rows.flat_map(row => row) {
+  for index, entry in banner.rows.flat_map(row => row) {
+    invariant cast.files.size > 0 or (index == 0 and cast.by_name.is_empty())
+
     if cast.by_name.has(entry.name) { continue }
     path = system.any_path(sprite_path(banner_path, entry.name))
     refuse_same_file(out, path, "--out would overwrite the sprite {path.display()}")
@@ -202,7 +221,9 @@ fn draw_banner(options: Options, source: Str) {
   format = options.chosen_format()
 
   var artworks = List<Frozen<Artwork>>(), notes = List<Text>()
-  for file in cast.files {
+  for index, file in cast.files {
+    invariant index == 0 or sprite_file.parse returned _
+
     plan = file.plan(name, options.tolerance)
     artworks.push(Frozen.of(Artwork { sprite: plan.sprite, shapes: shapes_of(plan) }))
     if describe_close_calls(notable_calls(plan)) is some(close_calls) {

@@ -1,6 +1,6 @@
 // Draws the enlargement as a PPM, a row at a time, so that a banner needn't fit in memory.
 import ./grid { Point }
-import ./layout { Layout, Placement }
+import ./layout { Layout, Placement, are_side_by_side }
 import ./scanner { Scanner }
 import ./shapes { Shape }
 import ./sprite { Ink, Rgb, Sprite }
@@ -82,6 +82,10 @@ fn dot_row(
     }
   }
 
+  claim if background is some(behind) {
+    every x, color in result { is_exact(sprite, behind, style.scale, x, y, color) }
+  }
+
   // With softening off, every dot has a color from the palette.
   claim if style.softening is :off {
     every color in result { is_in_palette(sprite, background, color) }
@@ -130,6 +134,48 @@ pub fn write<E>(sprite: Sprite, shapes: [Shape], style: Style, add: fn([u8]) fai
   for y in 0..height { add(encode(dot_row(sprite, none, edit scanner, style, y))) }
 }
 
+spec fn covers(placed: Placement, x: Int, y: Int) -> Bool {
+  sprite = placed.figure.artwork.sprite
+  0 <= x - placed.left < sprite.width() * placed.scale
+    and 0 <= y - placed.top < sprite.height() * placed.scale
+}
+
+// Whether a sprite's dot has its pixel's color, if it touches that pixel's center.
+spec fn is_exact(
+  sprite: Sprite,
+  background: Rgb,
+  scale: Scale,
+  x: Int,
+  y: Int,
+  color: Rgb,
+) -> Bool {
+  opaque
+  if not [x, y].all(at => 2 * (at % scale) <= scale <= 2 * (at % scale + 1)) { return true }
+  sprite.pixels.rows.get(y / scale) is some(inks)
+    and inks.get(x / scale) is some(id)
+    and sprite.palette.get(id) is some(ink)
+    and color == if ink.is_clear { background } else { ink.color }
+}
+
+// The same, for a banner's dot.
+spec fn keeps_center(placed: Placement, background: Rgb, x: Int, y: Int, color: Rgb) -> Bool {
+  across = if placed.figure.is_mirrored {
+    placed.left + placed.figure.artwork.sprite.width() * placed.scale - 1 - x
+  } else {
+    x - placed.left
+  }
+
+  not covers(placed, x, y)
+    or is_exact(
+      placed.figure.artwork.sprite,
+      background,
+      placed.scale,
+      across,
+      y - placed.top,
+      color,
+    )
+}
+
 // The dots that are `y` down a banner, where only the sprites of `row` may be. Each has a scanner.
 fn banner_row(
   width: Size,
@@ -139,13 +185,46 @@ fn banner_row(
   softening: Softening,
   y: Size,
 ) -> List<Rgb> {
+  proved require are_side_by_side(row)
+  claim result.size == width
+  claim every placed in row {
+    every x, color in result { keeps_center(placed, background, x, y, color) }
+  }
+
+  // The background fills the rest. With softening off, no color is mixed or comes from a clear ink.
+  claim every x, color in result {
+    color == background or any placed in row { covers(placed, x, y) }
+  }
+
+  claim if softening is :off {
+    every color in result {
+      color == background or any placed in row {
+        is_in_palette(placed.figure.artwork.sprite, background, color)
+      }
+    }
+  }
+
   var dots = List.filled(width, background)
   for index, placed in row {
+    invariant dots.size == width
+    invariant every earlier in row[..index] {
+      every x, color in dots { keeps_center(earlier, background, x, y, color) }
+    }
+
     if not (placed.top <= y < placed.bottom()) { continue }
     (sprite, style) = (placed.figure.artwork.sprite, Style { scale: placed.scale, softening })
     var drawn = dot_row(sprite, background, edit scanners[index], style, y - placed.top)
     if placed.figure.is_mirrored { drawn.reverse() }
-    for x, color in drawn { dots[placed.left + x] = color }
+    spec before = dots
+    for x, color in drawn {
+      invariant dots.size == width
+      invariant every at in 0..width {
+        dots[at]
+          == if placed.left <= at < placed.left + x { drawn[at - placed.left] } else { before[at] }
+      }
+
+      dots[placed.left + x] = color
+    }
   }
 
   dots

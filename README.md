@@ -127,16 +127,16 @@ that sprite alone with `--diagram`. A banner takes neither `--diagram` nor `--sc
 
 ## What's proved and what's tested
 
-These are proved for every sprite, and each says where its proof stops. They all start from the
-sprite as it was read. Reading your colors, pixels and overrides from the file is only tested, and so
-is that a run finishes without a crash.
+These are proved for every sprite and banner, and each says where its proof stops. They all start from
+the files as they were read. Reading your colors, pixels, overrides, settings and rows is only tested,
+and so is that a run finishes without a crash.
 - **Links.** Two diagonal links never cross. Where three or more borders meet at a link, the decision
   is that they turn beside it, and that none carries on across it. That the linked pixels are then
   joined in the picture, and the other two parted, is only tested.
-- **Overrides.** No picture is saved or printed until your overrides are accepted, and then each of
-  those links and corners is decided as you said. If `corner X,Y round` is accepted where three or
-  more borders meet, the decision is that one of them turns. Accepting the right overrides and
-  drawing the result are only tested.
+- **Overrides.** No picture is saved or printed until the overrides of each sprite are accepted, and
+  then each of those links and corners is decided as you said. If `corner X,Y round` is accepted
+  where three or more borders meet, the decision is that one of them turns. Accepting the right
+  overrides and drawing the result are only tested.
 - **Corners.** Where a border turns a right angle with both sides at least 3, the decision is that
   it's sharp, unless it's a close call or you've overruled it. Tracing the borders, choosing between
   sharp and a close call, and listing the call in the diagram are only tested.
@@ -150,9 +150,17 @@ is that a run finishes without a crash.
 - **The PPM.** In each row, every dot that touches a pixel's center has that pixel's exact color,
   because it's painted over last. With softening off, every dot has a color from the palette. That
   the other dots follow the shapes, and that the rows are written in order, are only tested.
-- **Your sprite.** A file is saved only after the system has said that it isn't the sprite's file.
-  That this sees through links to the file is only tested. It doesn't cover a file that's moved
-  during the run, or your shell's `>`.
+- **A banner's layout.** Each sprite's grid is given a place inside the margins that overlaps no
+  other. The pixel is the largest that fits, with no scale past 10,000, and the layout fails only if
+  none fits. Rounding your lengths to dots, centering, and the exact gaps are only tested.
+- **A banner's PPM.** In each row of dots, for the sprites that it's drawn from, every dot that
+  touches a pixel's center has that pixel's color, or the background if it's clear. Outside those
+  sprites there's only the background. With softening off, every dot is the background or one of
+  their colors that isn't clear. That each row is drawn from the right sprites, and that the other
+  dots are as they'd be alone, are only tested. So is all of a banner's SVG.
+- **Your files.** A file is saved only after the system has said that it's none of those that were
+  read: the sprite, or the banner and its sprites. That this sees through links is only tested. It
+  doesn't cover a file that's moved during the run, or your shell's `>`.
 
 The tests of the picture read the SVG's text back and paint it, with a small viewer of their own in
 src/viewer.tests. On generated sprites, palettes and overrides, they check that:
@@ -163,11 +171,13 @@ src/viewer.tests. On generated sprites, palettes and overrides, they check that:
   two pixels of background on each side of that corner
 - striped boxes are drawn as you typed them, and your overrides on them win
 - the PPM matches the SVG, in every dot that no border passes through
+- each sprite on a banner is in its place, and drawn as it is alone, in both kinds of picture
 
-Also only tested: an SVG names only your colors, a sprite that's flipped or turned gives the same
-picture flipped or turned, thin lines hold together, a curve's links are counted once each, slopes
-come out straight, each line that the diagram offers is accepted, the reason that it gives for a link
-is true, and each ring has its number outside it.
+Also only tested: lettering sharpens its inside corners and changes no other call, an SVG names only
+your colors, a sprite that's flipped or turned gives the same picture flipped or turned, thin lines
+hold together, a curve's links are counted once each, slopes come out straight, each line that the
+diagram offers is accepted, the reason that it gives for a link is true, and each ring has its number
+outside it.
 
 With softening off, an SVG asks its viewer for crisp edges, which a viewer may ignore. If a printer
 needs exact colors, give it the PPM.

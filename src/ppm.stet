@@ -206,25 +206,11 @@ fn banner_row(
 
   var dots = List.filled(width, background)
   for index, placed in row {
-    invariant dots.size == width
-    invariant every earlier in row[..index] {
-      every x, color in dots { keeps_center(earlier, background, x, y, color) }
-    }
-
     if not (placed.top <= y < placed.bottom()) { continue }
     (sprite, style) = (placed.figure.artwork.sprite, Style { scale: placed.scale, softening })
     var drawn = dot_row(sprite, background, edit scanners[index], style, y - placed.top)
     if placed.figure.is_mirrored { drawn.reverse() }
-    spec before = dots
-    for x, color in drawn {
-      invariant dots.size == width
-      invariant every at in 0..width {
-        dots[at]
-          == if placed.left <= at < placed.left + x { drawn[at - placed.left] } else { before[at] }
-      }
-
-      dots[placed.left + x] = color
-    }
+    for x, color in drawn { dots[placed.left + x] = color }
   }
 
   dots

@@ -205,6 +205,39 @@ fn Listed.plan(self, banner_path: Str, tolerance: Tolerance) -> Plan {
   read_plan(@source, tolerance) catch mistake { fail mistake_in(@path.display(), mistake) }
 }
 
+// Returns an artwork for each file, and a note for each that has close calls.
+fn Cast.prepare(
+  self,
+  banner_path: Str,
+  tolerance: Tolerance,
+) -> (List<Frozen<Artwork>>, List<Text>) {
+  claim if succeeds and @files.size > 0 { sprite_file.parse returned _ }
+
+  var artworks = List<Frozen<Artwork>>(), notes = List<Text>()
+  for index, file in @files {
+    invariant index == 0 or sprite_file.parse returned _
+
+    plan = file.plan(banner_path, tolerance)
+    artworks.push(Frozen.of(Artwork { sprite: plan.sprite, shapes: shapes_of(plan) }))
+    if describe_close_calls(notable_calls(plan)) is some(close_calls) {
+      notes.push("{file.path.display()} has {close_calls}")
+    }
+  }
+
+  (artworks, notes)
+}
+
+// There's an artwork for each of the cast's files.
+fn Cast.lay_out(self, banner: Banner, artworks: [Frozen<Artwork>], dpi: Dpi) -> Layout {
+  figures = banner.rows.map(row => row.map(entry => Figure {
+    artwork: artworks[@by_name[entry.name]],
+    zoom: entry.zoom,
+    is_mirrored: entry.is_mirrored,
+  }))
+
+  Layout(Sheet(banner.paper, dpi), banner.gap, figures)
+}
+
 fn draw_banner(options: Options, source: Str) {
   if options.scale is not none {
     fail bad_command("--scale is for a sprite. For a banner, use --dpi")
@@ -220,24 +253,8 @@ fn draw_banner(options: Options, source: Str) {
   cast = read_cast(banner, name, out)
   format = options.chosen_format()
 
-  var artworks = List<Frozen<Artwork>>(), notes = List<Text>()
-  for index, file in cast.files {
-    invariant index == 0 or sprite_file.parse returned _
-
-    plan = file.plan(name, options.tolerance)
-    artworks.push(Frozen.of(Artwork { sprite: plan.sprite, shapes: shapes_of(plan) }))
-    if describe_close_calls(notable_calls(plan)) is some(close_calls) {
-      notes.push("{file.path.display()} has {close_calls}")
-    }
-  }
-
-  figures = banner.rows.map(row => row.map(entry => Figure {
-    artwork: artworks[cast.by_name[entry.name]],
-    zoom: entry.zoom,
-    is_mirrored: entry.is_mirrored,
-  }))
-
-  layout = Layout(Sheet(banner.paper, options.dpi else default_dpi), banner.gap, figures) catch _ {
+  (artworks, notes) = cast.prepare(name, options.tolerance)
+  layout = cast.lay_out(banner, artworks, options.dpi else default_dpi) catch _ {
     message = "it doesn't fit, even at one dot to a pixel"
     fail mistake_in(name, Mistake { line: none, message })
   }

@@ -1,7 +1,12 @@
 # Notes
 
 ## Open questions
-None.
+The grommets ticket clashes with rules below that it doesn't name. The rules were kept.
+- May a mark go over a sprite? That would break rule 13, and rule 3 if it hid a center, and the sprite
+  can't move. So it's refused, even where the sprite is clear, since a sprite takes up its whole grid
+  and the background has to show there.
+- With softening off, may the marks bring in a color of their own, as the background does? Rule 4
+  says no, so it's refused. Adding that color to any sprite's palette gets it accepted.
 
 ## Rules that must always hold
 1. Two diagonal links never cross.
@@ -25,6 +30,8 @@ None.
 13. Each sprite on a banner is drawn as it is alone, stays inside the margins, and overlaps no other.
 14. Where exactly three of the four pixels around a grid point have a lettering color, the corner is
     sharp and isn't a close call, unless I overrule it.
+15. The grommets' marks have the same places and size in an SVG as in a PPM.
+16. Asking for marks never moves or resizes a sprite.
 
 ## Other rules
 - Edge softening is anti-aliasing: colors mix only in the dots that a border passes through. Similar
@@ -76,4 +83,6 @@ None.
   is quoted, with its sprite's name and no line number.
 - All of a banner's sprites are found and read before any is checked for mistakes.
 - A banner's SVG has exactly the size that I typed. Where that isn't a whole number of dots, the
-  layout is stretched to fill it, by at most half a dot.
+  layout is stretched to fill it, marks and all, by at most half a dot.
+- A mark is judged by its whole circle, and not by a PPM's dots, so both formats refuse the same ones.
+- Grommets are judged once the sprites fit, and I'm told only the first thing that's wrong with them.

@@ -1,7 +1,9 @@
-// Works out where each sprite goes on a banner, and how large it is.
+// Works out where each sprite and mark goes on a banner, and how large it is.
 import ./banner { Dpi, Paper, Zoom }
+import ./grid { Point }
+import ./marks { BadMarks, Mark }
 import ./shapes { Shape }
-import ./sprite { Sprite }
+import ./sprite { Rgb, Sprite }
 import ./style { Scale, max_scale }
 
 // A banner's size, in dots.
@@ -43,6 +45,10 @@ pub data Placement { figure: Figure, left: Size, top: Size, scale: Scale }
 pub fn Placement.width(self) -> Size { @figure.artwork.sprite.width() * @scale }
 pub fn Placement.height(self) -> Size { @figure.artwork.sprite.height() * @scale }
 pub fn Placement.bottom(self) -> Int { @top + @height() }
+
+fn Placement.is_under(self, mark: Mark) -> Bool {
+  mark.enters(Point(@left, @top), Point(@left + @width(), @bottom()))
+}
 
 // The pixels that some lengths take up, end to end. The gap has no limit, so an Int may not do.
 fn extent(lengths: [Size], gap: Size) -> i128 { i128(gap) * (lengths.size - 1) + lengths.sum() }
@@ -174,7 +180,11 @@ fn place_row(sheet: Sheet, gap: Size, pixel: Scale, row: [Figure], bottom: Int) 
   })
 }
 
-pub type Layout { pub readonly sheet: Sheet, pub readonly rows: List<List<Placement>> }
+pub type Layout {
+  pub readonly sheet: Sheet,
+  pub readonly rows: List<List<Placement>>,
+  pub readonly marks: List<Mark> = [],
+}
   // Each sprite stays inside the margins.
   claim every row in @rows {
     every placed in row {
@@ -223,4 +233,20 @@ pub fn Layout.new(sheet: Sheet, gap: Size, rows: [List<Figure>]) -> Layout {
   })
 
   Layout { sheet, rows: placed }
+}
+
+// Puts a mark in each corner, with its center `inset` dots from the two nearest edges.
+pub fn Layout.mark_corners(edit self, inset: Size, width: Size, color: Rgb) {
+  if width < 2 { fail BadMarks.too_narrow }
+  if width > 2 * inset { fail BadMarks.past_edge }
+  if 2 * inset + width > min(@sheet.width, @sheet.height) { fail BadMarks.past_middle }
+
+  (right, bottom) = (@sheet.width - inset, @sheet.height - inset)
+  centers = [Point(inset, inset), Point(right, inset), Point(inset, bottom), Point(right, bottom)]
+  marks = centers.map(center => Mark { center, width, color })
+  if @rows.any(row => row.any(placed => marks.any(mark => placed.is_under(mark)))) {
+    fail BadMarks.on_sprite
+  }
+
+  @marks = marks
 }

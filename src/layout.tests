@@ -97,3 +97,44 @@ test "no dot is in a margin, or in two sprites" (parade: Parade) {
     }
   }
 }
+
+const black = Rgb { red: 0, green: 0, blue: 0 }
+
+fn mark_centers(sheet: Sheet, rows: [List<Figure>], inset: Size, width: Size) -> List<Point> {
+  var layout = Layout(sheet, 0, rows)
+  layout.mark_corners(inset, width, black)
+  layout.marks.map(mark => mark.center)
+}
+
+test "a mark is at least two dots wide, and may touch the edge but not pass it" {
+  sheet = Sheet { width: 30, height: 21, margin: 8 }
+  expect mark_centers(sheet, [[block(1, 1)]], 3, each(2..=6))
+    == [Point(3, 3), Point(27, 3), Point(3, 18), Point(27, 18)]
+  expect mark_centers(sheet, [[block(1, 1)]], 3, each(0, 1)) fails BadMarks.too_narrow
+  expect mark_centers(sheet, [[block(1, 1)]], each(0, 3), 7) fails BadMarks.past_edge
+}
+
+test "a mark may touch the middle but not pass it, across or down" {
+  (width, height) = each((40, 11), (11, 40))
+  sheet = Sheet { width, height, margin: 0 }
+  expect mark_centers(sheet, [[block(1, 1)]], 4, 3).size == 4
+  expect mark_centers(sheet, [[block(1, 1)]], each(4, 50), 4) fails BadMarks.past_middle
+}
+
+test "a mark may touch a sprite's side or corner, but not overlap it" {
+  wide = Sheet { width: 30, height: 20, margin: 0 }
+  expect mark_centers(wide, [[block(1, 1)]], 3, 4).size == 4
+  expect mark_centers(wide, [[block(1, 1)]], each(3, 7), 5) fails BadMarks.on_sprite
+
+  // The sprite's corner is 4 dots across and 3 down from the mark's center.
+  framed = Sheet { width: 32, height: 30, margin: 9 }
+  expect mark_centers(framed, [[block(1, 1)]], 6, 10).size == 4
+  expect mark_centers(framed, [[block(1, 1)]], 6, 11) fails BadMarks.on_sprite
+}
+
+test "a mark can't overlap a sprite in any row, even where it's clear" {
+  wide = Figure { artwork: artwork_of(planned(each("kkk", "_k_"))) }
+  var rows: List<List<Figure>> = [[block(1, 2)], [wide]]
+  if each(false, true) { rows.reverse() }
+  expect mark_centers(square(30), rows, 5, 2) fails BadMarks.on_sprite
+}

@@ -1,0 +1,22 @@
+// The round marks that show where a banner's grommets go. All lengths here are in dots.
+import ./grid { Point }
+import ./sprite { Rgb }
+
+// The center is a point where four dots meet.
+pub data Mark { center: Point, width: Size, color: Rgb }
+
+// Whether the circle reaches into the rectangle between two corners. Just touching it doesn't
+// count.
+pub fn Mark.enters(self, top_left: Point, bottom_right: Point) -> Bool {
+  across = @center.x - @center.x.clamp(top_left.x, bottom_right.x)
+  down = @center.y - @center.y.clamp(top_left.y, bottom_right.y)
+  4 * (across * across + down * down) < @width * @width
+}
+
+// Why a banner can't have the marks that were asked for.
+pub table BadMarks | reason: Str {
+  too_narrow       | "would be less than two dots wide"
+  past_edge        | "would pass the banner's edge"
+  past_middle      | "would pass the banner's middle"
+  on_sprite        | "would overlap a sprite, so move them or widen the margin"
+}

@@ -5,6 +5,17 @@ import ./sprite { Rgb }
 // The center is a point where four dots meet.
 pub data Mark { center: Point, width: Size, color: Rgb }
 
+// A mark has at most this many dots on each side of its center, across or down.
+pub fn Mark.reach(self) -> Size { @width / 2 }
+
+pub fn Mark.crosses_row(self, y: Int) -> Bool { @center.y - @reach() <= y < @center.y + @reach() }
+
+// Whether a dot's middle is inside the circle. To keep the numbers whole, this counts half dots.
+pub fn Mark.has_dot(self, x: Int, y: Int) -> Bool {
+  (across, down) = (2 * (x - @center.x) + 1, 2 * (y - @center.y) + 1)
+  across * across + down * down <= @width * @width
+}
+
 // Whether the circle reaches into the rectangle between two corners. Just touching it doesn't
 // count.
 pub fn Mark.enters(self, top_left: Point, bottom_right: Point) -> Bool {

@@ -1,6 +1,7 @@
 // Draws the enlargement as a PPM, a row at a time, so that a banner needn't fit in memory.
 import ./grid { Point }
 import ./layout { Layout, Placement, are_side_by_side }
+import ./marks { Mark }
 import ./scanner { Scanner }
 import ./shapes { Shape }
 import ./sprite { Ink, Rgb, Sprite }
@@ -216,6 +217,18 @@ fn banner_row(
   dots
 }
 
+// Paints the marks on the dots that are `y` down a banner. They're never softened.
+fn with_marks(take dots: List<Rgb>, marks: [Mark], y: Size) -> List<Rgb> {
+  for mark in marks {
+    if not mark.crosses_row(y) { continue }
+    for x in mark.center.x - mark.reach()..mark.center.x + mark.reach() {
+      if mark.has_dot(x, y) { dots[x] = mark.color }
+    }
+  }
+
+  dots
+}
+
 pub fn write_banner<E>(
   layout: Layout,
   background: Rgb,
@@ -233,11 +246,18 @@ pub fn write_banner<E>(
     })
 
     while row.any(placed => y < placed.bottom()) {
-      add(encode(banner_row(width, background, row, edit scanners, softening, y)))
+      dots = banner_row(width, background, row, edit scanners, softening, y)
+      add(encode(with_marks(dots, layout.marks, y)))
       y += 1
     }
   }
 
   blank = encode(List.filled(width, background))
-  for _ in y..height { add(blank) }
+  for below in y..height {
+    if layout.marks.any(mark => mark.crosses_row(below)) {
+      add(encode(with_marks(List.filled(width, background), layout.marks, below)))
+    } else {
+      add(blank)
+    }
+  }
 }

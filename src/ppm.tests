@@ -1,3 +1,4 @@
+import vectors { vec2 }
 import ./grid { Grid }
 import ./layout { Artwork, Figure, Sheet }
 import ./plan { Plan }
@@ -194,4 +195,30 @@ test "softened edges mix with the background, and never with a clear color" {
 
   crisp = drawn_banner(layout, blue, :off).rows.flat_map(row => row.map(dot => dot.hex()))
   expect Set.of(crisp).keys() == ["#0000ff", "#ff0000"]
+}
+
+test "marks are unsoftened circles, and change no other dot" (
+  parade: Parade,
+  background: Rgb,
+  color: Rgb,
+  softening: Softening,
+) {
+  layout = parade.marked_layout(color)
+  plain = drawn_banner(parade.layout(), background, softening)
+  marked = drawn_banner(layout, background, softening)
+  for dot in marked.points() {
+    middle = vec2(F64(dot.x) + 0.5, F64(dot.y) + 0.5)
+    is_marked = layout.marks.any(mark => {
+      (middle - vec2(F64(mark.center.x), F64(mark.center.y))).length() <= F64(mark.width) / 2.0
+    })
+
+    expect marked.at(dot) == if is_marked { color } else { plain.at(dot) }
+  }
+
+  for placed in layout.rows.flat_map(row => row) {
+    (left, right) = (placed.left, placed.left + placed.width())
+    for y in placed.top..placed.bottom() {
+      expect marked.rows[y][left..right] == plain.rows[y][left..right]
+    }
+  }
 }

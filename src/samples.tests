@@ -310,3 +310,16 @@ pub fn Parade.layout(self) -> Layout {
 
   Layout(sheet, @gap, figures)
 }
+
+// Has the widest marks that are accepted at some inset, so they're hard against an edge, the middle
+// or a sprite. A crowded sheet may have none.
+pub fn Parade.marked_layout(self, color: Rgb) -> Layout {
+  var rng = random.new(@seed), layout = @layout()
+  for inset in 1..=1 + rng.below(12) {
+    for width in 0..30 {
+      layout.mark_corners(inset, width, color) catch _ {}
+    }
+  }
+
+  layout
+}

@@ -4,6 +4,7 @@ import ./arcs { clearance, units_per_pixel }
 import ./banner { Length, Paper }
 import ./grid { Point }
 import ./layout { Layout, Placement }
+import ./marks { Mark }
 import ./shapes { Curve, Shape, across, down, misses }
 import ./sprite { Rgb, Sprite }
 import ./style { Scale, Softening, Style }
@@ -106,6 +107,16 @@ fn placed_picture(placed: Placement, softening: Softening) -> Html {
     """
 }
 
+// It starts its own line, so a banner with no marks has no line for them.
+fn circle(mark: Mark, softening: Softening) -> Html {
+  rendering = if softening is :off { "crispEdges" } else { "auto" }
+  """
+
+    <circle cx='{mark.center.x}' cy='{mark.center.y}' r='{F64(mark.width) / 2.0}'
+      fill='{mark.color.hex()}' shape-rendering='{rendering}'/>
+    """
+}
+
 fn printed(length: Length, paper: Paper) -> Text {
   "{length.text().without_trailing_zeros()}{paper.unit.word}"
 }
@@ -113,12 +124,13 @@ fn printed(length: Length, paper: Paper) -> Text {
 // The viewBox is in dots. Those were rounded, so it's stretched to leave no paper unpainted.
 pub fn banner(layout: Layout, paper: Paper, background: Rgb, softening: Softening) -> Text {
   (width, height) = (layout.sheet.width, layout.sheet.height)
+  circles = layout.marks.map(mark => circle(mark, softening))
   pictures = layout.rows.flat_map(row => row.map(placed => placed_picture(placed, softening)))
   document: Html = """
     <svg xmlns='http://www.w3.org/2000/svg'
       width='{printed(paper.width, paper)}' height='{printed(paper.height, paper)}'
       viewBox='0 0 {width} {height}' preserveAspectRatio='none'>
-    <rect width='{width}' height='{height}' fill='{background.hex()}' shape-rendering='crispEdges'/>
+    <rect width='{width}' height='{height}' fill='{background.hex()}' shape-rendering='crispEdges'/>{circles}
     {pictures}
     </svg>
     """

@@ -13,7 +13,7 @@ import ./samples {
 }
 import ./shapes { shapes_of }
 import ./sprite_file
-import ./viewer { BannerView, Bezier, Fill, Kink, Lattice, Position, View }
+import ./viewer { BannerView, Bezier, Circle, Fill, Kink, Lattice, Position, View }
 
 fn drawn(rows: Str, style: Style) -> Text {
   plan = planned(rows)
@@ -403,6 +403,7 @@ test "a banner has each sprite in its place, as it's drawn alone" (
   view = BannerView(banner(layout, paper, background, softening))
   expect view.dots == vec2(F64(layout.sheet.width), F64(layout.sheet.height))
   expect view.background == background.hex()
+  expect view.circles.is_empty()
 
   placements = layout.rows.flat_map(row => row)
   expect view.insets.size == placements.size
@@ -413,4 +414,23 @@ test "a banner has each sprite in its place, as it's drawn alone" (
     expect inset.view
       == View(picture(artwork.sprite, artwork.shapes, Style { scale: placed.scale, softening }))
   }
+}
+
+test "each mark is a circle with its center and width, and nothing else changes" (
+  parade: Parade,
+  paper: Paper,
+  background: Rgb,
+  color: Rgb,
+  softening: Softening,
+) {
+  layout = parade.marked_layout(color)
+  circles = layout.marks.map(mark => Circle {
+    center: vec2(F64(mark.center.x), F64(mark.center.y)),
+    radius: 0.5 * F64(mark.width),
+    color: color.hex(),
+    is_crisp: softening is :off,
+  })
+
+  plain = BannerView(banner(parade.layout(), paper, background, softening))
+  expect BannerView(banner(layout, paper, background, softening)) == BannerView { ..plain, circles }
 }

@@ -127,13 +127,29 @@ fn read_inset(markup: Str) -> Inset {
   }
 }
 
-pub data BannerView { printed_size: Text, dots: Position, background: Text, insets: List<Inset> }
+pub data Circle { center: Position, radius: F64, color: Text, is_crisp: Bool }
+
+fn read_circle(tag: Str) -> Circle {
+  some([x, y, radius, color, rendering]) =
+    values_in(tag, "circle cx=? cy=? r=? fill=? shape-rendering=?/>") else panic("unknown tag")
+  center = vec2(number(x), number(y))
+  Circle { center, radius: number(radius), color, is_crisp: rendering == "crispEdges" }
+}
+
+pub data BannerView {
+  printed_size: Text,
+  dots: Position,
+  background: Text,
+  circles: List<Circle>,
+  insets: List<Inset>,
+}
 
 pub fn BannerView.new(svg: Str) -> BannerView {
   parts =
     (svg.trim().strip_suffix("</svg>") else panic("expected an end")).split_text("<svg").list()
   ["", head, ..] = parts else panic("expected an <svg>")
-  [root, rectangle] = head.split('<').list() else panic("expected just a background")
+  tags = head.split('<').list()
+  [root, rectangle, ..] = tags else panic("expected a background")
   some(["http://www.w3.org/2000/svg", width, height, view_box, "none"]) = values_in(
     root,
     "xmlns=? width=? height=? viewBox=? preserveAspectRatio=?>",
@@ -148,6 +164,7 @@ pub fn BannerView.new(svg: Str) -> BannerView {
     printed_size: "{width} {height}",
     dots: vec2(number(across), number(down)),
     background,
+    circles: tags[2..].map(read_circle),
     insets: parts[2..].map(read_inset),
   }
 }

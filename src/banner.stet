@@ -26,8 +26,17 @@ pub type Zoom = Size where it >= 1
 // A sprite's file, as a row lists it.
 pub data Entry { line: Int, name: Text, zoom: Zoom = 1, is_mirrored: Bool = false }
 
+// The marks in the corners. The inset is how far a mark's center is from the two nearest edges.
+pub data Grommets { inset: Length, width: Length, color: Rgb }
+
 // The gap is in pixels.
-pub data Banner { paper: Paper, background: Rgb, gap: Size, rows: List<List<Entry>> }
+pub data Banner {
+  paper: Paper,
+  background: Rgb,
+  gap: Size,
+  grommets: Grommets? = none,
+  rows: List<List<Entry>>,
+}
 
 expect Unit.centimeter.to_dots(200, 100) == 7874
 expect Unit.centimeter.to_dots(1.26, 1) == 0 and Unit.centimeter.to_dots(1.27, 1) == 1

@@ -1,5 +1,5 @@
 // Reads the text that a banner is typed as. README.md describes the format.
-import ./banner { Banner, Entry, Hundredths, Length, Paper, Unit, Zoom }
+import ./banner { Banner, Entry, Grommets, Hundredths, Length, Paper, Unit, Zoom }
 import ./lines { Line, Mistake, content_lines, read_color, sections }
 import ./sprite { Rgb }
 import ./sprite_file
@@ -15,7 +15,7 @@ pub fn is_banner(source: Str) -> Bool {
   false
 }
 
-type Setting = size | margin | background | gap
+type Setting = size | margin | background | gap | grommets
 
 const digits_and_point = ascii_set("0123456789.")
 
@@ -26,21 +26,32 @@ fn read_length(line: Line, word: Str) -> Length {
   Length.of(Hundredths.read(word) else fail problem) else fail problem
 }
 
-// Only the size has no default.
+fn read_solid_color(line: Line, words: [Str]) -> Rgb {
+  read_color(words) catch _ {
+    fail line.mistake("expected a solid color, such as '#d82800' or 'navy'")
+  }
+}
+
+// Only the size is required.
 type Settings {
   size: (Length, Length, Unit)? = none,
   margin: Length = 0,
   background: Rgb = Rgb { red: 255, green: 255, blue: 255 },
   gap: Size = 1,
+  grommets: Grommets? = none,
   given: Set<Setting> = Set(),
 }
 
 // Adds a line such as `size 200 60 cm`.
 fn Settings.add(edit self, line: Line) {
   words = line.text.words().list()
-  setting = Setting.from_name(words[0])
-    else fail line.mistake("expected size, margin, background, gap or the heading 'rows:'")
-  if not @given.add(setting) { fail line.mistake("there's already a {setting.name}") }
+  setting = Setting.from_name(words[0]) else fail line.mistake(
+    "expected size, margin, background, gap, grommets or the heading 'rows:'"
+  )
+  if not @given.add(setting) {
+    noun = if setting is :grommets { "grommets line" } else { setting.name }
+    fail line.mistake("there's already a {noun}")
+  }
 
   values = words[1..]
   match setting {
@@ -54,13 +65,20 @@ fn Settings.add(edit self, line: Line) {
       [length] = values else fail line.mistake("expected one length, as in 'margin 5'")
       @margin = read_length(line, length)
     }
-    :background => @background = read_color(values) catch _ {
-      fail line.mistake("expected a solid color, such as '#d82800' or 'navy'")
-    }
+    :background => @background = read_solid_color(line, values)
     :gap => {
       usage = line.mistake("expected a whole number of pixels, as in 'gap 2'")
       [pixels] = values else fail usage
       @gap = pixels.parse_size_clamped() else fail usage
+    }
+    :grommets => {
+      usage = line.mistake("expected two lengths and a color, as in 'grommets 2.5 1 white'")
+      [inset, width, _, ..] = values else fail usage
+      @grommets = Grommets {
+        inset: read_length(line, inset),
+        width: read_length(line, width),
+        color: read_solid_color(line, values[2..]),
+      }
     }
   }
 }
@@ -113,5 +131,11 @@ pub fn parse(source: Str) -> Banner {
   }
 
   paper = Paper { width, height, margin: settings.margin, unit }
-  Banner { paper, background: settings.background, gap: settings.gap, rows }
+  Banner {
+    paper,
+    background: settings.background,
+    gap: settings.gap,
+    grommets: settings.grommets,
+    rows,
+  }
 }

@@ -44,7 +44,7 @@ test "reads the settings in any order, and the rows" {
 test "only the size is required" {
   banner = parse("banner:\nsize 2000 2000.00 in\nrows:\na.txt")
   expect banner.paper == Paper { width: 2000, height: 2000, margin: 0, unit: :inch }
-  expect banner.background.hex() == "#ffffff" and banner.gap == 1
+  expect banner.background.hex() == "#ffffff" and banner.gap == 1 and banner.grommets is none
 }
 
 test "says what's missing or out of place" {
@@ -57,7 +57,7 @@ test "says what's missing or out of place" {
 
 test "says what's wrong with a setting" {
   expect setting_complaint(each("a.txt", "palette:", "dpi 300"))
-    == "line 2: expected size, margin, background, gap or the heading 'rows:'"
+    == "line 2: expected size, margin, background, gap, grommets or the heading 'rows:'"
   expect setting_complaint("gap 1\ngap 1") == "line 3: there's already a gap"
   expect setting_complaint("size {each("", "1 1", "1 1 mm", "1cm 1cm", "1 1 1 in")}")
     == "line 2: expected a width, a height and cm or in, as in 'size 200 60 cm'"
@@ -69,11 +69,34 @@ test "says what's wrong with a setting" {
     == "line 2: expected a whole number of pixels, as in 'gap 2'"
 }
 
+test "reads grommets, before or after the size" {
+  (size, grommets) = ("size 9 9 in", "grommets 2.5 .75 rgb(1, 2, 3)  // brass")
+  settings = each("{size}\n{grommets}", "{grommets}\n{size}")
+  expect parse("banner:\n{settings}\nrows:\na.txt").grommets
+    == Grommets { inset: 2.5, width: 0.75, color: Rgb { red: 1, green: 2, blue: 3 } }
+}
+
+test "says what's wrong with a grommets line" {
+  expect setting_complaint("grommets {each("", "2.5", "2.5 1", "2.5 white")}")
+    == "line 2: expected two lengths and a color, as in 'grommets 2.5 1 white'"
+  expect setting_complaint("grommets 2.5 1 {each("cm white", "white clear", "#00008080")}")
+    == "line 2: expected a solid color, such as '#d82800' or 'navy'"
+  expect setting_complaint("grommets 2 1 red\ngrommets 2 1 red")
+    == "line 3: there's already a grommets line"
+}
+
 test "a length is a plain number up to 2000, with two decimals at most" {
   length =
     each("2000.01", "1.234", "1.500", "-1", "+1", "1e2", ".", "1..", "1,5", "99999999999999999999")
-  expect setting_complaint(each("size {length} 1 cm", "size 1 {length} cm", "margin {length}"))
-    == "line 2: expected a length from 0 to 2000, with two decimals at most"
+  expect setting_complaint(
+    each(
+      "size {length} 1 cm",
+      "size 1 {length} cm",
+      "margin {length}",
+      "grommets {length} 1 red",
+      "grommets 1 {length} red",
+    )
+  ) == "line 2: expected a length from 0 to 2000, with two decimals at most"
 }
 
 test "says what's wrong with a row" {

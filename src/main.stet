@@ -238,6 +238,13 @@ fn Cast.lay_out(self, banner: Banner, artworks: [Frozen<Artwork>], dpi: Dpi) -> 
   Layout(Sheet(banner.paper, dpi), banner.gap, figures)
 }
 
+fn add_marks(edit layout: Layout, banner: Banner, dpi: Dpi) {
+  grommets = banner.grommets else return
+  unit = banner.paper.unit
+  (inset, width) = (unit.to_dots(grommets.inset, dpi), unit.to_dots(grommets.width, dpi))
+  layout.mark_corners(inset, width, grommets.color)
+}
+
 fn draw_banner(options: Options, source: Str) {
   if options.scale is not none {
     fail bad_command("--scale is for a sprite. For a banner, use --dpi")
@@ -254,9 +261,14 @@ fn draw_banner(options: Options, source: Str) {
   format = options.chosen_format()
 
   (artworks, notes) = cast.prepare(name, options.tolerance)
-  layout = cast.lay_out(banner, artworks, options.dpi else default_dpi) catch _ {
+  dpi = options.dpi else default_dpi
+  var layout = cast.lay_out(banner, artworks, dpi) catch _ {
     message = "it doesn't fit, even at one dot to a pixel"
     fail mistake_in(name, Mistake { line: none, message })
+  }
+
+  add_marks(edit layout, banner, dpi) catch problem {
+    fail mistake_in(name, Mistake { line: none, message: "the grommets' marks {problem.reason}" })
   }
 
   match format {

@@ -424,3 +424,116 @@ test "neither a banner nor any of its sprites is overwritten" with scenarios {
     expect read_file("team.txt") == team and read_file("cross.txt") == cross
   })
 }
+
+// Draws team.txt, a banner of one sprite.
+fn run_banner(settings: Str, sprite: Str, options: Str) -> CommandResult {
+  write_file("team.txt", "banner:\n{settings}\nrows:\n  in.txt\n")
+  write_file("in.txt", sprite)
+  run_command("team.txt {options}")
+}
+
+const green_bar = "palette:\n  g #217e21\npixels:\n  g\n  g\n"
+
+test "marks each corner for a grommet" with scenarios {
+  settings = "size 16 12 in\nmargin 4\nbackground #505050\ngrommets 2 4 #7e2121"
+  expected = ppm_of("""
+    -rr----------rr-
+    rrrr--------rrrr
+    rrrr--------rrrr
+    -rr----------rr-
+    ------rrrr------
+    ------rrrr------
+    ------rrrr------
+    ------rrrr------
+    -rr----------rr-
+    rrrr--------rrrr
+    rrrr--------rrrr
+    -rr----------rr-
+    """)
+  with_tool(() => {
+    expect run_banner(settings, red_dot, "--format ppm --dpi 1 --softening off")
+      == CommandResult { stdout: expected }
+  })
+}
+
+test "a mark's lengths round to the nearest dot, halves up, in both formats" with scenarios {
+  grommets = "grommets 6.35 3.81 #7e7e7e  // 2.5 and 1.5 dots"
+  settings = "{grommets}\nsize 53.34 35.56 cm\nmargin 12.7\nbackground #505050"
+  expected = ppm_of("""
+    ---------------------
+    ---------------------
+    --..-------------..--
+    --..-------------..--
+    ---------------------
+    ---------gg----------
+    ---------gg----------
+    ---------gg----------
+    ---------gg----------
+    ---------------------
+    --..-------------..--
+    --..-------------..--
+    ---------------------
+    ---------------------
+    """)
+  with_tool(() => {
+    expect run_banner(settings, green_bar, "--format ppm --dpi 1")
+      == CommandResult { stdout: expected }
+
+    circles = BannerView(run_banner(settings, green_bar, "--dpi 1").stdout).circles
+    expect circles.map(circle => (circle.center.x, circle.center.y))
+      == [(3.0, 3.0), (18.0, 3.0), (3.0, 11.0), (18.0, 11.0)]
+    expect circles.all(circle => circle.radius == 1.0 and circle.color == "#7e7e7e")
+  })
+}
+
+test "marks may touch the edge and the middle, and need no margin" with scenarios {
+  settings = "size 0.24 0.12 in\ngrommets .03 0.06 rgb(33, 33, 33)\nbackground #505050"
+  expected = ppm_of("""
+    -kkkk----gggggg----kkkk-
+    kkkkkk---gggggg---kkkkkk
+    kkkkkk---gggggg---kkkkkk
+    kkkkkk---gggggg---kkkkkk
+    kkkkkk---gggggg---kkkkkk
+    -kkkk----gggggg----kkkk-
+    -kkkk----gggggg----kkkk-
+    kkkkkk---gggggg---kkkkkk
+    kkkkkk---gggggg---kkkkkk
+    kkkkkk---gggggg---kkkkkk
+    kkkkkk---gggggg---kkkkkk
+    -kkkk----gggggg----kkkk-
+    """)
+  with_tool(() => {
+    expect run_banner(settings, green_bar, "--format ppm") == CommandResult { stdout: expected }
+  })
+}
+
+test "says why the grommets can't be marked, and nothing is drawn" with scenarios {
+  (grommets, options, reason) = each(
+    ("2.5 1 black", "--format ppm --dpi 3", "would be less than two dots wide"),
+    ("1 2.5 black", "", "would pass the banner's edge"),
+    ("29.75 1 black", "", "would pass the banner's middle"),
+  )
+  settings = "size 200 60 cm\ngrommets {grommets}\nmargin 5"
+  with_tool(() => {
+    expect run_banner(settings, green_bar, "{options} {each("", "-o team.svg")}")
+      == refusal(1, "team.txt: the grommets' marks {reason}")
+    expect read_file("team.svg") is none
+  })
+}
+
+test "a mistyped grommets line is reported with its line" with scenarios {
+  usage = "expected two lengths and a color, as in 'grommets 2.5 1 white'"
+  with_tool(() => {
+    expect run_banner("size 200 60 cm\ngrommets 2.5 1\nmargin 5", green_bar, "")
+      == refusal(1, "team.txt: line 3: {usage}")
+  })
+}
+
+test "a mark is never drawn over a sprite" with scenarios {
+  reason = "would overlap a sprite, so move them or widen the margin"
+  options = "--format {each(Format.all).name}"
+  with_tool(() => {
+    expect run_banner("size 60 60 cm\ngrommets 2.5 1 black", blue_block, options)
+      == refusal(1, "team.txt: the grommets' marks {reason}")
+  })
+}

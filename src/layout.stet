@@ -3,7 +3,7 @@ import ./banner { Dpi, Paper, Zoom }
 import ./grid { Point }
 import ./marks { BadMarks, Mark }
 import ./shapes { Shape }
-import ./sprite { Rgb, Sprite }
+import ./sprite { Ink, Rgb, Sprite }
 import ./style { Scale, max_scale }
 
 // A banner's size, in dots.
@@ -249,4 +249,9 @@ pub fn Layout.mark_corners(edit self, inset: Size, width: Size, color: Rgb) {
   }
 
   @marks = marks
+}
+
+// Whether any sprite's palette has this color, and not as a clear one.
+pub fn Layout.has_solid_ink(self, color: Rgb) -> Bool {
+  @rows.any(row => row.any(placed => placed.figure.artwork.sprite.palette.has(Ink { color })))
 }

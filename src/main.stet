@@ -8,6 +8,7 @@ import ./calls { Call, notable_calls }
 import ./diagram
 import ./layout { Artwork, Figure, Layout, Sheet }
 import ./lines { Mistake }
+import ./marks { BadMarks }
 import ./plan { Plan }
 import ./ppm
 import ./shapes { shapes_of }
@@ -238,11 +239,14 @@ fn Cast.lay_out(self, banner: Banner, artworks: [Frozen<Artwork>], dpi: Dpi) -> 
   Layout(Sheet(banner.paper, dpi), banner.gap, figures)
 }
 
-fn add_marks(edit layout: Layout, banner: Banner, dpi: Dpi) {
+fn add_marks(edit layout: Layout, banner: Banner, dpi: Dpi, softening: Softening) {
   grommets = banner.grommets else return
   unit = banner.paper.unit
   (inset, width) = (unit.to_dots(grommets.inset, dpi), unit.to_dots(grommets.width, dpi))
   layout.mark_corners(inset, width, grommets.color)
+
+  is_new_color = grommets.color != banner.background and not layout.has_solid_ink(grommets.color)
+  if softening is :off and is_new_color { fail BadMarks.new_color }
 }
 
 fn draw_banner(options: Options, source: Str) {
@@ -267,7 +271,7 @@ fn draw_banner(options: Options, source: Str) {
     fail mistake_in(name, Mistake { line: none, message })
   }
 
-  add_marks(edit layout, banner, dpi) catch problem {
+  add_marks(edit layout, banner, dpi, options.softening) catch problem {
     fail mistake_in(name, Mistake { line: none, message: "the grommets' marks {problem.reason}" })
   }
 

@@ -537,3 +537,21 @@ test "a mark is never drawn over a sprite" with scenarios {
       == refusal(1, "team.txt: the grommets' marks {reason}")
   })
 }
+
+test "with softening off, marks bring in no color that the palettes lack" with scenarios {
+  reason = "need a color from a sprite's palette when softening is off"
+  settings = "size 16 12 in\nmargin 4\nbackground navy\ngrommets 2 2"
+  sprite = "palette:\n. white clear\nr red\ng gold\npixels:\n.r\n"
+  options = "--dpi 1 -o team.{each(Format.all).name} --softening"
+  with_tool(() => {
+    for color in ["white", "black"] {
+      expect run_banner("{settings} {color}", sprite, "{options} off")
+        == refusal(1, "team.txt: the grommets' marks {reason}")
+      expect run_banner("{settings} {color}", sprite, "{options} on").exit_code == 0
+    }
+
+    for color in ["red", "gold", "navy"] {
+      expect run_banner("{settings} {color}", sprite, "{options} off").exit_code == 0
+    }
+  })
+}

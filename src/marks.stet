@@ -30,4 +30,5 @@ pub table BadMarks | reason: Str {
   past_edge        | "would pass the banner's edge"
   past_middle      | "would pass the banner's middle"
   on_sprite        | "would overlap a sprite, so move them or widen the margin"
+  new_color        | "need a color from a sprite's palette when softening is off"
 }

@@ -105,6 +105,7 @@ Give a banner's file in place of a sprite's. Its first heading is `banner:`.
 | `margin` | the empty space on all four sides, in that unit | 0 |
 | `background` | a solid color | white |
 | `gap` | the whole pixels between sprites, and between rows | 1 |
+| `grommets` | a mark in each corner, as below | no marks |
 
 Settings come once each, in any order. Lengths go up to 2000, with two decimals at most.
 
@@ -124,6 +125,25 @@ unit. A PPM has only dots, so print it at the `--dpi` that it was made with.
 
 Standard error names each sprite's file that has close calls, with their number. To see them, draw
 that sprite alone with `--diagram`. A banner takes neither `--diagram` nor `--scale`.
+
+## Marking the grommets
+
+    grommets 2.5 1 white
+
+This setting puts a round, filled mark in each corner of a banner. It gives how far a mark's center
+is from the two nearest edges, how wide the mark is, and a solid color. Both lengths are in the unit
+of `size`, and are rounded to the nearest dot, halves up. In a PPM, a dot belongs to a mark if its
+middle is within half that width of the center, and marks are never softened. In an SVG, each is a
+circle with the same center and width. Marks never move or resize a sprite.
+
+You're told why, and nothing is drawn, if a mark would:
+- be less than two dots wide
+- pass the banner's edge, or its middle, across or down
+- overlap a sprite's grid, even where it's clear. Move the marks, or widen the margin
+- with softening off, have a color that's neither the background nor a solid one from a sprite's
+  palette. A palette line that no pixel uses will do
+
+Just touching the edge, the middle or a sprite's grid is fine.
 
 ## What's proved and what's tested
 

@@ -4,6 +4,7 @@ banner:
   margin 5
   background #3b5b9d
   gap 3
+  grommets 2.5 1 white
 
 rows:
   name.txt x2

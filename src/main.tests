@@ -110,6 +110,7 @@ test "every example is drawn" with scenarios {
 
     banner = run_command("banner.txt")
     expect banner.exit_code == 0 and BannerView(banner.stdout).insets.size == 6
+    expect BannerView(banner.stdout).circles.size == 4
   })
 }
 

@@ -173,11 +173,17 @@ and so is that a run finishes without a crash.
 - **A banner's layout.** Each sprite's grid is given a place inside the margins that overlaps no
   other. The pixel is the largest that fits, with no scale past 10,000, and the layout fails only if
   none fits. Rounding your lengths to dots, centering, and the exact gaps are only tested.
+- **Grommets.** Adding marks never moves or resizes a sprite. If they're accepted, there's one in each
+  corner, at the distance and width that were asked for. None is under two dots wide, passes the edge
+  or the middle, or has a dot in a sprite's grid. With softening off, their color is the background
+  or a solid one from a palette. Rounding your lengths to dots, and that marks aren't refused for an
+  overlap or a color without cause, are only tested.
 - **A banner's PPM.** In each row of dots, for the sprites that it's drawn from, every dot that
   touches a pixel's center has that pixel's color, or the background if it's clear. Outside those
-  sprites there's only the background. With softening off, every dot is the background or one of
-  their colors that isn't clear. That each row is drawn from the right sprites, and that the other
-  dots are as they'd be alone, are only tested. So is all of a banner's SVG.
+  sprites, a dot has a mark's exact color if it belongs to one, and is otherwise the background. With
+  softening off, every dot is the background, a mark's color or one of the sprites' colors that isn't
+  clear. That each row is drawn from the right sprites and marks, and that the sprites' other dots
+  are as they'd be alone, are only tested. So is all of a banner's SVG.
 - **Your files.** A file is saved only after the system has said that it's none of those that were
   read: the sprite, or the banner and its sprites. That this sees through links is only tested. It
   doesn't cover a file that's moved during the run, or your shell's `>`.
@@ -192,6 +198,7 @@ src/viewer.tests. On generated sprites, palettes and overrides, they check that:
 - striped boxes are drawn as you typed them, and your overrides on them win
 - the PPM matches the SVG, in every dot that no border passes through
 - each sprite on a banner is in its place, and drawn as it is alone, in both kinds of picture
+- the grommets' marks have the same places and size in both, and change nothing else
 
 Also only tested: lettering sharpens its inside corners and changes no other call, an SVG names only
 your colors, a sprite that's flipped or turned gives the same picture flipped or turned, thin lines

@@ -1,7 +1,7 @@
 // Works out where each sprite and mark goes on a banner, and how large it is.
 import ./banner { Dpi, Paper, Zoom }
 import ./grid { Point }
-import ./marks { BadMarks, Mark }
+import ./marks { BadMarks, Mark, is_in_mark }
 import ./shapes { Shape }
 import ./sprite { Ink, Rgb, Sprite }
 import ./style { Scale, max_scale }
@@ -46,7 +46,19 @@ pub fn Placement.width(self) -> Size { @figure.artwork.sprite.width() * @scale }
 pub fn Placement.height(self) -> Size { @figure.artwork.sprite.height() * @scale }
 pub fn Placement.bottom(self) -> Int { @top + @height() }
 
+// Whether no dot of a sprite's grid belongs to a mark.
+pub spec fn is_free_of(placed: Placement, mark: Mark) -> Bool {
+  sprite = placed.figure.artwork.sprite
+  every x in placed.left..placed.left + sprite.width() * placed.scale {
+    every y in placed.top..placed.top + sprite.height() * placed.scale {
+      not is_in_mark(mark, x, y)
+    }
+  }
+}
+
 fn Placement.is_under(self, mark: Mark) -> Bool {
+  claim result or is_free_of(self, mark)
+
   mark.enters(Point(@left, @top), Point(@left + @width(), @bottom()))
 }
 
@@ -205,6 +217,13 @@ pub type Layout {
     }
   }
 
+  // No mark covers any part of a sprite.
+  claim every row in @rows {
+    every placed in row {
+      every mark in @marks { is_free_of(placed, mark) }
+    }
+  }
+
 // Even one dot to a pixel is too large.
 pub data DoesNotFit {}
 
@@ -237,6 +256,25 @@ pub fn Layout.new(sheet: Sheet, gap: Size, rows: [List<Figure>]) -> Layout {
 
 // Puts a mark in each corner, with its center `inset` dots from the two nearest edges.
 pub fn Layout.mark_corners(edit self, inset: Size, width: Size, color: Rgb) {
+  // Asking for marks never moves or resizes a sprite.
+  claim identical(@rows, old @rows) and @sheet == old @sheet
+
+  claim if succeeds {
+    @marks.size == 4 and every corner, mark in @marks {
+      mark.center.x == (if corner % 2 == 0 { inset } else { @sheet.width - inset })
+        and mark.center.y == (if corner < 2 { inset } else { @sheet.height - inset })
+        and mark.width == width
+        and mark.color == color
+    }
+  }
+
+  // Marks that stay in their own quarters are refused only if they're too narrow, or on a sprite.
+  claim (succeeds or fails BadMarks.on_sprite)
+    == (width >= 2
+      and 2 * inset - width >= 0
+      and 2 * inset + width <= @sheet.width
+      and 2 * inset + width <= @sheet.height)
+
   if width < 2 { fail BadMarks.too_narrow }
   if width > 2 * inset { fail BadMarks.past_edge }
   if 2 * inset + width > min(@sheet.width, @sheet.height) { fail BadMarks.past_middle }
@@ -253,5 +291,11 @@ pub fn Layout.mark_corners(edit self, inset: Size, width: Size, color: Rgb) {
 
 // Whether any sprite's palette has this color, and not as a clear one.
 pub fn Layout.has_solid_ink(self, color: Rgb) -> Bool {
+  claim result == any row in @rows {
+    any placed in row {
+      any ink in placed.figure.artwork.sprite.palette { ink.color == color and not ink.is_clear }
+    }
+  }
+
   @rows.any(row => row.any(placed => placed.figure.artwork.sprite.palette.has(Ink { color })))
 }

@@ -240,6 +240,13 @@ fn Cast.lay_out(self, banner: Banner, artworks: [Frozen<Artwork>], dpi: Dpi) -> 
 }
 
 fn add_marks(edit layout: Layout, banner: Banner, dpi: Dpi, softening: Softening) {
+  // With softening off, the marks bring in no new color.
+  claim if succeeds and banner.grommets is not none and softening is :off {
+    every mark in layout.marks {
+      mark.color == banner.background or layout.has_solid_ink(mark.color)
+    }
+  }
+
   grommets = banner.grommets else return
   unit = banner.paper.unit
   (inset, width) = (unit.to_dots(grommets.inset, dpi), unit.to_dots(grommets.width, dpi))

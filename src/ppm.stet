@@ -1,7 +1,7 @@
 // Draws the enlargement as a PPM, a row at a time, so that a banner needn't fit in memory.
 import ./grid { Point }
-import ./layout { Layout, Placement, are_side_by_side }
-import ./marks { Mark }
+import ./layout { Layout, Placement, are_side_by_side, is_free_of }
+import ./marks { Mark, is_in_mark }
 import ./scanner { Scanner }
 import ./shapes { Shape }
 import ./sprite { Ink, Rgb, Sprite }
@@ -177,53 +177,69 @@ spec fn keeps_center(placed: Placement, background: Rgb, x: Int, y: Int, color: 
     )
 }
 
+// Whether a dot shows a mark that it belongs to, or the background if there's none.
+spec fn is_backdrop(background: Rgb, marks: [Mark], x: Int, y: Int, color: Rgb) -> Bool {
+  (any mark in marks { is_in_mark(mark, x, y) and color == mark.color })
+    or (color == background and every mark in marks { not is_in_mark(mark, x, y) })
+}
+
+// The dots that are `y` down a banner, without its sprites. Marks are never softened.
+fn backdrop_row(width: Size, background: Rgb, marks: [Mark], y: Size) -> List<Rgb> {
+  claim result.size == width
+  claim every x, color in result { is_backdrop(background, marks, x, y, color) }
+
+  var dots = List.filled(width, background)
+  for mark in marks {
+    if not mark.crosses_row(y) { continue }
+    for x in mark.center.x - mark.reach()..mark.center.x + mark.reach() {
+      if mark.has_dot(x, y) { dots[x] = mark.color }
+    }
+  }
+
+  dots
+}
+
 // The dots that are `y` down a banner, where only the sprites of `row` may be. Each has a scanner.
 fn banner_row(
   width: Size,
   background: Rgb,
+  marks: [Mark],
   row: [Placement],
   edit scanners: List<Scanner>,
   softening: Softening,
   y: Size,
 ) -> List<Rgb> {
   proved require are_side_by_side(row)
+  proved require every placed in row {
+    every mark in marks { is_free_of(placed, mark) }
+  }
+
   claim result.size == width
   claim every placed in row {
     every x, color in result { keeps_center(placed, background, x, y, color) }
   }
 
-  // The background fills the rest. With softening off, no color is mixed or comes from a clear ink.
+  // The background and the marks fill the rest.
   claim every x, color in result {
-    color == background or any placed in row { covers(placed, x, y) }
+    is_backdrop(background, marks, x, y, color) or any placed in row { covers(placed, x, y) }
   }
 
+  // With softening off, no color is mixed or comes from a clear ink.
   claim if softening is :off {
     every color in result {
-      color == background or any placed in row {
+      color == background or (any mark in marks { color == mark.color }) or any placed in row {
         is_in_palette(placed.figure.artwork.sprite, background, color)
       }
     }
   }
 
-  var dots = List.filled(width, background)
+  var dots = backdrop_row(width, background, marks, y)
   for index, placed in row {
     if not (placed.top <= y < placed.bottom()) { continue }
     (sprite, style) = (placed.figure.artwork.sprite, Style { scale: placed.scale, softening })
     var drawn = dot_row(sprite, background, edit scanners[index], style, y - placed.top)
     if placed.figure.is_mirrored { drawn.reverse() }
     for x, color in drawn { dots[placed.left + x] = color }
-  }
-
-  dots
-}
-
-// Paints the marks on the dots that are `y` down a banner. They're never softened.
-fn with_marks(take dots: List<Rgb>, marks: [Mark], y: Size) -> List<Rgb> {
-  for mark in marks {
-    if not mark.crosses_row(y) { continue }
-    for x in mark.center.x - mark.reach()..mark.center.x + mark.reach() {
-      if mark.has_dot(x, y) { dots[x] = mark.color }
-    }
   }
 
   dots
@@ -246,8 +262,7 @@ pub fn write_banner<E>(
     })
 
     while row.any(placed => y < placed.bottom()) {
-      dots = banner_row(width, background, row, edit scanners, softening, y)
-      add(encode(with_marks(dots, layout.marks, y)))
+      add(encode(banner_row(width, background, layout.marks, row, edit scanners, softening, y)))
       y += 1
     }
   }
@@ -255,7 +270,7 @@ pub fn write_banner<E>(
   blank = encode(List.filled(width, background))
   for below in y..height {
     if layout.marks.any(mark => mark.crosses_row(below)) {
-      add(encode(with_marks(List.filled(width, background), layout.marks, below)))
+      add(encode(backdrop_row(width, background, layout.marks, below)))
     } else {
       add(blank)
     }

@@ -39,3 +39,12 @@ awk 'BEGIN {
 test "$("$PROGRAM" crowd.txt --dpi 1200 | grep -c '<svg x=')" -eq 40000
 size=$("$PROGRAM" crowd.txt --dpi 1 --format ppm | wc -c)
 test "$size" -eq $((17 + 3 * 2000 * 2000))
+
+# The largest marks, and marks at each end of the longest row.
+printf 'banner:\nsize 2000 2000 in\ngrommets 500 1000 red\nrows:\ndot.txt\n' > marked.txt
+"$PROGRAM" marked.txt --dpi 1200 -o marked.svg
+grep -q "<circle cx='1800000' cy='1800000' r='600000'" marked.svg
+
+printf 'banner:\nsize 2000 0.04 in\ngrommets .01 .02 #414141\nrows:\ndot.txt\n' > marked.txt
+size=$("$PROGRAM" marked.txt --dpi 1200 --format ppm | LC_ALL=C tr -cd A | wc -c)
+test "$size" -eq $((4 * 448 * 3))  # A mark that's 24 dots wide has 448 of them, and each is AAA.

@@ -147,9 +147,13 @@ Just touching the edge, the middle or a sprite's grid is fine.
 
 ## What's proved and what's tested
 
-These are proved for every sprite and banner, and each says where its proof stops. They all start from
-the files as they were read. Reading your colors, pixels, overrides, settings and rows is only tested,
-and so is that a run finishes without a crash.
+Each rule below is proved of one stage of the program, for every sprite and banner, and says where its
+proof stops. For all of them, these are only tested:
+- reading what you typed, and rounding your lengths to dots
+- that each stage is handed the right sprites, settings and options
+- that a run finishes without a crash
+
+The rules:
 - **Links.** Two diagonal links never cross. Where three or more borders meet at a link, the decision
   is that they turn beside it, and that none carries on across it. That the linked pixels are then
   joined in the picture, and the other two parted, is only tested.
@@ -158,43 +162,46 @@ and so is that a run finishes without a crash.
   where three or more borders meet, the decision is that one of them turns. Accepting the right
   overrides and drawing the result are only tested.
 - **Corners.** Where a border turns a right angle with both sides at least 3, the decision is that
-  it's sharp, unless it's a close call or you've overruled it. Tracing the borders, choosing between
-  sharp and a close call, and listing the call in the diagram are only tested.
-- **Centers.** Both kinds of picture are drawn from one shape for each color. Its outlines are closed,
-  and stay at least an eighth of a pixel from every pixel's center, adding the distances across and
-  down. Each center is inside the shape of its own color and no other, though the first clear color
-  needs no shape. These proofs rest on one thing that's checked on every run instead: that the two
-  curves along a pixel's side meet.
-- **The SVG.** The width that's chosen for a shape's stroke is too small to reach a center, at any
-  scale. Writing the shapes, their colors and that width as an SVG is only tested.
-- **The PPM.** In each row, every dot that touches a pixel's center has that pixel's exact color,
-  because it's painted over last. With softening off, every dot has a color from the palette. That
-  the other dots follow the shapes, and that the rows are written in order, are only tested.
+  it's sharp, unless it's a close call or you've overruled it. This doesn't cover a box's corner
+  that's linked to a pixel diagonally beyond it, which can be lost with no close call. Tracing the
+  borders, choosing between sharp and a close call, and listing the call are only tested.
+- **Centers.** Both kinds of picture are drawn from one closed shape for each color. Each pixel's
+  center is inside the shape of its own color and no other, though the first clear color needs no
+  shape. Every outline stays at least an eighth of a pixel from every center, adding the distances
+  across and down. This rests on one thing that's checked on every run: that the two curves along a
+  pixel's side meet.
+- **A sprite's SVG.** The thin stroke around each shape is too narrow to reach a center, at any
+  scale. Writing the shapes, their colors and the stroke's width into the SVG is only tested.
+- **A sprite's PPM.** In each row, every dot that touches a pixel's center has that pixel's exact
+  color, because it's painted over last. With softening off, every dot has a color from the palette.
+  That the other dots follow the shapes, and that the rows are written in order, are only tested.
 - **A banner's layout.** Each sprite's grid is given a place inside the margins that overlaps no
   other. The pixel is the largest that fits, with no scale past 10,000, and the layout fails only if
-  none fits. Rounding your lengths to dots, centering, and the exact gaps are only tested.
-- **Grommets.** Adding marks never moves or resizes a sprite. If they're accepted, there's one in each
-  corner, at the distance and width that were asked for. None is under two dots wide, passes the edge
-  or the middle, or has a dot in a sprite's grid. With softening off, their color is the background
-  or a solid one from a palette. Rounding your lengths to dots, and that marks aren't refused for an
-  overlap or a color without cause, are only tested.
-- **A banner's PPM.** In each row of dots, for the sprites that it's drawn from, every dot that
-  touches a pixel's center has that pixel's color, or the background if it's clear. Outside those
-  sprites, a dot has a mark's exact color if it belongs to one, and is otherwise the background. With
-  softening off, every dot is the background, a mark's color or one of the sprites' colors that isn't
-  clear. That each row is drawn from the right sprites and marks, and that the sprites' other dots
-  are as they'd be alone, are only tested. So is all of a banner's SVG.
-- **Your files.** A file is saved only after the system has said that it's none of those that were
-  read: the sprite, or the banner and its sprites. That this sees through links is only tested. It
-  doesn't cover a file that's moved during the run, or your shell's `>`.
+  none fits. Centering, the exact gaps, and that no sprite is counted as wider than it is, are only
+  tested.
+- **Grommets.** Adding marks to a layout never moves or resizes a sprite. If they're accepted, there's
+  one in each corner, all with the same width and distance from the edges. None is under two dots
+  wide, passes the edge or the middle, or has a dot in a sprite's grid. With softening off, their
+  color is the background or a solid one from a palette. That the width, distance and color are the
+  ones you typed is only tested. So is that an overlap or a color isn't refused without cause.
+- **A banner's PPM.** In each row of dots, every dot that touches a pixel's center has that pixel's
+  color, or the background if it's clear. Outside the sprites, a dot has a mark's exact color if it
+  belongs to one, and is otherwise the background. With softening off, every dot is the background, a
+  mark's color or one of the sprites' colors that isn't clear. Choosing the sprites and marks for each
+  row, the blank rows below the last sprite, and that the sprites' other dots are as they'd be alone,
+  are only tested. So is all of a banner's SVG.
+- **Your files.** A file is saved only after the system has said that it's none of those that this
+  run read: the sprite, or the banner and its sprites. That this sees through links is only tested.
+  It doesn't cover a file that's moved during the run, or your shell's `>`. Any other file that you
+  name after `--out` or `--diagram` is replaced with no warning, even if it's another sprite.
 
 The tests of the picture read the SVG's text back and paint it, with a small viewer of their own in
 src/viewer.tests. On generated sprites, palettes and overrides, they check that:
 - each center has its color, with no stroke over it
 - the colors fit, with no gaps or overlaps
 - each link shows, and so does each corner (apart from those that can't be seen, as above)
-- boxes of one color are drawn square, even where another color touches one diagonally, if there are
-  two pixels of background on each side of that corner
+- boxes of one color are drawn square, even where a quite different color touches one diagonally, if
+  there are two pixels of background on each side of that corner
 - striped boxes are drawn as you typed them, and your overrides on them win
 - the PPM matches the SVG, in every dot that no border passes through
 - each sprite on a banner is in its place, and drawn as it is alone, in both kinds of picture

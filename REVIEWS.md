@@ -1,5 +1,75 @@
 # Reviews
 
+## 2027-01-08, a second look
+
+One new bug was found. The program hasn't changed since the review below, so that one's bug and
+questions are still open. Pixels are written as they are there, and `g` is green.
+
+### Bug: a box with a shadow, or set into the ground, loses two corners with no close call
+
+**Input.** A solid 4 by 4 box with a drop shadow, and the same box one pixel deep in the ground:
+
+    .........      ..........
+    .........      ..........
+    ..rrrr...      ...rrrr...
+    ..rrrrk..      ...rrrr...
+    ..rrrrk..      ...rrrr...
+    ..rrrrk..      kkkrrrrkkk
+    ...kkkk..      kkkkkkkkkk
+    .........      kkkkkkkkkk
+    .........
+
+**The right answer** is a box with four sharp corners. SPEC.md preserves deliberate corners, and
+rule 6 says that a box's stay sharp. Each has two sides of 4, and no link cuts across it. Rule 10
+doesn't cover these boxes, and rule 12 does only if the box's own outline counts as a border. But if
+a corner is a guess, the owner has asked to be shown it.
+
+**What it did.** It exits with 0, says nothing, and the diagram lists no close calls. The first box
+comes out as a leaf, round at 6,2 and 2,6. The second has a bottom like a bowl, round at 3,6 and 7,6.
+With `--scale 100 --softening off --format ppm`, those corner pixels lose 33% and about 39% of their
+red. It's the same if `.` is clear. On green ground the second box is square, until `.` is made clear.
+`sharp` at the first box's two corners leaves its sides bent. Six overrides made it square.
+
+### For the owner to decide
+
+Each of these was seen.
+
+1. **Should other flags and boxes on an open background stay square?** With two pixels of white all
+   around, `uuurrrr uuullll uuurrrr lllllll rrrrrrr` has sausages for stripes, and the beveled box
+   `lllll lrrrk lrrrk lrrrk lkkkk` loses two corners. Neither has a close call, and both are square
+   if the white is clear. NOTES.md allows it: "Any other box is judged a corner at a time."
+2. **Should lettering keep its shape with a shadow?** With `r red lettering` and `.` clear, the T and
+   E of `rrr.rrr. .rkkrkkk .rk.rr.. .rk.rkk. .rk.rrr. ..k..kkk` get arched tops and bent stems, with
+   no close call. Only their inside corners are promised.
+3. **Should a diagonal link that can't be seen be accepted?** On `...... .rrrr. .rrrr. .rrrr. gggggg
+   gggggg`, `link 1,4 \` gives the same picture, byte for byte. On `....d.... ....d...g ....d..g.
+   .yyyyygg.`, with `y` gold, `link 4,3 /` and `link 4,3 \` give the same PPM. You accepted overrides
+   that can't be seen, but of links README.md names only `none`, and says that the rest show.
+4. **Should a gentle slope be straight?** README.md says that slopes are tested to come out straight.
+   They do down to 1 in 4. An even slope of 1 in 6 waves by 0.13 of a pixel from crest to trough,
+   1 in 8 by 0.22, and 1 in 12 by 0.31. Keeping clear of the centers forces some of that.
+5. **Should sprites with `gap 0` join with no seam in an SVG?** Put two sprites of one black pixel side
+   by side on `size 20 10 cm`. Chromium shows a gray hairline between them, #7b7b7b with softening
+   off. The PPM has none. At `--dpi 300`, fainter ones show between the colors of a softened sprite
+   too. No printer was tried.
+
+Smaller: from call 1,000 on, the numbers in the diagram's list are cut off by their badges, as for a
+40 by 40 dither. And `--diagram p.svg > p.svg` exits with 0 and leaves only the diagram.
+
+### Tried, with nothing found
+
+- **Votes:** 9,998 random sprites in close and distant shades, at tolerances from 0 to 100, against a
+  separate model of NOTES.md. All 6,975 close links matched, with their winners and scores, and so
+  did each count on standard error. In 2,000 or so of the PPMs, no color left a stray speck.
+- **Overrides:** on 3,000 sprites of boxes and lines, all 1,913 lines that were offered changed the
+  picture, and typing a call as it stood never did.
+- **Colors:** 1,229 CSS colors, against Chromium. Each that both accept has the same value.
+- **Files:** six runs saving one picture at once, the sprite as both standard input and `--out`, a
+  folder or a missing one as `--out`, and an old picture's permissions, which are kept.
+- **Size:** 512 by 512 noise, dither, rings and stripes each took under 4 s, with a diagram or as a
+  PPM at scale 8.
+- **By eye,** in Chromium: about 120 pictures of flags, boxes, lines, disks, horizons and letters.
+
 ## 2027-01-08, after the grommets ticket
 
 One bug was found. Below, rows of pixels are parted by spaces, and the palette is `.` white,

@@ -426,6 +426,25 @@ test "neither a banner nor any of its sprites is overwritten" with scenarios {
   })
 }
 
+fn not_replaced(name: Str) -> CommandResult {
+  refusal(2, "won't overwrite {name}, since its name doesn't end in .svg or .ppm")
+}
+
+test "a slip in the command doesn't destroy another sprite" with scenarios {
+  command = each(
+    "--diagram knight.txt cross.txt",
+    "--format svg --out knight.txt cross.txt",
+    "team.txt --format ppm --out knight.txt",
+  )
+  with_tool(() => {
+    write_file("knight.txt", red_dot)
+    write_file("team.txt", banner_of("cross.txt"))
+    outcome = run_command(command)
+    expect read_file_bytes("knight.txt") == red_dot.bytes
+    expect outcome == not_replaced("knight.txt")
+  })
+}
+
 // Draws team.txt, a banner of one sprite.
 fn run_banner(settings: Str, sprite: Str, options: Str) -> CommandResult {
   write_file("team.txt", "banner:\n{settings}\nrows:\n  in.txt\n")

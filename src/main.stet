@@ -61,6 +61,23 @@ claim before io.save_or_print(out, _) {
   }
 }
 
+// These are only added to, even if the shell has sent them to a file.
+const output_streams: List<Text> = [
+  "/dev/stdout", "/dev/stderr", "/dev/fd/1", "/dev/fd/2", "/proc/self/fd/1", "/proc/self/fd/2",
+]
+
+// A file with anything in it is replaced only if it has a picture's name.
+claim before io.save_or_print(out, _) {
+  if out is some(path) {
+    path.display().lower_ascii().ends_with(".svg")
+      or path.display().lower_ascii().ends_with(".ppm")
+      or output_streams.has(path.display())
+      or any io.stat(checked) returned found {
+        identical(checked, path) and (found?.kind != :file or found?.size == 0)
+      }
+  }
+}
+
 claim never uses files except [io.read_text, io.is_same_file, io.save_or_print]
 
 // Nothing is drawn until the overrides that were read have all been accepted.

@@ -17,7 +17,8 @@ The grommets ticket clashes with rules below that it doesn't name. The rules wer
    its background and my colors that aren't clear.
 5. The colors fit together with no gaps between them.
 6. A corner that I clearly meant, such as a box's, stays sharp.
-7. Nothing that I typed is ever overwritten: not my sprite, my banner or any of its sprites.
+7. Nothing that I typed is ever overwritten: not my sprite, my banner or any of its sprites. Any other
+   file with anything in it is never replaced, unless the name that I gave ends in `.svg` or `.ppm`.
 8. If my `corner X,Y round` is accepted where three or more borders meet, one of them turns there,
    and that turn is drawn smooth.
 9. Any line that the diagram offers is accepted when I put it in place of that call.
@@ -73,6 +74,9 @@ The grommets ticket clashes with rules below that it doesn't name. The rules wer
 - A ring's number touches it from outside, on the side with the most room, or else at the upper right.
   Where calls are packed closer than one to a pixel, it may overlap another ring or number.
 - The picture is saved before the diagram, and stays if the diagram can't be saved.
+- I'm told that a file may not be replaced only if nothing else is wrong. A link is judged by its own
+  name, and by what's in the file that it leads to.
+- /dev/stdout and /dev/stderr count as devices, even if my shell has sent them to a file.
 - A banner's sprites may be anywhere: a name can climb out of its folder with `..`, or start at the
   root with `/`. If the banner's name is a link, its folder is the one that the link is in.
 - Two names for one file are one sprite, whose close calls are counted under the first name.

@@ -23,6 +23,10 @@ out a whole banner of sprites, at its printed size.
 It exits with 1 for a mistake in a sprite or a banner, 2 for a wrong command or a file that can't be
 read, and 3 if a picture can't be saved.
 
+`--out` and `--diagram` replace a file that has something in it only if the name that you give ends
+in `.svg` or `.ppm`, in capitals or not. Otherwise it exits with 2, and nothing is saved or printed.
+New and empty files, pipes and devices may have any name.
+
 ## Typing a sprite
 
     // Two slashes start a comment.
@@ -191,9 +195,10 @@ The rules:
   row, the blank rows below the last sprite, and that the sprites' other dots are as they'd be alone,
   are only tested. So is all of a banner's SVG.
 - **Your files.** A file is saved only after the system has said that it's none of those that this
-  run read: the sprite, or the banner and its sprites. That this sees through links is only tested.
-  It doesn't cover a file that's moved during the run, or your shell's `>`. Any other file that you
-  name after `--out` or `--diagram` is replaced with no warning, even if it's another sprite.
+  run read: the sprite, or the banner and its sprites. Unless its name ends in `.svg` or `.ppm`, or is
+  one for standard output or error, the system has also said that it's missing, empty or not an
+  ordinary file. That this sees through links, and that no file is refused without cause, are only
+  tested. It doesn't cover a file that's moved or filled during the run, or your shell's `>`.
 
 The tests of the picture read the SVG's text back and paint it, with a small viewer of their own in
 src/viewer.tests. On generated sprites, palettes and overrides, they check that:

@@ -19,6 +19,12 @@ import ./svg
 
 type Format = svg | ppm
 
+// The format that a file's name ends in.
+fn format_named_by(path: Path) -> Format? {
+  name = path.display().lower_ascii()
+  if name.ends_with(".svg") { :svg } else if name.ends_with(".ppm") { :ppm } else { none }
+}
+
 // Enlarges typed pixel art into a smooth picture.
 data Options {
   sprite: cli.File,  // a text file with a palette and a grid of letters, or a banner's file
@@ -78,7 +84,7 @@ claim before io.save_or_print(out, _) {
   }
 }
 
-claim never uses files except [io.read_text, io.is_same_file, io.save_or_print]
+claim never uses files except [io.read_text, io.is_same_file, io.stat, io.save_or_print]
 
 // Nothing is drawn until the overrides that were read have all been accepted.
 claim before io.save_or_print(_, _) {
@@ -130,6 +136,17 @@ fn refuse_same_file(first: Path?, second: Path?, complaint: Str) {
   if is_same_file(a, b) { fail bad_command(complaint) }
 }
 
+// Refuses to replace a file that has something in it, unless it's named as a picture.
+fn refuse_other_work(out: Path?) {
+  path = out else return
+  if format_named_by(path) is not none or output_streams.has(path.display()) { return }
+
+  found = io.stat(path) catch e { fail bad_command("{e}") }
+  if found is some(file) and file.kind is :file and file.size != 0 {
+    fail bad_command("won't overwrite {path.display()}, since its name doesn't end in .svg or .ppm")
+  }
+}
+
 // Prints if there's no path.
 fn save(path: Path?, fill: fn(fn([u8]) fails io.Error) fails io.Error) {
   io.save_or_print(path, fill) catch e { fail Failure { trouble: :not_saved, message: "{e}" } }
@@ -138,7 +155,7 @@ fn save(path: Path?, fill: fn(fn([u8]) fails io.Error) fails io.Error) {
 fn Options.chosen_format(self) -> Format {
   if @format is some(format) { return format }
   out = @out else return :svg
-  Format.from_name(out.text().cut_last('.').1?.lower_ascii() else "")
+  format_named_by(out.path())
     else fail bad_command("end the name after --out with .svg or .ppm, or add --format")
 }
 
@@ -165,6 +182,9 @@ fn draw_sprite(options: Options, source: Str) {
   plan = read_plan(source, options.tolerance) catch mistake {
     fail Failure { trouble: :bad_file, message: mistake.describe() }
   }
+
+  refuse_other_work(out)
+  refuse_other_work(diagram_path)
 
   shapes = shapes_of(plan)
   style = Style { scale: options.scale else default_scale, softening: options.softening }
@@ -299,6 +319,7 @@ fn draw_banner(options: Options, source: Str) {
     fail mistake_in(name, Mistake { line: none, message: "the grommets' marks {problem.reason}" })
   }
 
+  refuse_other_work(out)
   match format {
     :svg =>
       save(out, add => add(svg.banner(layout, banner.paper, banner.background, options.softening)))

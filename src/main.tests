@@ -445,6 +445,49 @@ test "a slip in the command doesn't destroy another sprite" with scenarios {
   })
 }
 
+test "a file is replaced just when it's empty or has a picture's name" with scenarios {
+  (pictures, others) = (["a.svg", "OLD.PPM", "a.txt.Svg"], ["svg", "a.svg.txt", "a.ppm/b"])
+  name = each(pictures[..] + others[..])
+  contents = each("", "x")
+  command = each("cross.txt -d", "cross.txt --format svg -o", "team.txt --format svg -o")
+  with_tool(() => {
+    write_file("team.txt", banner_of("cross.txt"))
+    write_file(name, contents)
+    outcome = run_command("{command} {name}")
+    if contents == "" or pictures.has(name) {
+      expect outcome.exit_code == 0 and read_file(name)?.starts_with("<svg") == true
+    } else {
+      expect outcome == not_replaced(name) and read_file(name) == contents
+    }
+  })
+}
+
+test "the picture is saved only if the diagram's file may be replaced too" with scenarios {
+  with_tool(() => {
+    write_file("OLD.PPM", "old")
+    write_file("knight.txt", red_dot)
+    expect run_command("cross.txt -o OLD.PPM -d knight.txt") == not_replaced("knight.txt")
+    expect read_file("OLD.PPM") == "old"
+
+    write_file("empty.txt", "")
+    expect run_command("knight.txt -s 1 -o OLD.PPM -d empty.txt") == CommandResult {}
+    expect read_file("OLD.PPM") == ppm_of("r")
+  })
+}
+
+test "any other refusal comes before the one for a file that may not be replaced" with scenarios {
+  with_tool(() => {
+    write_file("knight.txt", red_dot)
+    write_file("typo.txt", "{cross}kx")
+    write_file("team.txt", banner_of("cross.txt x9999"))
+    expect run_command("cross.txt -o knight.txt")
+      == refusal(2, "end the name after --out with .svg or .ppm, or add --format")
+    expect run_command("typo.txt -d knight.txt") == refusal(1, "line 7: 'x' isn't in the palette")
+    expect run_command("team.txt --format svg -o knight.txt")
+      == refusal(1, "team.txt: it doesn't fit, even at one dot to a pixel")
+  })
+}
+
 // Draws team.txt, a banner of one sprite.
 fn run_banner(settings: Str, sprite: Str, options: Str) -> CommandResult {
   write_file("team.txt", "banner:\n{settings}\nrows:\n  in.txt\n")

@@ -60,6 +60,29 @@ for name in soft-team.svg hard-team.svg; do
 done
 expect_text art/team.txt banner:
 
+# A file that the run doesn't read is safe too, even through a link.
+ln -s kept.txt shortcut
+for name in kept.txt shortcut; do
+  expect_exit 2 "$PROGRAM" --diagram "$name" cross.txt
+  expect_text err "won't overwrite $name"
+  test ! -s out
+done
+cmp cross.txt kept.txt
+
+# Pipes and devices need no picture's name, even a stream that's being added to a file.
+expect_exit 0 "$PROGRAM" cross.txt --diagram /dev/null
+mkfifo pipe
+timeout 20 cat pipe > piped &
+expect_exit 0 "$PROGRAM" cross.txt --diagram pipe
+wait
+expect_text piped '<svg'
+
+echo first > log
+"$PROGRAM" cross.txt -o cross.svg --diagram /dev/stdout >> log
+"$PROGRAM" cross.txt -o cross.svg --diagram /dev/stderr 2>> log
+expect_text log first
+test "$(grep -c '<svg' log)" -eq 2
+
 expect_exit 2 "$PROGRAM" missing
 expect_text err 'no such file or folder'
 

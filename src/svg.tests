@@ -10,6 +10,7 @@ import ./overrides { Overrides, corner_line, link_choices, link_line }
 import ./plan { Plan }
 import ./samples {
   BoxScene, Doodle, Parade, Side, artwork_of, StripedScene, Trial, inner_points, planned,
+  planned_in,
 }
 import ./shapes { shapes_of }
 import ./sprite_file
@@ -381,6 +382,37 @@ test "rounding the corner of a thin stripe raises no lump on it" {
   view = viewed(planned(flag, "corner 2,2 round"))
   just_above = Lattice { first: vec2(2000.0, 1960.0), spacing: 20.0, columns: 200, rows: 1 }
   expect view.fills(just_above).rows[0].all(fill => fill == :color("#ffffff"))
+}
+
+// Within half a pixel of a box of one color, that color has to fill the box and nothing else.
+// `first` and `last` are its top left and bottom right grid points.
+fn expect_drawn_as_typed(sprite: Sprite, view: View, first: Point, last: Point) {
+  (low, high) = (place_of(Spot.at(first)), place_of(Spot.at(last)))
+  inside = Lattice.over(last.x - first.x, last.y - first.y, 10)
+  fills = view.fills(Lattice { ..inside, first: low + inside.first })
+  expect fills.rows.all(row => row.all(fill => fill == fill_of(sprite, first)))
+
+  some(:color(color)) = fill_of(sprite, first) else return
+  for curve in view.layers.filter(layer => layer.color == color).flat_map(layer => layer.curves()) {
+    beyond = (curve[0] - low.mix(high, 0.5)).abs() - (high - low) / 2.0
+    if max(beyond.x, beyond.y) < 500.0 { expect is_on_grid_line(curve) }
+  }
+}
+
+test "a box with a shadow, or set into the ground, is drawn square" {
+  shadowed = "..rrrr... ..rrrrk.. ..rrrrk.. ..rrrrk.. ...kkkk.. ......... ........."
+  sunken = "...rrrr... ...rrrr... ...rrrr... kkkrrrrkkk kkkkkkkkkk kkkkkkkkkk"
+  (rows, first) = each(
+    ("......... ......... {shadowed}", Point(2, 2)),
+    (".......... .......... {sunken}", Point(3, 2)),
+  )
+  colors = each(
+    ". white\nk black\nr red",
+    ". #7e7e7e\nk #212121\nr #7e2121",
+    ". #7e7e7e clear\nk #215021\nr #7e2121",
+  )
+  plan = planned_in(colors, rows)
+  expect_drawn_as_typed(plan.sprite, viewed(plan), first, first.moved(4, 4))
 }
 
 test "a banner has its printed size, in the unit that was typed" {

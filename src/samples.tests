@@ -147,8 +147,7 @@ fn random_inks(count: Size, clear_inks: ClearCount, edit rng: random.Rng) -> Lis
   inks
 }
 
-fn Trial.sprite(self, edit rng: random.Rng) -> Sprite {
-  typed = @doodle.sprite()
+fn Trial.recolored(self, typed: Sprite, edit rng: random.Rng) -> Sprite {
   inks = random_inks(typed.palette.size, @clear_inks, edit rng)
   var lettering = Set<Size>()
   for id, ink in inks {
@@ -158,9 +157,11 @@ fn Trial.sprite(self, edit rng: random.Rng) -> Sprite {
   Sprite(inks, typed.pixels, lettering)
 }
 
-pub fn Trial.plan(self) -> Plan {
+pub fn Trial.plan(self) -> Plan { @plan_for(@doodle.sprite()) }
+
+fn Trial.plan_for(self, typed: Sprite) -> Plan {
   var rng = random.new(@doodle.seed), overrides = Overrides {}
-  sprite = @sprite(edit rng)
+  sprite = @recolored(typed, edit rng)
   if @rarity == 0 { return Plan(sprite, @tolerance, overrides) }
 
   for point in inner_points(sprite) {
@@ -265,6 +266,51 @@ pub fn StripedScene.sprite(self) -> Sprite {
   })
 
   Sprite(inks, pixels)
+}
+
+// A trial with a box stamped on it, in an ink of its own. The grid's edge may cut the box short.
+pub data CrowdedScene { trial: Trial, width: Side, height: Side, is_blocky: Bool }
+
+pub fn CrowdedScene.plan(self) -> Plan {
+  doodle = Doodle { ..@trial.doodle, width: 8, height: 8 }
+  var rng = random.new(doodle.seed)
+  crowd = if @is_blocky { doodle.blocky_rows() } else { doodle.rows() }
+  var rows = crowd.words().map(row => copy row.bytes)
+  (left, top) = (rng.below(rows[0].size - 2), rng.below(rows.size - 2))
+  for y in top..min(top + @height, rows.size) {
+    for x in left..min(left + @width, rows[y].size) { rows[y][x] = 'w' }
+  }
+
+  @trial.plan_for(typed(rows.map(row => row.utf8_lossy()).join(" ")))
+}
+
+fn is_solid_box(sprite: Sprite, tolerance: Tolerance, first: Point, last: Point) -> Bool {
+  for y in first.y - 1..=last.y {
+    for x in first.x - 1..=last.x {
+      if first.x <= x < last.x and first.y <= y < last.y {
+        if sprite.ink_at(Point(x, y)) != sprite.ink_at(first) { return false }
+      } else if sprite.are_similar(Point(x, y), first, tolerance) {
+        return false
+      }
+    }
+  }
+
+  true
+}
+
+// A slow model, which tries every rectangle of at least 3 by 3. It returns the top left and bottom
+// right grid points of those that have one color, which nothing similar touches.
+pub fn solid_boxes(sprite: Sprite, tolerance: Tolerance) -> List<(Point, Point)> {
+  var boxes = List<(Point, Point)>()
+  for first in sprite.pixels.points() {
+    for y in first.y + 3..=sprite.height() {
+      for x in first.x + 3..=sprite.width() {
+        if is_solid_box(sprite, tolerance, first, Point(x, y)) { boxes.push((first, Point(x, y))) }
+      }
+    }
+  }
+
+  boxes
 }
 
 pub fn artwork_of(plan: Plan) -> Frozen<Artwork> {

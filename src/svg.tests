@@ -9,8 +9,8 @@ import ./layout { Figure, Sheet }
 import ./overrides { Overrides, corner_line, link_choices, link_line }
 import ./plan { Plan }
 import ./samples {
-  BoxScene, Doodle, Parade, Side, artwork_of, StripedScene, Trial, inner_points, planned,
-  planned_in,
+  BoxScene, CrowdedScene, Doodle, Parade, Side, artwork_of, StripedScene, Trial, inner_points,
+  planned, planned_in, solid_boxes,
 }
 import ./shapes { shapes_of }
 import ./sprite_file
@@ -384,18 +384,34 @@ test "rounding the corner of a thin stripe raises no lump on it" {
   expect view.fills(just_above).rows[0].all(fill => fill == :color("#ffffff"))
 }
 
+fn is_near(place: Position, points: [Point]) -> Bool {
+  points.any(point => (place - place_of(Spot.at(point))).max_abs_component() <= 1500.0)
+}
+
 // Within half a pixel of a box of one color, that color has to fill the box and nothing else.
-// `first` and `last` are its top left and bottom right grid points.
-fn expect_drawn_as_typed(sprite: Sprite, view: View, first: Point, last: Point) {
+// `first` and `last` are its top left and bottom right grid points. What's within a pixel and a
+// half of an `exempt` point isn't looked at.
+fn expect_drawn_as_typed(
+  sprite: Sprite,
+  view: View,
+  first: Point,
+  last: Point,
+  exempt: [Point] = [],
+) {
   (low, high) = (place_of(Spot.at(first)), place_of(Spot.at(last)))
-  inside = Lattice.over(last.x - first.x, last.y - first.y, 10)
-  fills = view.fills(Lattice { ..inside, first: low + inside.first })
-  expect fills.rows.all(row => row.all(fill => fill == fill_of(sprite, first)))
+  var inside = Lattice.over(last.x - first.x, last.y - first.y, 10)
+  inside.first += low
+  fills = view.fills(inside)
+  for sample in fills.points() {
+    expect fills.at(sample) == fill_of(sprite, first) or is_near(inside.position(sample), exempt)
+  }
 
   some(:color(color)) = fill_of(sprite, first) else return
   for curve in view.layers.filter(layer => layer.color == color).flat_map(layer => layer.curves()) {
     beyond = (curve[0] - low.mix(high, 0.5)).abs() - (high - low) / 2.0
-    if max(beyond.x, beyond.y) < 500.0 { expect is_on_grid_line(curve) }
+    if max(beyond.x, beyond.y) < 500.0 {
+      expect is_on_grid_line(curve) or is_near(curve[0], exempt)
+    }
   }
 }
 
@@ -413,6 +429,22 @@ test "a box with a shadow, or set into the ground, is drawn square" {
   )
   plan = planned_in(colors, rows)
   expect_drawn_as_typed(plan.sprite, viewed(plan), first, first.moved(4, 4))
+}
+
+test "a solid box is drawn as typed, whatever is beside it, except at a link or an override" (
+  scene: CrowdedScene,
+) {
+  plan = scene.plan()
+  view = viewed(plan)
+  for (first, last) in solid_boxes(plan.sprite, scene.trial.tolerance) {
+    exempt = plan.junctions.points()
+      .filter(point => first.x <= point.x <= last.x and first.y <= point.y <= last.y)
+      .filter(
+        point => plan.overrides.corners.get(Spot.at(point)) == :round
+          or (plan.links.diagonals.at(point) is not none and arms(plan.sprite, point).size >= 3)
+      )
+    expect_drawn_as_typed(plan.sprite, view, first, last, exempt)
+  }
 }
 
 test "a banner has its printed size, in the unit that was typed" {

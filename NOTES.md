@@ -33,6 +33,8 @@ The grommets ticket clashes with rules below that it doesn't name. The rules wer
     sharp and isn't a close call, unless I overrule it.
 15. The grommets' marks have the same places and size in an SVG as in a PPM.
 16. Asking for marks never moves or resizes a sprite.
+17. A solid box of at least 3 by 3 that no pixel of the same or a similar color touches, even
+    diagonally, is drawn just as I typed it, if it has no link at its corners and no override.
 
 ## Other rules
 - Edge softening is anti-aliasing: colors mix only in the dots that a border passes through. Similar
@@ -55,7 +57,11 @@ The grommets ticket clashes with rules below that it doesn't name. The rules wer
   other, and each linked pixel is the corner of a solid 2 by 2 block, as on a checkered flag. A block
   that the frame cuts off isn't solid.
 - A striped box needs all of the two pixels around it to be background, even diagonally. With a clear
-  color, what's beyond the grid counts as that color. Any other box is judged a corner at a time.
+  color, what's beyond the grid counts as that color.
+- A solid box may be clear, or lie against the frame. A link at its corner counts only if three or
+  more borders meet there. A box that's neither striped nor solid is judged a corner at a time.
+- A border that meets a solid box's side ends on it, so `corner X,Y round` is refused there without a
+  link. A slope that runs along the side is level for that stretch.
 - If I link two pixels at the end of a stripe, the turn there is judged by its sides, like any other.
 - Where a link passes between two sharp corners, each stands back 0.06 of a pixel, across and down, so
   that the link shows. That goes for a box that another color touches diagonally too.

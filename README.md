@@ -59,7 +59,12 @@ A striped box, such as a flag, is drawn just as you typed it, with sharp corners
 has to be at least 3 by 3, with two pixels of one background color all around. Its stripes all run
 right across it or all right down it, in any thickness and any colors but the background's.
 
-If something touches a solid box's corner diagonally, that corner is sure to stay sharp only with
+A solid box keeps its straight sides and sharp corners whatever is beside it, such as a shadow or the
+ground. It has to be one color and at least 3 by 3, and no pixel of that or a similar color may touch
+it, even diagonally.
+
+The exception is a corner that has a link. If something of a quite different color touches it
+diagonally, and the background is linked between them, that corner is sure to stay sharp only with
 two pixels of background (a 2 by 2 block) on each side of it. With less, the same pixels could be a
 thin outline. So a right angle whose sides are both at least 3, and that's rounded only because a
 link cuts across it, stays round and is a close call. That goes for the inside of a real outline
@@ -207,6 +212,8 @@ src/viewer.tests. On generated sprites, palettes and overrides, they check that:
 - each link shows, and so does each corner (apart from those that can't be seen, as above)
 - boxes of one color are drawn square, even where a quite different color touches one diagonally, if
   there are two pixels of background on each side of that corner
+- solid boxes are drawn as you typed them, whatever is beside them, except within two and a half
+  pixels of a link or of a corner that you rounded
 - striped boxes are drawn as you typed them, and your overrides on them win
 - the PPM matches the SVG, in every dot that no border passes through
 - each sprite on a banner is in its place, and drawn as it is alone, in both kinds of picture

@@ -1,5 +1,6 @@
 // Strings the edges between different inks into borders, each of which becomes one curve.
-import ./edges { Edge, Heading }
+import ./boxes { Boxes }
+import ./edges { Edge, Heading, Spot }
 import ./grid { Diagonal, Grid, Point }
 import ./sprite { InkId, Sprite }
 
@@ -92,7 +93,7 @@ pub spec fn Junction.obeys(self, sprite: Sprite, point: Point, link: Diagonal?) 
   }
 }
 
-pub fn junction_at(sprite: Sprite, point: Point, link: Diagonal?) -> Junction {
+pub fn junction_at(sprite: Sprite, boxes: Boxes, point: Point, link: Diagonal?) -> Junction {
   claim result.fits(sprite, point)
   claim result.obeys(sprite, point, link)
 
@@ -113,6 +114,8 @@ pub fn junction_at(sprite: Sprite, point: Point, link: Diagonal?) -> Junction {
     return pair_among(headings, arm => beside_link(diagonal, arm))
   }
 
+  if boxes.solid_sides.has(Spot.at(point)) { return pair_among(headings, arm => arm.turned(2)) }
+
   // A bold contour shouldn't kink where a faint one meets it. If none stands out, a T keeps its
   // bar.
   if contrast_across(sprite, ranked[1]) > 2 * contrast_across(sprite, ranked[2]) {
@@ -132,8 +135,12 @@ fn pair_among(three: [Heading], partner: fn(Heading) -> Heading) -> Junction {
   :through(arm, partner(arm))
 }
 
-pub fn find_junctions(sprite: Sprite, links: Grid<Diagonal?>) -> Grid<Junction> {
-  Grid.filled_by(links.width, links.height(), point => junction_at(sprite, point, links.at(point)))
+pub fn find_junctions(sprite: Sprite, boxes: Boxes, links: Grid<Diagonal?>) -> Grid<Junction> {
+  Grid.filled_by(
+    links.width,
+    links.height(),
+    point => junction_at(sprite, boxes, point, links.at(point)),
+  )
 }
 
 // A straight stretch of a border.

@@ -2,7 +2,7 @@ import ./links { Links }
 import ./samples { Doodle, typed }
 
 fn junctions_of(sprite: Sprite) -> Grid<Junction> {
-  find_junctions(sprite, Links(sprite, 15).diagonals)
+  find_junctions(sprite, Boxes(sprite, 15), Links(sprite, 15).diagonals)
 }
 
 fn partner_of_west(rows: Str) -> Heading? {

@@ -1,9 +1,11 @@
-// Finds the striped boxes, such as flags, that stand on an open background.
+// Finds the boxes that are drawn just as they were typed. A striped one, such as a flag, stands on
+// an open background. A solid one has one ink, and nothing similar touches it.
+import ./edges { Edge, Heading, Spot }
 import ./grid { Point }
-import ./sprite { InkId, Sprite }
+import ./sprite { InkId, Sprite, Tolerance }
 
 const shortest_side = 3
-const margin = 2  // How many pixels of background a box needs all around it.
+const margin = 2  // How many pixels of background a striped box needs all around it.
 
 // `first` is the top left pixel.
 type Rectangle { first: Point, width: Int, height: Int }
@@ -55,7 +57,7 @@ fn side_length(sprite: Sprite, ground: InkId?, first: Point, dx: Int, dy: Int) -
 }
 
 // The striped box whose top left pixel this is.
-fn box_at(sprite: Sprite, first: Point) -> Rectangle? {
+fn striped_box_at(sprite: Sprite, first: Point) -> Rectangle? {
   ground = sprite.ink_at(first.moved(-1, -1))
   if sprite.ink_at(first.moved(-1, 0)) != ground { return none }
 
@@ -74,12 +76,58 @@ fn box_at(sprite: Sprite, first: Point) -> Rectangle? {
   if is_striped { box } else { none }
 }
 
-// The grid points on the sides of every striped box. One of a single color counts too.
-pub fn striped_box_rims(sprite: Sprite) -> Set<Point> {
-  var rims = Set<Point>()
-  for pixel in sprite.pixels.points() {
-    if box_at(sprite, pixel) is some(box) { rims.extend(box.rim()) }
+// Counts the pixels in a line from `first` that have its ink.
+fn streak(sprite: Sprite, first: Point, dx: Int, dy: Int) -> Int {
+  var length = 0, pixel = first
+  while sprite.pixels.has(pixel) and sprite.ink_at(pixel) == sprite.ink_at(first) {
+    length += 1
+    pixel = pixel.moved(dx, dy)
   }
 
-  rims
+  length
+}
+
+// The solid box whose top left pixel this is.
+fn solid_box_at(sprite: Sprite, tolerance: Tolerance, first: Point) -> Rectangle? {
+  ink = sprite.ink_at(first)
+  if [first.moved(-1, 0), first.moved(0, -1)].any(pixel => sprite.ink_at(pixel) == ink) {
+    return none
+  }
+
+  box = Rectangle { first, width: streak(sprite, first, 1, 0), height: streak(sprite, first, 0, 1) }
+  is_solid = min(box.width, box.height) >= shortest_side
+    and not box.pixels_outside(1).any(pixel => sprite.are_similar(first, pixel, tolerance))
+    and box.has_stripes(sprite, _ => first)
+  if is_solid { box } else { none }
+}
+
+// Where a sprite's boxes are. One of a single color may be both striped and solid.
+pub data Boxes {
+  striped_rims: Set<Point> = Set(),  // the grid points on the sides and corners of striped boxes
+  solid_corners: Set<Point> = Set(),
+  solid_sides: Set<Spot> = Set(),  // every spot on a solid box's rim, apart from its corners
+}
+
+fn Boxes.add_solid(edit self, box: Rectangle) {
+  var point = box.first
+  for heading in Heading.all {
+    _ = @solid_corners.add(point)
+    length = if heading.dy == 0 { box.width } else { box.height }
+    for step in 0..length {
+      edge = Edge { from: point, heading }
+      if step > 0 { _ = @solid_sides.add(Spot.at(point)) }
+      _ = @solid_sides.add(edge.middle())
+      point = edge.to()
+    }
+  }
+}
+
+pub fn Boxes.new(sprite: Sprite, tolerance: Tolerance) -> Boxes {
+  var boxes = Boxes {}
+  for pixel in sprite.pixels.points() {
+    if striped_box_at(sprite, pixel) is some(box) { boxes.striped_rims.extend(box.rim()) }
+    if solid_box_at(sprite, tolerance, pixel) is some(box) { boxes.add_solid(box) }
+  }
+
+  boxes
 }

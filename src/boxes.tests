@@ -1,8 +1,8 @@
 import random
 import ./grid { Grid }
-import ./samples { StripedScene, typed }
+import ./samples { CrowdedScene, StripedScene, solid_boxes, typed }
 
-fn has_box(rows: Str) -> Bool { not striped_box_rims(typed(rows)).is_empty() }
+fn has_box(rows: Str) -> Bool { not Boxes(typed(rows), 15).striped_rims.is_empty() }
 
 // Puts two pixels of white all around some rows.
 fn in_the_open(rows: Str) -> Text {
@@ -72,5 +72,21 @@ test "just the striped boxes are found, and not those with a stray pixel" (
     }
   }
 
-  expect striped_box_rims(sprite) == expected
+  expect Boxes(sprite, scene.tolerance).striped_rims == expected
+}
+
+test "a solid box is at least 3 by 3, and nothing similar touches it, even diagonally" {
+  expect Boxes(typed(each("rrrk rrrb rrr. k.bk", "rrr_ rrr_ rrr_")), 15).solid_corners.size == 4
+  rows = each("rrr_ rrr_", "rrr_ rkr_ rrr_", "rrr_ rrrs rrr_", "rrr_ rrr_ rrr_ ___s")
+  expect Boxes(typed(rows), 15).solid_corners.is_empty()
+}
+
+test "just the solid boxes are found" (scene: CrowdedScene) {
+  (sprite, tolerance) = (scene.plan().sprite, scene.trial.tolerance)
+  var expected = Set<Point>()
+  for (first, last) in solid_boxes(sprite, tolerance) {
+    expected.extend([first, Point(first.x, last.y), Point(last.x, first.y), last])
+  }
+
+  expect Boxes(sprite, tolerance).solid_corners == expected
 }

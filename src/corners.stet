@@ -1,6 +1,6 @@
 // Tells the corners that were meant from those that come of drawing on a grid.
 import ./borders { Border, Junction, arms }
-import ./boxes { striped_box_rims }
+import ./boxes { Boxes }
 import ./edges { Spot }
 import ./grid { Grid, Point }
 import ./links { is_background }
@@ -90,7 +90,7 @@ fn judge_middle(border: Border, index: Int) -> Verdict {
 pub data Corners {
   sharp: Set<Spot> = Set(),
   close_calls: Map<Spot, Doubt> = Map(),
-  box_rims: Set<Point> = Set(),  // the grid points on the sides of striped boxes
+  boxes: Boxes = Boxes {},
 }
 
 pub fn Corners.finish(self, spot: Spot) -> Finish {
@@ -190,16 +190,24 @@ fn is_inside_letter(sprite: Sprite, point: Point) -> Bool {
 fn suggest(
   sprite: Sprite,
   tolerance: Tolerance,
+  take boxes: Boxes,
   junctions: Grid<Junction>,
   borders: [Border],
   overrides: Overrides,
 ) -> Corners {
   claim every border in borders { result.account_for(border, overrides) }
 
-  box_rims = striped_box_rims(sprite)
   var verdicts = Verdicts {}
   for point in junctions.points() {
     if is_crossroads(sprite, point, junctions.at(point)) or is_inside_letter(sprite, point) {
+      verdicts.record(Spot.at(point), :surely_sharp)
+    }
+  }
+
+  // Where a link passes a solid box's corner, or the artist has asked for one, the turns there are
+  // judged like any others.
+  for point in boxes.solid_corners {
+    if junctions.at(point) is not :split(_) and not overrides.asks_for_link(point) {
       verdicts.record(Spot.at(point), :surely_sharp)
     }
   }
@@ -211,18 +219,19 @@ fn suggest(
       border,
       // A stripe's end is square, unless the artist has asked for a link there, which has to show.
       is_square: point => is_frame_corner(sprite, point)
-        or (box_rims.has(point) and overrides.links.get(point) is not some(some(_))),
+        or (boxes.striped_rims.has(point) and not overrides.asks_for_link(point)),
       is_cut: point => junctions.at(point) is :split(link)
         and not is_background(sprite, tolerance, point, link),
     )
   }
 
-  Corners { ..verdicts.corners(), box_rims }
+  Corners { ..verdicts.corners(), boxes }
 }
 
 pub fn Corners.new(
   sprite: Sprite,
   tolerance: Tolerance,
+  take boxes: Boxes,
   junctions: Grid<Junction>,
   borders: [Border],
   overrides: Overrides,
@@ -231,7 +240,7 @@ pub fn Corners.new(
   claim every spot, chosen in overrides.corners { result.finish(spot) == chosen }
   claim every border in borders { result.account_for(border, overrides) }
 
-  var corners = suggest(sprite, tolerance, junctions, borders, overrides)
+  var corners = suggest(sprite, tolerance, boxes, junctions, borders, overrides)
   for spot, chosen in overrides.corners {
     invariant every border in borders { corners.account_for(border, overrides) }
 

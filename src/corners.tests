@@ -112,6 +112,13 @@ test "a box keeps all four corners, whatever lies diagonally beyond them" (scene
   }
 }
 
+test "a shadowed box's corner can be overruled, and one that an outline cuts is a close call" {
+  shadowed = "rrrr_ rrrrk rrrrk rrrrk _kkkk"
+  expect call_at(shadowed, 4, 0) == (:sharp, false)
+  expect call_at(shadowed, 4, 0, "corner 4,0 round") == (:round, false)
+  expect call_at("rrrr_ rrrrk rrrrk rrrrk _kkk_", 4, 4) == (:round, true)
+}
+
 const flag = "........ ........ ..kkkk.. ..wwww.. ..kkkk.. ........ ........"
 
 test "the end of a stripe is square, unless it's overruled or given a link" {

@@ -232,6 +232,19 @@ test "lettering is sharp inside, unless it's overruled" with scenarios {
   })
 }
 
+test "every dot of a box that's set into the ground is as it was typed" with scenarios {
+  rows = "{".......... ".repeat(2)}{"...rrrr... ".repeat(3)}kkkrrrrkkk kkkkkkkkkk kkkkkkkkkk"
+  (colors, ground) = each((". #7e7e7e\nk #212121", "!!!"), (". #7e7e7e clear\nk #215021", "!P!"))
+  dots = Map.of_pairs([('.', "~~~"), ('r', "~!!"), ('k', ground)])
+  expected = rows.words()
+    .map(row => row.char_list().map(letter => dots[letter].repeat(6)).join("").repeat(6))
+  with_tool(() => {
+    write_file("in.txt", "palette:\n{colors}\nr #7e2121\npixels:\n{rows.replace(" ", "\n")}")
+    expect run_command("in.txt --format ppm --scale 6 --softening off")
+      == CommandResult { stdout: "P6\n60 48\n255\n{expected.join("")}" }
+  })
+}
+
 const red_dot = "palette:\n  r #7e2121\npixels:\n  r\n"
 const blue_block = "palette:\n  b #21217e\npixels:\n  bb\n  bb\n"
 const three_colors = "palette:\n  . #7e7e7e clear\n  b #21217e\n  g #217e21\n  r #7e2121\n"

@@ -6,6 +6,8 @@ import ./grid { Diagonal, Point }
 // A link of none means that neither diagonal is linked.
 pub data Overrides { links: Map<Point, Diagonal?> = Map(), corners: Map<Spot, Finish> = Map() }
 
+pub fn Overrides.asks_for_link(self, point: Point) -> Bool { @links.get(point) is some(some(_)) }
+
 pub const link_choices: [Diagonal?; 3] = [:falling, :rising, none]
 
 pub fn link_word(link: Diagonal?) -> Str {

@@ -1,5 +1,6 @@
 // Everything that's decided about a sprite before any curve is drawn.
 import ./borders { Border, Junction, arms, find_junctions, junction_at, trace_all }
+import ./boxes { Boxes }
 import ./corners { Corners, Finish, is_crossroads, is_frame_corner }
 import ./edges { Spot }
 import ./grid { Diagonal, Grid, Point }
@@ -103,7 +104,8 @@ pub fn Plan.new(take sprite: Sprite, tolerance: Tolerance, take overrides: Overr
     }
   }
 
-  junctions = find_junctions(sprite, links.diagonals)
+  boxes = Boxes(sprite, tolerance)
+  junctions = find_junctions(sprite, boxes, links.diagonals)
   for spot, finish in overrides.corners {
     if corner_obstacle(sprite, junctions, spot, finish) is some(reason) {
       fail Unworkable { override: corner_line(spot, finish), reason }
@@ -111,7 +113,7 @@ pub fn Plan.new(take sprite: Sprite, tolerance: Tolerance, take overrides: Overr
   }
 
   borders = trace_all(sprite, junctions)
-  corners = Corners(sprite, tolerance, junctions, borders, overrides)
+  corners = Corners(sprite, tolerance, boxes, junctions, borders, overrides)
   Plan { sprite, overrides, links, junctions, borders, corners }
 }
 
@@ -123,5 +125,6 @@ pub fn Plan.would_accept_corner(self, spot: Spot, finish: Finish) -> Bool {
 pub fn Plan.would_accept_link(self, point: Point, link: Diagonal?) -> Bool {
   link_obstacle(@sprite, point) is none
     and (@overrides.corners.get(Spot.at(point)) is not some(:round)
-      or rounding_obstacle(@sprite, point, junction_at(@sprite, point, link)) is none)
+      or rounding_obstacle(@sprite, point, junction_at(@sprite, @corners.boxes, point, link))
+        is none)
 }

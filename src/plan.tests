@@ -43,6 +43,10 @@ test "a round corner is refused where a border ends on a straight one" {
   expect objection("rs .w", "corner 1,1 round") == link_first  // Two faint ones end on it.
 }
 
+test "a shadow's border ends on a solid box's side, so it has no turn to round there" {
+  expect objection("rrrr_ rrrrk rrrrk rrrrk _kkkk", "corner 4,1 round") == link_first
+}
+
 test "no link is advised on the grid's edge, with or without a frame" {
   expect objection(box_on_ground, "corner {each("0,4", "6,4")} round") == no_turn
   expect objection("rb_", "corner {each("1,0", "1,1")} round") == no_turn

@@ -60,6 +60,8 @@ fn flares(border: Border, index: Int, way: Int) -> Bool {
 // A first guess at a gate's slide, from the turns at the ends of its run. Each turn's pull fades
 // as a square, so that on an even slope the two add up to a straight line.
 fn first_slide(border: Border, corners: Corners, index: Int, step: Int) -> F64 {
+  if is_on_box_side(border, corners, index, step) { return 0.0 }
+
   length = border.runs[index].length
   if length == 1 {
     is_pointed = corners.finish(border.runs[index].edge(0).middle()) is :sharp
@@ -99,8 +101,17 @@ fn is_by_stripe_end(border: Border, corners: Corners, index: Int) -> Bool {
   [-1, 0, 1].any(
     way => border.run(index + way) is some(run)
       and run.length == 1
-      and corners.box_rims.has(run.from)
+      and corners.boxes.striped_rims.has(run.from)
   )
+}
+
+// Whether a gate is on a solid box's side, and isn't needed to round a turn. Its run may go on past
+// the box and into a slope, which would otherwise tilt the side.
+fn is_on_box_side(border: Border, corners: Corners, index: Int, step: Int) -> Bool {
+  run = border.runs[index]
+  corners.boxes.solid_sides.has(run.edge(step).middle())
+    and (step > 0 or side_of_turn(border, corners, index, -1) == 0)
+    and (step < run.length - 1 or side_of_turn(border, corners, index, 1) == 0)
 }
 
 // A point that the curve passes through: a gate, or else a sharp corner on a grid point.
@@ -138,7 +149,8 @@ fn Course.new(border: Border, corners: Corners) -> Course {
         is_fixed: is_sharp
           or is_on_straight(border, index, slide)
           or is_detail(border, corners, index, step)
-          or is_by_stripe_end(border, corners, index),
+          or is_by_stripe_end(border, corners, index)
+          or is_on_box_side(border, corners, index, step),
         first_slide: slide,
         slide,
       })

@@ -384,13 +384,13 @@ test "rounding the corner of a thin stripe raises no lump on it" {
   expect view.fills(just_above).rows[0].all(fill => fill == :color("#ffffff"))
 }
 
-fn is_near(place: Position, points: [Point]) -> Bool {
-  points.any(point => (place - place_of(Spot.at(point))).max_abs_component() <= 1500.0)
+fn is_near(place: Position, points: [Point], reach: F64) -> Bool {
+  points.any(point => (place - place_of(Spot.at(point))).max_abs_component() < reach)
 }
 
 // Within half a pixel of a box of one color, that color has to fill the box and nothing else.
-// `first` and `last` are its top left and bottom right grid points. What's within a pixel and a
-// half of an `exempt` point isn't looked at.
+// `first` and `last` are its top left and bottom right grid points. It may be rounded at an
+// `exempt` point, which takes a pixel and a half, and the curve levels out over one more.
 fn expect_drawn_as_typed(
   sprite: Sprite,
   view: View,
@@ -403,14 +403,15 @@ fn expect_drawn_as_typed(
   inside.first += low
   fills = view.fills(inside)
   for sample in fills.points() {
-    expect fills.at(sample) == fill_of(sprite, first) or is_near(inside.position(sample), exempt)
+    expect fills.at(sample) == fill_of(sprite, first)
+      or is_near(inside.position(sample), exempt, 1500.0)
   }
 
   some(:color(color)) = fill_of(sprite, first) else return
   for curve in view.layers.filter(layer => layer.color == color).flat_map(layer => layer.curves()) {
     beyond = (curve[0] - low.mix(high, 0.5)).abs() - (high - low) / 2.0
     if max(beyond.x, beyond.y) < 500.0 {
-      expect is_on_grid_line(curve) or is_near(curve[0], exempt)
+      expect is_on_grid_line(curve) or curve.any(place => is_near(place, exempt, 2500.0))
     }
   }
 }

@@ -93,9 +93,33 @@ pub spec fn Junction.obeys(self, sprite: Sprite, point: Point, link: Diagonal?) 
   }
 }
 
+// Whether three borders meet between three inks, of which only the one on the right of `side` is
+// lettering.
+spec fn has_one_letter(sprite: Sprite, point: Point, side: Heading) -> Bool {
+  Heading.all.count(arm => has_arm(sprite, point, arm)) == 3 and every arm: Heading {
+    right_ink(sprite, point, arm) is some(ink)
+      and sprite.lettering.has(ink) == (ink == right_ink(sprite, point, side))
+  }
+}
+
+// Whether, at such a point, the letter's two borders carry on, and the third ends.
+pub spec fn Junction.follows_lettering(self, sprite: Sprite, point: Point) -> Bool {
+  every side: Heading {
+    if has_one_letter(sprite, point, side) {
+      letter = right_ink(sprite, point, side)
+      every arm: Heading {
+        (@partner(arm) is not none)
+          == ((right_ink(sprite, point, arm) == letter)
+            != (right_ink(sprite, point, arm.turned(-1)) == letter))
+      }
+    }
+  }
+}
+
 pub fn junction_at(sprite: Sprite, boxes: Boxes, point: Point, link: Diagonal?) -> Junction {
   claim result.fits(sprite, point)
   claim result.obeys(sprite, point, link)
+  claim if link is none and not boxes.have_on_rim(point) { result.follows_lettering(sprite, point) }
 
   ranked = arms(sprite, point).sorted_by(arm => -contrast_across(sprite, arm))
   headings = ranked.map(arm => arm.heading)

@@ -108,6 +108,10 @@ pub data Boxes {
   solid_sides: Set<Spot> = Set(),  // every spot on a solid box's rim, apart from its corners
 }
 
+pub fn Boxes.have_on_rim(self, point: Point) -> Bool {
+  @striped_rims.has(point) or @solid_corners.has(point) or @solid_sides.has(Spot.at(point))
+}
+
 fn Boxes.add_solid(edit self, box: Rectangle) {
   var point = box.first
   for heading in Heading.all {

@@ -26,6 +26,15 @@ pub type Plan {
     }
   }
 
+  // A letter's border carries on past a third color, unless a link or a box comes first.
+  claim every point: Point {
+    if @junctions.has(point)
+        and @links.diagonals.at(point) is none
+        and not @corners.boxes.have_on_rim(point) {
+      @junctions.at(point).follows_lettering(@sprite, point)
+    }
+  }
+
   // Every override is carried out.
   claim every point, chosen in @overrides.links {
     @links.diagonals.has(point) and @links.diagonals.at(point) == chosen

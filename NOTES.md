@@ -76,6 +76,7 @@ The grommets ticket clashes with rules below that it doesn't name. The rules wer
   bulges past the edge is cropped. With none, the picture fills a square-cornered frame.
 - Letters with the same color count as one, so if one of them is lettering, they all are. A clear
   letter is never lettering, whatever its color.
+- What's beyond a frame isn't a color, so a letter's border that meets the frame ends on it.
 - At scales 1 and 2 every dot touches a pixel's center, so a PPM isn't smoothed.
 - A ring's number touches it from outside, on the side with the most room, or else at the upper right.
   Where calls are packed closer than one to a pixel, it may overlap another ring or number.

@@ -55,6 +55,11 @@ End a palette line in `lettering`, as in `k black lettering`, to keep letters su
 flaring. Wherever exactly three of the four pixels around a grid point have that color, the corner
 is sharp and isn't a close call, unless you overrule it.
 
+Lettering can have a shadow. Where three borders meet with no link, and just one of the three colors
+is lettering, the letter's border carries on and the third ends on it. A striped or solid box, as
+below, comes first. That's as far as the promise goes: a letter may still change shape where there's
+a link, where four borders meet, or where it touches another lettering color.
+
 A striped box, such as a flag, is drawn just as you typed it, with sharp corners and square ends. It
 has to be at least 3 by 3, with two pixels of one background color all around. Its stripes all run
 right across it or all right down it, in any thickness and any colors but the background's.
@@ -174,6 +179,9 @@ The rules:
   it's sharp, unless it's a close call or you've overruled it. This doesn't cover a box's corner
   that's linked to a pixel diagonally beyond it, which can be lost with no close call. Tracing the
   borders, choosing between sharp and a close call, and listing the call are only tested.
+- **Lettering.** Where three borders meet with no link, and just one of the three colors is
+  lettering, the decision is that the letter's border carries on and the third ends, unless a box was
+  found there. Finding the boxes and drawing the result are only tested.
 - **Centers.** Both kinds of picture are drawn from one closed shape for each color. Each pixel's
   center is inside the shape of its own color and no other, though the first clear color needs no
   shape. Every outline stays at least an eighth of a pixel from every center, adding the distances
@@ -219,7 +227,8 @@ src/viewer.tests. On generated sprites, palettes and overrides, they check that:
 - each sprite on a banner is in its place, and drawn as it is alone, in both kinds of picture
 - the grommets' marks have the same places and size in both, and change nothing else
 
-Also only tested: lettering sharpens its inside corners and changes no other call, an SVG names only
+Also only tested: lettering sharpens its inside corners, and changes no other call except by carrying
+its borders on, a T and an E keep their shapes with a shadow, an SVG names only
 your colors, a sprite that's flipped or turned gives the same picture flipped or turned, thin lines
 hold together, a curve's links are counted once each, slopes come out straight, each line that the
 diagram offers is accepted, the reason that it gives for a link is true, and each ring has its number

@@ -139,6 +139,11 @@ pub fn junction_at(sprite: Sprite, boxes: Boxes, point: Point, link: Diagonal?) 
   }
 
   if boxes.solid_sides.has(Spot.at(point)) { return pair_among(headings, arm => arm.turned(2)) }
+  if ranked.size == 3
+      and not boxes.have_on_rim(point)
+      and along_letter(sprite, point) is some(junction) {
+    return junction
+  }
 
   // A bold contour shouldn't kink where a faint one meets it. If none stands out, a T keeps its
   // bar.
@@ -147,6 +152,29 @@ pub fn junction_at(sprite: Sprite, boxes: Boxes, point: Point, link: Diagonal?) 
   }
 
   if ranked.size == 3 { pair_among(headings, arm => arm.turned(2)) } else { :ends }
+}
+
+// Where three borders meet, pairs the two around a letter, if just one of the inks is lettering.
+// It never does so on a frame, which has to stay straight.
+fn along_letter(sprite: Sprite, point: Point) -> Junction? {
+  claim if result is some(junction) {
+    junction.fits(sprite, point) and junction.follows_lettering(sprite, point)
+  }
+
+  claim if result is none {
+    every side: Heading { not has_one_letter(sprite, point, side) }
+  }
+
+  var headings = List<Heading>()
+  for heading in Heading.all {
+    edge = Edge { from: point, heading }
+    (left, right) = (try sprite.ink_at(edge.left_pixel()), try sprite.ink_at(edge.right_pixel()))
+    if left != right and (sprite.lettering.has(left) or sprite.lettering.has(right)) {
+      headings.push(heading)
+    }
+  }
+
+  if headings is [a, b] { :through(a, b) } else { none }
 }
 
 fn contrast_across(sprite: Sprite, edge: Edge) -> Int {

@@ -1,5 +1,5 @@
 import ./links { Links }
-import ./samples { Doodle, typed }
+import ./samples { CrowdedScene, Doodle, Trial, typed }
 
 fn junctions_of(sprite: Sprite) -> Grid<Junction> {
   find_junctions(sprite, Boxes(sprite, 15), Links(sprite, 15).diagonals)
@@ -26,6 +26,22 @@ test "where three borders meet, the boldest two carry on, or else the straight o
   expect partner_of_west("rr _b") == :south
   expect partner_of_west("rr ks") == :south
   expect partner_of_west("rr kb") == :east
+}
+
+test "lettering changes a junction only among three colors, with no link, box or frame there" (
+  scene: CrowdedScene,
+) {
+  plan = CrowdedScene { ..scene, trial: Trial { ..scene.trial, has_lettering: true } }.plan()
+  sprite = plan.sprite
+  plain =
+    find_junctions(Sprite(sprite.palette, sprite.pixels), plan.corners.boxes, plan.links.diagonals)
+  for point in plain.points().filter(point => plain.at(point) != plan.junctions.at(point)) {
+    inks =
+      Heading.all.filter_map(heading => sprite.ink_at(Edge { from: point, heading }.left_pixel()))
+    expect inks.size == 4 and arms(sprite, point).size == 3
+    expect Set.of(inks).count(ink => sprite.lettering.has(ink)) == 1
+    expect plan.links.diagonals.at(point) is none and not plan.corners.boxes.have_on_rim(point)
+  }
 }
 
 test "every edge between two inks is on exactly one border" (doodle: Doodle) {

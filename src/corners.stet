@@ -239,6 +239,7 @@ pub fn Corners.new(
   // An override always wins.
   claim every spot, chosen in overrides.corners { result.finish(spot) == chosen }
   claim every border in borders { result.account_for(border, overrides) }
+  claim identical(result.boxes, old boxes)
 
   var corners = suggest(sprite, tolerance, boxes, junctions, borders, overrides)
   for spot, chosen in overrides.corners {

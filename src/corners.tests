@@ -1,3 +1,4 @@
+import ./links { Links }
 import ./plan { Plan }
 import ./samples { BoxScene, Trial, planned, planned_in }
 import ./sprite_file
@@ -145,13 +146,17 @@ test "lettering settles a close call inside it, and not one outside it" {
   expect planned_in(". white clear\nk black lettering", "kkk kkk").corners.close_calls.size == 4
 }
 
-test "lettering changes a call only where three pixels of four have its color" (trial: Trial) {
+test "on the same borders, lettering changes a call only where it has three pixels of four" (
+  trial: Trial,
+) {
   plan = Trial { ..trial, has_lettering: true }.plan()
   sprite = plan.sprite
-  plain = Plan(Sprite(sprite.palette, sprite.pixels), trial.tolerance, plan.overrides)
-  expect plan.links == plain.links
+  plain = Sprite(sprite.palette, sprite.pixels)
+  expect plan.links == Links(plain, trial.tolerance, plan.overrides)
 
-  var expected = plain.corners
+  boxes = Boxes(plain, trial.tolerance)
+  var expected =
+    Corners(plain, trial.tolerance, boxes, plan.junctions, plan.borders, plan.overrides)
   for y in 1..sprite.height() {
     for x in 1..sprite.width() {
       four = sprite.pixels.rows[y - 1][x - 1..x + 1] + sprite.pixels.rows[y][x - 1..x + 1]

@@ -20,7 +20,7 @@ pub type Sprite {
   pub readonly palette: List<Ink>,
   pub readonly pixels: Grid<InkId>,
   pub readonly surround: InkId?,
-  pub readonly lettering: Set<InkId>,  // the inks whose inside corners are sharp
+  pub readonly lettering: Set<InkId>,  // the inks that letters are typed in
 }
   claim if @surround is some(ink) { ink < @palette.size and @palette[ink].is_clear }
 

@@ -245,6 +245,21 @@ test "every dot of a box that's set into the ground is as it was typed" with sce
   })
 }
 
+test "a sharp corner on an even slope raises no peak and cuts no notch" with scenarios {
+  pixels = "............\n........kkkk\n....kkkkkkkk\nkkkkkkkkkkkk\n"
+  overrides = each("", "corner 5,2 sharp\ncorner 7,2 sharp\ncorner 4,2.5 sharp\n")
+  black_starts = [
+    72, 72, 72, 72, 72, 72, 59, 54, 50, 46, 42, 38, 34, 30, 26, 22, 18, 13, 0, 0, 0, 0, 0, 0,
+  ]
+  expected = ppm_of(black_starts.map(start => ".".repeat(start).pad_end(72, 'k')).join("\n"))
+  with_tool(() => {
+    write_file("in.txt", "palette:\n. #7e7e7e\nk #212121\npixels:\n{pixels}overrides:\n{overrides}")
+    expect run_command("in.txt --format ppm --scale 6 --softening off -d calls.svg")
+      == CommandResult { stdout: expected }
+    for line in overrides.lines() { expect read_file("calls.svg")?.contains(">{line}<") == true }
+  })
+}
+
 const red_dot = "palette:\n  r #7e2121\npixels:\n  r\n"
 const blue_block = "palette:\n  b #21217e\npixels:\n  bb\n  bb\n"
 const three_colors = "palette:\n  . #7e7e7e clear\n  b #21217e\n  g #217e21\n  r #7e2121\n"

@@ -1,4 +1,7 @@
-import ./samples { Doodle, GradedScene, planned }
+import ./borders { arms }
+import ./corners { Finish }
+import ./edges { Spot }
+import ./samples { Doodle, GradedScene, Trial, planned }
 
 test "a linked line is one outline, and a ring is two" {
   expect shapes_of(planned("k__ _k_ __k")).map(shape => shape.outlines.size) == [1]
@@ -10,6 +13,37 @@ test "every outline is closed" (doodle: Doodle) {
     for outline in shape.outlines {
       for index, curve in outline { expect curve[3] == outline[(index + 1) % outline.size][0] }
     }
+  }
+}
+
+// The grid points where a border between two inks runs straight, and the middle of each side that
+// isn't the end of a one-pixel point.
+fn straight_spots(plan: Plan) -> Set<Spot> {
+  var spots = Set<Spot>()
+  for border in plan.borders {
+    for index, run in border.runs {
+      for step in 0..run.length {
+        edge = run.edge(step)
+        if step > 0 and arms(plan.sprite, edge.from).size == 2 { _ = spots.add(Spot.at(edge.from)) }
+        if not border.is_tip(index) { _ = spots.add(edge.middle()) }
+      }
+    }
+  }
+
+  spots
+}
+
+test "corner overrides change nothing where a border is straight" (trial: Trial) {
+  plan = trial.plan()
+  spots = straight_spots(plan)
+  var overrides = plan.overrides
+  overrides.corners.retain((spot, _) => not spots.has(spot))
+  expected = shapes_of(Plan(plan.sprite, trial.tolerance, overrides))
+  expect shapes_of(plan) == expected
+
+  for finish in Finish.all {
+    for spot in spots { overrides.corners[spot] = finish }
+    expect shapes_of(Plan(plan.sprite, trial.tolerance, overrides)) == expected
   }
 }
 

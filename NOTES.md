@@ -35,6 +35,7 @@ The grommets ticket clashes with rules below that it doesn't name. The rules wer
 16. Asking for marks never moves or resizes a sprite.
 17. A solid box of at least 3 by 3 that no pixel of the same or a similar color touches, even
     diagonally, is drawn just as I typed it, if it has no link at its corners and no override.
+18. A corner override never bends a straight border between two colors.
 
 ## Other rules
 - Edge softening is anti-aliasing: colors mix only in the dots that a border passes through. Similar
@@ -68,6 +69,7 @@ The grommets ticket clashes with rules below that it doesn't name. The rules wer
 - One place has one call. If two corners share it, the one that's more surely sharp decides for both.
 - A one-pixel point, such as a heart's or a cat's ear, is sharp if two full stairs lead up to it. It's
   a close call if that's all there is.
+- For an override, any U-turn of a border around one pixel is a one-pixel point, even a line's end.
 - An override changes only its own call, and not the votes around it. Two for one call are refused.
 - `corner X,Y round` is refused where four corners meet, and where one border runs straight through
   and another ends on it. I'm told to link two pixels there first, except on the grid's edge, where

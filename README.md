@@ -94,10 +94,14 @@ Where three or more borders meet and none of them turns, `round` is refused, and
 offer it. Link two pixels there as well, which you can do anywhere but on the grid's edge. While a
 round corner needs that link, `none` is refused for it, and isn't offered either.
 
-An override that can't be seen is still accepted, with no warning. A corner override keeps or rounds
-a turn, and never makes one, so it changes nothing where a border is straight. Some `link X,Y none`
-lines change nothing either. The diagram shows where each override landed, in purple, so look there
-to spot a mistyped place.
+An override that can't be seen is still accepted, with no warning. A corner override changes nothing
+at a grid point where only two colors meet and the typed border runs straight through, or at the
+middle of any side but the end of a one-pixel point. Some `link X,Y none` lines change nothing
+either. The diagram shows where each override landed, in purple, so look there to spot a mistyped
+place.
+
+Where three or more borders meet, counting the frame as one, `sharp` pins them all to that point,
+which can bend a slope.
 
 ## Typing a banner
 
@@ -172,9 +176,10 @@ The rules:
   is that they turn beside it, and that none carries on across it. That the linked pixels are then
   joined in the picture, and the other two parted, is only tested.
 - **Overrides.** No picture is saved or printed until the overrides of each sprite are accepted, and
-  then each of those links and corners is decided as you said. If `corner X,Y round` is accepted
-  where three or more borders meet, the decision is that one of them turns. Accepting the right
-  overrides and drawing the result are only tested.
+  then each of those links and corners is decided as you said, except that a place where the border
+  is straight gets no corner. If `corner X,Y round` is accepted where three or more borders meet, the
+  decision is that one of them turns. Accepting the right overrides, telling which places are
+  straight and drawing the result are only tested.
 - **Corners.** Where a border turns a right angle with both sides at least 3, the decision is that
   it's sharp, unless it's a close call or you've overruled it. This doesn't cover a box's corner
   that's linked to a pixel diagonally beyond it, which can be lost with no close call. Tracing the
@@ -218,6 +223,7 @@ src/viewer.tests. On generated sprites, palettes and overrides, they check that:
 - each center has its color, with no stroke over it
 - the colors fit, with no gaps or overlaps
 - each link shows, and so does each corner (apart from those that can't be seen, as above)
+- a corner override on a straight border between two colors leaves every curve as it was
 - boxes of one color are drawn square, even where a quite different color touches one diagonally, if
   there are two pixels of background on each side of that corner
 - solid boxes are drawn as you typed them, whatever is beside them, except within two and a half

@@ -41,7 +41,7 @@ fn link_call(plan: Plan, point: Point, reason: Str) -> Call {
 }
 
 fn corner_call(plan: Plan, spot: Spot, reason: Str) -> Call {
-  chosen = plan.corners.finish(spot)
+  chosen = plan.overrides.corners.get(spot) else plan.corners.finish(spot)
   Call {
     spot,
     is_overruled: plan.overrides.corners.has(spot),

@@ -1,7 +1,7 @@
 // Tells the corners that were meant from those that come of drawing on a grid.
 import ./borders { Border, Junction, arms }
 import ./boxes { Boxes }
-import ./edges { Spot }
+import ./edges { Edge, Spot }
 import ./grid { Grid, Point }
 import ./links { is_background }
 import ./overrides { Overrides }
@@ -176,6 +176,24 @@ pub fn is_crossroads(sprite: Sprite, point: Point, junction: Junction) -> Bool {
   junction is :ends and not arms(sprite, point).is_empty()
 }
 
+// Whether a border passes a spot with no turn to keep or round. It does so at a grid point where it
+// runs straight between two inks, and at the middle of any side but the end of a one-pixel point.
+pub fn is_straight(sprite: Sprite, junctions: Grid<Junction>, spot: Spot) -> Bool {
+  point = Point(spot.x_halves / 2, spot.y_halves / 2)
+  around = arms(sprite, point)
+  if spot == Spot.at(point) {
+    return around.size == 2 and junctions.at(point).runs_straight()
+  }
+
+  around.any(arm => arm.middle() == spot and not is_u_turn(junctions, arm))
+}
+
+// Whether a border leaves both ends of an edge in the same direction.
+fn is_u_turn(junctions: Grid<Junction>, edge: Edge) -> Bool {
+  junctions.at(edge.from).partner(edge.heading) is some(heading)
+    and junctions.at(edge.to()).partner(edge.heading.turned(2)) == heading
+}
+
 // Whether exactly three of the four pixels around a point are in one lettering ink, as they are
 // under the bar of a T.
 fn is_inside_letter(sprite: Sprite, point: Point) -> Bool {
@@ -236,8 +254,11 @@ pub fn Corners.new(
   borders: [Border],
   overrides: Overrides,
 ) -> Corners {
-  // An override always wins.
-  claim every spot, chosen in overrides.corners { result.finish(spot) == chosen }
+  // An override always wins, but never makes a corner in a straight border.
+  claim every spot, chosen in overrides.corners {
+    result.finish(spot) == if is_straight(sprite, junctions, spot) { :round } else { chosen }
+  }
+
   claim every border in borders { result.account_for(border, overrides) }
   claim identical(result.boxes, old boxes)
 
@@ -245,9 +266,10 @@ pub fn Corners.new(
   for spot, chosen in overrides.corners {
     invariant every border in borders { corners.account_for(border, overrides) }
 
-    match chosen {
-      :sharp => _ = corners.sharp.add(spot)
-      :round => _ = corners.sharp.swap_remove(spot)
+    if chosen is :sharp and not is_straight(sprite, junctions, spot) {
+      _ = corners.sharp.add(spot)
+    } else {
+      _ = corners.sharp.swap_remove(spot)
     }
   }
 

@@ -1,7 +1,7 @@
 // Everything that's decided about a sprite before any curve is drawn.
 import ./borders { Border, Junction, arms, find_junctions, junction_at, trace_all }
 import ./boxes { Boxes }
-import ./corners { Corners, Finish, is_crossroads, is_frame_corner }
+import ./corners { Corners, Finish, is_crossroads, is_frame_corner, is_straight }
 import ./edges { Spot }
 import ./grid { Diagonal, Grid, Point }
 import ./links { Links }
@@ -35,11 +35,13 @@ pub type Plan {
     }
   }
 
-  // Every override is carried out.
+  // Every override is carried out, but none makes a corner in a straight border.
   claim every point, chosen in @overrides.links {
     @links.diagonals.has(point) and @links.diagonals.at(point) == chosen
   }
-  claim every spot, chosen in @overrides.corners { @corners.finish(spot) == chosen }
+  claim every spot, chosen in @overrides.corners {
+    @corners.finish(spot) == if is_straight(@sprite, @junctions, spot) { :round } else { chosen }
+  }
   claim every spot, chosen in @overrides.corners {
     if chosen is :round { turns_if_borders_meet(@sprite, @junctions, spot) }
   }

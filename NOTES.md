@@ -1,12 +1,7 @@
 # Notes
 
 ## Open questions
-The grommets ticket clashes with rules below that it doesn't name. The rules were kept.
-- May a mark go over a sprite? That would break rule 13, and rule 3 if it hid a center, and the sprite
-  can't move. So it's refused, even where the sprite is clear, since a sprite takes up its whole grid
-  and the background has to show there.
-- With softening off, may the marks bring in a color of their own, as the background does? Rule 4
-  says no, so it's refused. Adding that color to any sprite's palette gets it accepted.
+None.
 
 ## Rules that must always hold
 1. Two diagonal links never cross.
@@ -99,3 +94,4 @@ The grommets ticket clashes with rules below that it doesn't name. The rules wer
   layout is stretched to fill it, marks and all, by at most half a dot.
 - A mark is judged by its whole circle, and not by a PPM's dots, so both formats refuse the same ones.
 - Grommets are judged once the sprites fit, and I'm told only the first thing that's wrong with them.
+- Marks in the background's color are accepted, with no warning, though they can't be seen.

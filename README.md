@@ -96,9 +96,9 @@ round corner needs that link, `none` is refused for it, and isn't offered either
 
 An override that can't be seen is still accepted, with no warning. A corner override changes nothing
 at a grid point where only two colors meet and the typed border runs straight through, or at the
-middle of any side but the end of a one-pixel point. Some `link X,Y none` lines change nothing
-either. The diagram shows where each override landed, in purple, so look there to spot a mistyped
-place.
+middle of any side but the end of a one-pixel point. Some `link` lines change nothing either, as
+under Limits. The diagram shows where each override landed, in purple, so look there to spot a
+mistyped place.
 
 Where three or more borders meet, counting the frame as one, `sharp` pins them all to that point,
 which can bend a slope.
@@ -163,6 +163,16 @@ You're told why, and nothing is drawn, if a mark would:
 
 Just touching the edge, the middle or a sprite's grid is fine.
 
+## Limits
+
+- Slopes gentler than 1 in 4 wave a little.
+- A box's corner that its own or a similar color touches diagonally may be drawn out, however much
+  background it has. `corner X,Y sharp` takes the flare away.
+- `link X,Y none` may change nothing, and so may a diagonal link, as `link 1,4 \` does on the rows
+  `...... .rrrr. .rrrr. .rrrr. gggggg gggggg`, with `.` white, `r` red and `g` green.
+- An SVG viewer may show hairlines between sprites at `gap 0`, or between colors at a high `--dpi`. A
+  PPM has none.
+
 ## What's proved and what's tested
 
 Each rule below is proved of one stage of the program, for every sprite and banner, and says where its
@@ -221,8 +231,8 @@ The rules:
 The tests of the picture read the SVG's text back and paint it, with a small viewer of their own in
 src/viewer.tests. On generated sprites, palettes and overrides, they check that:
 - each center has its color, with no stroke over it
-- the colors fit, with no gaps or overlaps
-- each link shows, and so does each corner (apart from those that can't be seen, as above)
+- the colors' shapes fit, with no gaps or overlaps
+- each link and each corner shows, apart from those that can't be seen, as above
 - a corner override on a straight border between two colors leaves every curve as it was
 - boxes of one color are drawn square, even where a quite different color touches one diagonally, if
   there are two pixels of background on each side of that corner
@@ -233,12 +243,12 @@ src/viewer.tests. On generated sprites, palettes and overrides, they check that:
 - each sprite on a banner is in its place, and drawn as it is alone, in both kinds of picture
 - the grommets' marks have the same places and size in both, and change nothing else
 
-Also only tested: lettering sharpens its inside corners, and changes no other call except by carrying
-its borders on, a T and an E keep their shapes with a shadow, an SVG names only
-your colors, a sprite that's flipped or turned gives the same picture flipped or turned, thin lines
-hold together, a curve's links are counted once each, slopes come out straight, each line that the
-diagram offers is accepted, the reason that it gives for a link is true, and each ring has its number
-outside it.
+Also only tested: lettering sharpens its inside corners, and changes no other call except by
+carrying its borders on, a T and an E keep their shapes with a shadow, an SVG names only your
+colors, a sprite that's flipped or turned gives the same picture flipped or turned, thin lines hold
+together, a curve's links are counted once each, slopes from 1 in 1 to 1 in 4 come out straight,
+each line that the diagram offers is accepted, the reason that it gives for a link is true, and each
+ring has its number outside it.
 
 With softening off, an SVG asks its viewer for crisp edges, which a viewer may ignore. If a printer
 needs exact colors, give it the PPM.

@@ -472,6 +472,25 @@ test "a T and an E keep the shapes that they have without their shadow" {
   )
 }
 
+test "a diagonal link may change nothing, as README.md says" {
+  file =
+    "palette:\n. white\nr red\ng green\npixels:\n......\n{".rrrr.\n".repeat(3)}gggggg\ngggggg\n"
+  [plain, linked] = ["", "overrides:\nlink 1,4 \\"].map(overrides => {
+    typed = sprite_file.parse(file + overrides)
+    viewed(Plan(typed.sprite, 15, typed.overrides))
+  }) else panic("expected two pictures")
+
+  expect linked == plain
+}
+
+test "sharp takes the flare from a corner that a similar color touches, as README.md says" {
+  rows = "........ ........ ..{each("r", "s")}..... ...rrr.. ...rrr.. ...rrr.. ........ ........"
+  just_above = Lattice { first: vec2(3100.0, 2900.0), spacing: 20.0, columns: 150, rows: 1 }
+  red = Fill.color("#e02020")
+  expect viewed(planned(rows)).fills(just_above).rows[0].has(red)
+  expect not viewed(planned(rows, "corner 3,3 sharp")).fills(just_above).rows[0].has(red)
+}
+
 test "a banner has its printed size, in the unit that was typed" {
   (paper, size) = each(
     (Paper { width: 200, height: 60, margin: 5, unit: :centimeter }, "200cm 60cm"),

@@ -138,6 +138,7 @@ pub fn junction_at(sprite: Sprite, boxes: Boxes, point: Point, link: Diagonal?) 
     return pair_among(headings, arm => beside_link(diagonal, arm))
   }
 
+  // A solid box's side carries on, and so does a letter's border, however bold the third one is.
   if boxes.solid_sides.has(Spot.at(point)) { return pair_among(headings, arm => arm.turned(2)) }
   if ranked.size == 3
       and not boxes.have_on_rim(point)

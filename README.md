@@ -161,10 +161,12 @@ You're told why, and nothing is drawn, if a mark would:
 - with softening off, have a color that's neither the background nor a solid one from a sprite's
   palette. A palette line that no pixel uses will do
 
-Just touching the edge, the middle or a sprite's grid is fine.
+Just touching the edge, the middle or a sprite's grid is fine. Marks in the background's color are
+accepted with no warning, though they can't be seen.
 
 ## Limits
 
+- A box that's neither striped nor solid is judged a corner at a time.
 - Slopes gentler than 1 in 4 wave a little.
 - A box's corner that its own or a similar color touches diagonally may be drawn out, however much
   background it has. `corner X,Y sharp` takes the flare away.

@@ -70,6 +70,8 @@ test "reports a sprite that's missing or mistyped" with scenarios {
     expect run_command("nothing") == refusal(2, "\"nothing\": no such file or folder")
     write_file("typo.txt", "{cross}kx")
     expect run_command("typo.txt") == refusal(1, "line 7: 'x' isn't in the palette")
+    write_file("half.txt", "{cross}overrides:\nlink 1.5,1 /\n")
+    expect run_command("half.txt") == refusal(1, "line 8: a link's place has to be whole numbers")
   })
 }
 
@@ -242,6 +244,29 @@ test "every dot of a box that's set into the ground is as it was typed" with sce
     write_file("in.txt", "palette:\n{colors}\nr #7e2121\npixels:\n{rows.replace(" ", "\n")}")
     expect run_command("in.txt --format ppm --scale 6 --softening off")
       == CommandResult { stdout: "P6\n60 48\n255\n{expected.join("")}" }
+  })
+}
+
+test "a solid box's side stays straight where two other colors meet on it" with scenarios {
+  palette = "palette:\nr #7e2121\nk #212121\ng #217e21\n"
+  (upper, lower) = ("{"r".repeat(15)}{"k".repeat(15)}\n", "{"r".repeat(15)}{"g".repeat(15)}\n")
+  with_tool(() => {
+    write_file("in.txt", "{palette}pixels:\nrrrkkk\nrrrkkk\nrrrggg\nrrrggg\n")
+    expect run_command("in.txt --format ppm --scale 5 --softening off").stdout
+      == ppm_of(upper.repeat(10) + lower.repeat(10))
+  })
+}
+
+test "round is refused where a shadow ends on a box's side or a letter's" with scenarios {
+  (red, rows) = each(
+    ("red", "rrrr. rrrrk rrrrk rrrrk .kkkk"),
+    ("red lettering", "rrr.rrr. .rkkrkkk .rk.rr.. .rk.rkk. .rk.rrr. ..k..kkk"),
+  )
+  sprite = "palette:\n. white clear\nr {red}\nk black\npixels:\n{rows.replace(" ", "\n")}"
+  reason = "a border runs straight through there, so link two pixels there first"
+  with_tool(() => {
+    write_file("in.txt", "{sprite}\noverrides:\ncorner 4,1 round\n")
+    expect run_command("in.txt") == refusal(1, "can't carry out 'corner 4,1 round': {reason}")
   })
 }
 
@@ -516,6 +541,22 @@ test "any other refusal comes before the one for a file that may not be replaced
   })
 }
 
+test "an input that would be overwritten is reported before a mistake in it" with scenarios {
+  with_tool(() => {
+    write_file("typo.txt", "{cross}kx")
+    expect run_command("typo.txt -o new.svg -d typo.txt")
+      == refusal(2, "--diagram would overwrite the sprite")
+    expect run_command("typo.txt -o typo.txt -d typo.txt")
+      == refusal(2, "--out would overwrite the sprite")
+
+    // A banner's sprites are each guarded as they're read.
+    write_file("team.txt", banner_of("typo.txt, nothing, cross.txt"))
+    expect run_command("team.txt -o typo.txt")
+      == refusal(2, "--out would overwrite the sprite typo.txt")
+    expect run_command("team.txt -o cross.txt") == refusal(2, "\"nothing\": no such file or folder")
+  })
+}
+
 // Draws team.txt, a banner of one sprite.
 fn run_banner(settings: Str, sprite: Str, options: Str) -> CommandResult {
   write_file("team.txt", "banner:\n{settings}\nrows:\n  in.txt\n")
@@ -644,5 +685,42 @@ test "with softening off, marks bring in no color that the palettes lack" with s
     for color in ["red", "gold", "navy"] {
       expect run_banner("{settings} {color}", sprite, "{options} off").exit_code == 0
     }
+  })
+}
+
+const red_block = "palette:\n. #7e7e7e clear\nr #7e2121\ng #217e21\npixels:\nrrr\nrrr\nrrr\n"
+
+test "with softening off, a mark may have a color that no pixel uses, but not a clear one"
+    with scenarios {
+  settings = "size 14 11 in\nmargin 4\nbackground #505050\ngrommets 2 4"
+  options = "--format ppm --dpi 1 --softening off"
+  reason = "need a color from a sprite's palette when softening is off"
+  expected = ppm_of("""
+    -gg--------gg-
+    gggg------gggg
+    gggg------gggg
+    -gg--------gg-
+    -----rrr------
+    -----rrr------
+    -----rrr------
+    -gg--------gg-
+    gggg------gggg
+    gggg------gggg
+    -gg--------gg-
+    """)
+  with_tool(() => {
+    expect run_banner("{settings} #217e21", red_block, options)
+      == CommandResult { stdout: expected }
+    expect run_banner("{settings} #7e7e7e", red_block, options)
+      == refusal(1, "team.txt: the grommets' marks {reason}")
+  })
+}
+
+test "an overlap is reported before a color that the palettes lack" with scenarios {
+  settings = "size 12 12 in\nbackground #505050\ngrommets 2 4 #7e7e7e"
+  reason = "would overlap a sprite, so move them or widen the margin"
+  with_tool(() => {
+    expect run_banner(settings, red_block, "--format ppm --dpi 1 --softening off")
+      == refusal(1, "team.txt: the grommets' marks {reason}")
   })
 }

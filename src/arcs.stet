@@ -207,7 +207,7 @@ pub fn lay_arcs(plan: Plan) -> Map<Edge, Arc> {
   for border in plan.borders {
     invariant every arm, entrance in entrances { entrance.arm == arm }
 
-    for passage in smooth(border, plan.corners) {
+    for passage in smooth(border, plan.corners, plan.boxes) {
       (forward, back) = (passage.edge, passage.edge.reversed())
       entrances[forward] = Entrance(forward, passage.slide, -passage.arriving)
       entrances[back] = Entrance(back, -passage.slide, passage.leaving)

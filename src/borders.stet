@@ -139,7 +139,7 @@ pub fn junction_at(sprite: Sprite, boxes: Boxes, point: Point, link: Diagonal?) 
   }
 
   // A solid box's side carries on, and so does a letter's border, however bold the third one is.
-  if boxes.solid_sides.has(Spot.at(point)) { return pair_among(headings, arm => arm.turned(2)) }
+  if boxes.keep_straight(Spot.at(point)) { return pair_among(headings, arm => arm.turned(2)) }
   if ranked.size == 3
       and not boxes.have_on_rim(point)
       and along_letter(sprite, point) is some(junction) {

@@ -33,14 +33,13 @@ test "lettering changes a junction only among three colors, with no link, box or
 ) {
   plan = CrowdedScene { ..scene, trial: Trial { ..scene.trial, has_lettering: true } }.plan()
   sprite = plan.sprite
-  plain =
-    find_junctions(Sprite(sprite.palette, sprite.pixels), plan.corners.boxes, plan.links.diagonals)
+  plain = find_junctions(Sprite(sprite.palette, sprite.pixels), plan.boxes, plan.links.diagonals)
   for point in plain.points().filter(point => plain.at(point) != plan.junctions.at(point)) {
     inks =
       Heading.all.filter_map(heading => sprite.ink_at(Edge { from: point, heading }.left_pixel()))
     expect inks.size == 4 and arms(sprite, point).size == 3
     expect Set.of(inks).count(ink => sprite.lettering.has(ink)) == 1
-    expect plan.links.diagonals.at(point) is none and not plan.corners.boxes.have_on_rim(point)
+    expect plan.links.diagonals.at(point) is none and not plan.boxes.have_on_rim(point)
   }
 }
 

@@ -1,5 +1,7 @@
 // Finds the boxes that are drawn just as they were typed. A striped one, such as a flag, stands on
 // an open background. A solid one has one ink, and nothing similar touches it.
+//
+// The later stages don't look at the boxes themselves, and only ask the questions at the end.
 import ./edges { Edge, Heading, Spot }
 import ./grid { Point }
 import ./sprite { InkId, Sprite, Tolerance }
@@ -10,36 +12,48 @@ const margin = 2  // How many pixels of background a striped box needs all aroun
 // `first` is the top left pixel.
 type Rectangle { first: Point, width: Int, height: Int }
 
+// The edges around a rectangle, clockwise from its top left corner.
+fn Rectangle.rim(self) -> List<Edge> {
+  var edges = List<Edge>(), from = @first
+  for heading in Heading.all {
+    for _ in 0..if heading.dy == 0 { @width } else { @height } {
+      edge = Edge { from, heading }
+      edges.push(edge)
+      from = edge.to()
+    }
+  }
+
+  edges
+}
+
+fn Rectangle.has_corner(self, point: Point) -> Bool {
+  (point.x == @first.x or point.x == @first.x + @width)
+    and (point.y == @first.y or point.y == @first.y + @height)
+}
+
 // The ring of pixels that's `distance` outside a rectangle, where 1 is the ring that touches it.
 fn Rectangle.pixels_outside(self, distance: Int) -> List<Point> {
   Rectangle {
     first: @first.moved(-distance, -distance),
     width: @width + 2 * distance - 1,
     height: @height + 2 * distance - 1,
-  }.rim()
+  }.rim().map(edge => edge.from)
 }
 
-// The grid points on a rectangle's sides.
-fn Rectangle.rim(self) -> List<Point> {
-  var points = List<Point>()
-  for x in 0..=@width {
-    points.extend([@first.moved(x, 0), @first.moved(x, @height)])
-  }
-
-  for y in 1..@height { points.extend([@first.moved(0, y), @first.moved(@width, y)]) }
-  points
-}
-
-// Whether each pixel has the ink of the one that its stripe starts with.
-fn Rectangle.has_stripes(self, sprite: Sprite, start_of_stripe: fn(Point) -> Point) -> Bool {
+fn Rectangle.all_pixels(self, is_right: fn(Point) -> Bool) -> Bool {
   for y in 0..@height {
     for x in 0..@width {
-      pixel = @first.moved(x, y)
-      if sprite.ink_at(pixel) != sprite.ink_at(start_of_stripe(pixel)) { return false }
+      if not is_right(@first.moved(x, y)) { return false }
     }
   }
 
   true
+}
+
+// Whether each pixel has the ink of the one that its stripe starts with, across or down.
+fn Rectangle.has_stripes(self, sprite: Sprite) -> Bool {
+  @all_pixels(pixel => sprite.ink_at(pixel) == sprite.ink_at(Point(@first.x, pixel.y)))
+    or @all_pixels(pixel => sprite.ink_at(pixel) == sprite.ink_at(Point(pixel.x, @first.y)))
 }
 
 // Counts the pixels from `first` that aren't background, and have it on their outer side. The step
@@ -71,9 +85,7 @@ fn striped_box_at(sprite: Sprite, first: Point) -> Rectangle? {
     if box.pixels_outside(distance).any(pixel => sprite.ink_at(pixel) != ground) { return none }
   }
 
-  is_striped = box.has_stripes(sprite, pixel => Point(first.x, pixel.y))
-    or box.has_stripes(sprite, pixel => Point(pixel.x, first.y))
-  if is_striped { box } else { none }
+  if box.has_stripes(sprite) { box } else { none }
 }
 
 // Counts the pixels in a line from `first` that have its ink.
@@ -97,41 +109,58 @@ fn solid_box_at(sprite: Sprite, tolerance: Tolerance, first: Point) -> Rectangle
   box = Rectangle { first, width: streak(sprite, first, 1, 0), height: streak(sprite, first, 0, 1) }
   is_solid = min(box.width, box.height) >= shortest_side
     and not box.pixels_outside(1).any(pixel => sprite.are_similar(first, pixel, tolerance))
-    and box.has_stripes(sprite, _ => first)
+    and box.all_pixels(pixel => sprite.ink_at(pixel) == ink)
   if is_solid { box } else { none }
 }
 
-// Where a sprite's boxes are. One of a single color may be both striped and solid.
-pub data Boxes {
-  striped_rims: Set<Point> = Set(),  // the grid points on the sides and corners of striped boxes
-  solid_corners: Set<Point> = Set(),
-  solid_sides: Set<Spot> = Set(),  // every spot on a solid box's rim, apart from its corners
-}
+// What a spot is to the boxes whose rims pass through it. Boxes may touch, and a thick stripe may
+// be a solid box too, so it can be several of these.
+type Rim { is_striped: Bool = false, is_solid_corner: Bool = false, is_solid_side: Bool = false }
 
-pub fn Boxes.have_on_rim(self, point: Point) -> Bool {
-  @striped_rims.has(point) or @solid_corners.has(point) or @solid_sides.has(Spot.at(point))
+// Where a sprite's boxes are. A striped box is known only by its grid points, and a solid one by
+// the middles of its edges too.
+pub type Boxes { rims: Map<Spot, Rim> = Map() }
+
+fn Boxes.add_striped(edit self, box: Rectangle) {
+  for edge in box.rim() {
+    @rims.get_or_insert(Spot.at(edge.from), Rim {}).is_striped = true
+  }
 }
 
 fn Boxes.add_solid(edit self, box: Rectangle) {
-  var point = box.first
-  for heading in Heading.all {
-    _ = @solid_corners.add(point)
-    length = if heading.dy == 0 { box.width } else { box.height }
-    for step in 0..length {
-      edge = Edge { from: point, heading }
-      if step > 0 { _ = @solid_sides.add(Spot.at(point)) }
-      _ = @solid_sides.add(edge.middle())
-      point = edge.to()
+  for edge in box.rim() {
+    edit start = @rims.get_or_insert(Spot.at(edge.from), Rim {})
+    if box.has_corner(edge.from) {
+      start.is_solid_corner = true
+    } else {
+      start.is_solid_side = true
     }
+
+    @rims.get_or_insert(edge.middle(), Rim {}).is_solid_side = true
   }
 }
 
 pub fn Boxes.new(sprite: Sprite, tolerance: Tolerance) -> Boxes {
   var boxes = Boxes {}
   for pixel in sprite.pixels.points() {
-    if striped_box_at(sprite, pixel) is some(box) { boxes.striped_rims.extend(box.rim()) }
+    if striped_box_at(sprite, pixel) is some(box) { boxes.add_striped(box) }
     if solid_box_at(sprite, tolerance, pixel) is some(box) { boxes.add_solid(box) }
   }
 
   boxes
+}
+
+fn Boxes.rim_at(self, spot: Spot) -> Rim { @rims.get(spot) else Rim {} }
+
+pub fn Boxes.have_on_rim(self, point: Point) -> Bool { @rims.has(Spot.at(point)) }
+pub fn Boxes.have_on_striped_rim(self, point: Point) -> Bool { @rim_at(Spot.at(point)).is_striped }
+
+// A solid box's sides are kept straight, whatever meets them.
+pub fn Boxes.keep_straight(self, spot: Spot) -> Bool { @rim_at(spot).is_solid_side }
+
+// A solid box's corner is kept square, even if the border that carries on there is straight. On a
+// striped box's rim, so is every turn, which squares the ends of its stripes too.
+pub fn Boxes.keep_square(self, point: Point, has_turn: Bool) -> Bool {
+  rim = @rim_at(Spot.at(point))
+  rim.is_solid_corner or (rim.is_striped and has_turn)
 }

@@ -2,7 +2,14 @@ import random
 import ./grid { Grid }
 import ./samples { CrowdedScene, StripedScene, solid_boxes, typed }
 
-fn has_box(rows: Str) -> Bool { not Boxes(typed(rows), 15).striped_rims.is_empty() }
+fn Boxes.spots_where(self, is_wanted: fn(Rim) -> Bool) -> Set<Spot> {
+  Set.of(@rims.keys().filter(spot => is_wanted(@rims[spot])))
+}
+
+fn Boxes.striped_rims(self) -> Set<Spot> { @spots_where(rim => rim.is_striped) }
+fn Boxes.solid_corners(self) -> Set<Spot> { @spots_where(rim => rim.is_solid_corner) }
+
+fn has_box(rows: Str) -> Bool { not Boxes(typed(rows), 15).striped_rims().is_empty() }
 
 // Puts two pixels of white all around some rows.
 fn in_the_open(rows: Str) -> Text {
@@ -72,13 +79,13 @@ test "just the striped boxes are found, and not those with a stray pixel" (
     }
   }
 
-  expect Boxes(sprite, scene.tolerance).striped_rims == expected
+  expect Boxes(sprite, scene.tolerance).striped_rims() == Set.of(expected.map(Spot.at))
 }
 
 test "a solid box is at least 3 by 3, and nothing similar touches it, even diagonally" {
-  expect Boxes(typed(each("rrrk rrrb rrr. k.bk", "rrr_ rrr_ rrr_")), 15).solid_corners.size == 4
+  expect Boxes(typed(each("rrrk rrrb rrr. k.bk", "rrr_ rrr_ rrr_")), 15).solid_corners().size == 4
   rows = each("rrr_ rrr_", "rrr_ rkr_ rrr_", "rrr_ rrrs rrr_", "rrr_ rrr_ rrr_ ___s")
-  expect Boxes(typed(rows), 15).solid_corners.is_empty()
+  expect Boxes(typed(rows), 15).solid_corners().is_empty()
 }
 
 test "just the solid boxes are found" (scene: CrowdedScene) {
@@ -88,5 +95,5 @@ test "just the solid boxes are found" (scene: CrowdedScene) {
     expected.extend([first, Point(first.x, last.y), Point(last.x, first.y), last])
   }
 
-  expect Boxes(sprite, tolerance).solid_corners == expected
+  expect Boxes(sprite, tolerance).solid_corners() == Set.of(expected.map(Spot.at))
 }

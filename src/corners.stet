@@ -65,13 +65,12 @@ spec fn has_long_angle(border: Border, spot: Spot) -> Bool {
   }
 }
 
-// Judges the start of a run, where the border may have to be square, or be cut by a link.
-fn judge_start(border: Border, index: Int, is_square: Bool, is_cut: Bool) -> Verdict {
+// Judges the start of a run, where the border may be cut by a link.
+fn judge_start(border: Border, index: Int, is_cut: Bool) -> Verdict {
   require 0 <= index < border.runs.size
   claim if starts_long_angle(border, index) { result is not :surely_round }
 
   before = border.run(index - 1) else return :surely_round
-  if is_square { return :surely_sharp }
   if not is_cut { return judge_turn(border, index, before.length) }
 
   // An outline that cuts the corner was meant to be round, so its inside is too. But with long
@@ -87,11 +86,7 @@ fn judge_middle(border: Border, index: Int) -> Verdict {
 }
 
 // Any spot that isn't sharp is round.
-pub data Corners {
-  sharp: Set<Spot> = Set(),
-  close_calls: Map<Spot, Doubt> = Map(),
-  boxes: Boxes = Boxes {},
-}
+pub data Corners { sharp: Set<Spot> = Set(), close_calls: Map<Spot, Doubt> = Map() }
 
 pub fn Corners.finish(self, spot: Spot) -> Finish {
   if @sharp.has(spot) { :sharp } else { :round }
@@ -133,12 +128,7 @@ fn Verdicts.record(edit self, spot: Spot, verdict: Verdict) {
   if Int(verdict) < Int(standing) { @by_spot[spot] = verdict }
 }
 
-fn Verdicts.record_along(
-  edit self,
-  border: Border,
-  is_square: fn(Point) -> Bool,
-  is_cut: fn(Point) -> Bool,
-) {
+fn Verdicts.record_along(edit self, border: Border, is_cut: fn(Point) -> Bool) {
   claim every spot: Spot {
     if (old self).is_notable(spot) { @is_notable(spot) }
   }
@@ -147,7 +137,7 @@ fn Verdicts.record_along(
 
   for index, run in border.runs {
     @record(run.edge(0).middle(), judge_middle(border, index))
-    @record(Spot.at(run.from), judge_start(border, index, is_square(run.from), is_cut(run.from)))
+    @record(Spot.at(run.from), judge_start(border, index, is_cut(run.from)))
   }
 }
 
@@ -205,10 +195,18 @@ fn is_inside_letter(sprite: Sprite, point: Point) -> Bool {
   )
 }
 
+// Whether a box keeps the corner at a point. A link that passes through it or that the artist has
+// asked for has to show, so the turns there are judged like any others.
+fn is_box_corner(boxes: Boxes, overrides: Overrides, point: Point, junction: Junction) -> Bool {
+  junction is :through(_, _)
+    and boxes.keep_square(point, has_turn: not junction.runs_straight())
+    and not overrides.asks_for_link(point)
+}
+
 fn suggest(
   sprite: Sprite,
   tolerance: Tolerance,
-  take boxes: Boxes,
+  boxes: Boxes,
   junctions: Grid<Junction>,
   borders: [Border],
   overrides: Overrides,
@@ -217,17 +215,12 @@ fn suggest(
 
   var verdicts = Verdicts {}
   for point in junctions.points() {
-    if is_crossroads(sprite, point, junctions.at(point)) or is_inside_letter(sprite, point) {
-      verdicts.record(Spot.at(point), :surely_sharp)
-    }
-  }
-
-  // Where a link passes a solid box's corner, or the artist has asked for one, the turns there are
-  // judged like any others.
-  for point in boxes.solid_corners {
-    if junctions.at(point) is not :split(_) and not overrides.asks_for_link(point) {
-      verdicts.record(Spot.at(point), :surely_sharp)
-    }
+    junction = junctions.at(point)
+    is_square = is_crossroads(sprite, point, junction)
+      or is_frame_corner(sprite, point)
+      or is_box_corner(boxes, overrides, point, junction)
+      or is_inside_letter(sprite, point)
+    if is_square { verdicts.record(Spot.at(point), :surely_sharp) }
   }
 
   for done, border in borders {
@@ -235,21 +228,18 @@ fn suggest(
 
     verdicts.record_along(
       border,
-      // A stripe's end is square, unless the artist has asked for a link there, which has to show.
-      is_square: point => is_frame_corner(sprite, point)
-        or (boxes.striped_rims.has(point) and not overrides.asks_for_link(point)),
       is_cut: point => junctions.at(point) is :split(link)
         and not is_background(sprite, tolerance, point, link),
     )
   }
 
-  Corners { ..verdicts.corners(), boxes }
+  verdicts.corners()
 }
 
 pub fn Corners.new(
   sprite: Sprite,
   tolerance: Tolerance,
-  take boxes: Boxes,
+  boxes: Boxes,
   junctions: Grid<Junction>,
   borders: [Border],
   overrides: Overrides,
@@ -260,7 +250,6 @@ pub fn Corners.new(
   }
 
   claim every border in borders { result.account_for(border, overrides) }
-  claim identical(result.boxes, old boxes)
 
   var corners = suggest(sprite, tolerance, boxes, junctions, borders, overrides)
   for spot, chosen in overrides.corners {

@@ -168,5 +168,5 @@ test "on the same borders, lettering changes a call only where it has three pixe
     }
   }
 
-  expect plan.corners == expected
+  expect plan.boxes == boxes and plan.corners == expected
 }

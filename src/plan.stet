@@ -12,6 +12,7 @@ pub type Plan {
   pub readonly sprite: Sprite,
   pub readonly overrides: Overrides,
   pub readonly links: Links,
+  pub readonly boxes: Boxes,
   pub readonly junctions: Grid<Junction>,
   pub readonly borders: List<Border>,
   pub readonly corners: Corners,
@@ -30,7 +31,7 @@ pub type Plan {
   claim every point: Point {
     if @junctions.has(point)
         and @links.diagonals.at(point) is none
-        and not @corners.boxes.have_on_rim(point) {
+        and not @boxes.have_on_rim(point) {
       @junctions.at(point).follows_lettering(@sprite, point)
     }
   }
@@ -125,7 +126,7 @@ pub fn Plan.new(take sprite: Sprite, tolerance: Tolerance, take overrides: Overr
 
   borders = trace_all(sprite, junctions)
   corners = Corners(sprite, tolerance, boxes, junctions, borders, overrides)
-  Plan { sprite, overrides, links, junctions, borders, corners }
+  Plan { sprite, overrides, links, boxes, junctions, borders, corners }
 }
 
 pub fn Plan.would_accept_corner(self, spot: Spot, finish: Finish) -> Bool {
@@ -136,6 +137,5 @@ pub fn Plan.would_accept_corner(self, spot: Spot, finish: Finish) -> Bool {
 pub fn Plan.would_accept_link(self, point: Point, link: Diagonal?) -> Bool {
   link_obstacle(@sprite, point) is none
     and (@overrides.corners.get(Spot.at(point)) is not some(:round)
-      or rounding_obstacle(@sprite, point, junction_at(@sprite, @corners.boxes, point, link))
-        is none)
+      or rounding_obstacle(@sprite, point, junction_at(@sprite, @boxes, point, link)) is none)
 }

@@ -5,6 +5,7 @@
 // amount of it can take a pixel's center away from its color.
 import vectors { Vec2, vec2 }
 import ./borders { Border }
+import ./boxes { Boxes }
 import ./corners { Corners }
 import ./edges { Edge, Heading, Spot }
 
@@ -60,8 +61,6 @@ fn flares(border: Border, index: Int, way: Int) -> Bool {
 // A first guess at a gate's slide, from the turns at the ends of its run. Each turn's pull fades
 // as a square, so that on an even slope the two add up to a straight line.
 fn first_slide(border: Border, corners: Corners, index: Int, step: Int) -> F64 {
-  if is_on_box_side(border, corners, index, step) { return 0.0 }
-
   length = border.runs[index].length
   if length == 1 {
     is_pointed = corners.finish(border.runs[index].edge(0).middle()) is :sharp
@@ -97,19 +96,19 @@ fn is_detail(border: Border, corners: Corners, index: Int, step: Int) -> Bool {
 
 // Whether a run is the end of a thin stripe in a box, or is next to one. If those gates could move,
 // rounding a corner there would slant the stripe's end and raise a lump beside it.
-fn is_by_stripe_end(border: Border, corners: Corners, index: Int) -> Bool {
+fn is_by_stripe_end(border: Border, boxes: Boxes, index: Int) -> Bool {
   [-1, 0, 1].any(
     way => border.run(index + way) is some(run)
       and run.length == 1
-      and corners.boxes.striped_rims.has(run.from)
+      and boxes.have_on_striped_rim(run.from)
   )
 }
 
 // Whether a gate is on a solid box's side, and isn't needed to round a turn. Its run may go on past
 // the box and into a slope, which would otherwise tilt the side.
-fn is_on_box_side(border: Border, corners: Corners, index: Int, step: Int) -> Bool {
+fn is_on_box_side(border: Border, corners: Corners, boxes: Boxes, index: Int, step: Int) -> Bool {
   run = border.runs[index]
-  corners.boxes.solid_sides.has(run.edge(step).middle())
+  boxes.keep_straight(run.edge(step).middle())
     and (step > 0 or side_of_turn(border, corners, index, -1) == 0)
     and (step < run.length - 1 or side_of_turn(border, corners, index, 1) == 0)
 }
@@ -131,7 +130,7 @@ fn Waypoint.position(self) -> Vector {
 
 type Course { waypoints: List<Waypoint>, is_closed: Bool }
 
-fn Course.new(border: Border, corners: Corners) -> Course {
+fn Course.new(border: Border, corners: Corners, boxes: Boxes) -> Course {
   var waypoints = List<Waypoint>()
   for index, run in border.runs {
     for step in 0..run.length {
@@ -140,17 +139,23 @@ fn Course.new(border: Border, corners: Corners) -> Course {
         waypoints.push(Waypoint { spot: Spot.at(edge.from), is_sharp: true })
       }
 
-      slide = first_slide(border, corners, index, step).clamp(-max_slide, max_slide)
+      is_box_side = is_on_box_side(border, corners, boxes, index, step)
+      slide = if is_box_side {
+        0.0
+      } else {
+        first_slide(border, corners, index, step).clamp(-max_slide, max_slide)
+      }
+
       is_sharp = corners.finish(edge.middle()) is :sharp
       waypoints.push(Waypoint {
         spot: edge.middle(),
         gate: edge,
         is_sharp,
         is_fixed: is_sharp
+          or is_box_side
           or is_on_straight(border, index, slide)
           or is_detail(border, corners, index, step)
-          or is_by_stripe_end(border, corners, index)
-          or is_on_box_side(border, corners, index, step),
+          or is_by_stripe_end(border, boxes, index),
         first_slide: slide,
         slide,
       })
@@ -240,8 +245,8 @@ fn Course.passage(self, index: Int) -> Passage? {
   }
 }
 
-pub fn smooth(border: Border, corners: Corners) -> List<Passage> {
-  var course = Course(border, corners)
+pub fn smooth(border: Border, corners: Corners, boxes: Boxes) -> List<Passage> {
+  var course = Course(border, corners, boxes)
   for _ in 0..rounds { course.even_out() }
 
   var passages = List<Passage>()

@@ -4,7 +4,7 @@ import ./samples { Doodle, planned }
 // Where the first border passes through each of its gates.
 fn course_of(rows: Str) -> List<Vector> {
   plan = planned(rows)
-  smooth(plan.borders[0], plan.corners).map(passage => {
+  smooth(plan.borders[0], plan.corners, plan.boxes).map(passage => {
     edge = passage.edge
     Waypoint { spot: edge.middle(), gate: edge, is_sharp: false, slide: passage.slide }.position()
   })
@@ -37,7 +37,7 @@ test "a heart keeps the dip between its lobes" {
 
 test "a box's sides don't move" {
   plan = planned("kkkk_ kkkk_ kkkk_")
-  for passage in smooth(plan.borders[0], plan.corners) {
+  for passage in smooth(plan.borders[0], plan.corners, plan.boxes) {
     expect passage.slide == 0.0
     expect passage.leaving == direction(passage.edge.heading)
   }
@@ -46,7 +46,7 @@ test "a box's sides don't move" {
 test "every gate is passed, well clear of the centers" (doodle: Doodle) {
   plan = planned(doodle.rows())
   for border in plan.borders {
-    passages = smooth(border, plan.corners)
+    passages = smooth(border, plan.corners, plan.boxes)
     expect passages.size == border.runs.sum(run => run.length)
     for passage in passages {
       expect passage.slide.abs() <= 0.375

@@ -25,7 +25,7 @@ pub spec fn has_arm(sprite: Sprite, point: Point, heading: Heading) -> Bool {
   right_ink(sprite, point, heading) != right_ink(sprite, point, heading.turned(-1))
 }
 
-fn is_border(sprite: Sprite, edge: Edge) -> Bool {
+pub fn is_border(sprite: Sprite, edge: Edge) -> Bool {
   claim result == has_arm(sprite, edge.from, edge.heading)
 
   sprite.ink_at(edge.left_pixel()) != sprite.ink_at(edge.right_pixel())

@@ -86,7 +86,7 @@ test "a link is offered just the lines that are accepted in its place" (trial: T
   plan = trial.plan()
   for call in notable_calls(plan) {
     if not call.decision.starts_with("link") { continue }
-    point = Point(call.spot.x_halves / 2, call.spot.y_halves / 2)
+    point = call.spot.grid_point() else panic("a link is at a grid point")
     var accepted = List<Text>()
     for link in link_choices {
       var overrides = plan.overrides

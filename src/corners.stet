@@ -1,5 +1,5 @@
 // Tells the corners that were meant from those that come of drawing on a grid.
-import ./borders { Border, Junction, arms }
+import ./borders { Border, Junction, arms, is_border }
 import ./boxes { Boxes }
 import ./edges { Edge, Spot }
 import ./grid { Grid, Point }
@@ -168,14 +168,12 @@ pub fn is_crossroads(sprite: Sprite, point: Point, junction: Junction) -> Bool {
 
 // Whether a border passes a spot with no turn to keep or round. It does so at a grid point where it
 // runs straight between two inks, and at the middle of any side but the end of a one-pixel point.
-pub fn is_straight(sprite: Sprite, junctions: Grid<Junction>, spot: Spot) -> Bool {
-  point = Point(spot.x_halves / 2, spot.y_halves / 2)
-  around = arms(sprite, point)
-  if spot == Spot.at(point) {
-    return around.size == 2 and junctions.at(point).runs_straight()
+pub fn lacks_turn(sprite: Sprite, junctions: Grid<Junction>, spot: Spot) -> Bool {
+  if spot.grid_point() is some(point) {
+    return arms(sprite, point) is [a, b] and a.heading == b.heading.turned(2)
   }
 
-  around.any(arm => arm.middle() == spot and not is_u_turn(junctions, arm))
+  spot.edge() is some(edge) and is_border(sprite, edge) and not is_u_turn(junctions, edge)
 }
 
 // Whether a border leaves both ends of an edge in the same direction.
@@ -246,7 +244,7 @@ pub fn Corners.new(
 ) -> Corners {
   // An override always wins, but never makes a corner in a straight border.
   claim every spot, chosen in overrides.corners {
-    result.finish(spot) == if is_straight(sprite, junctions, spot) { :round } else { chosen }
+    result.finish(spot) == if lacks_turn(sprite, junctions, spot) { :round } else { chosen }
   }
 
   claim every border in borders { result.account_for(border, overrides) }
@@ -255,7 +253,7 @@ pub fn Corners.new(
   for spot, chosen in overrides.corners {
     invariant every border in borders { corners.account_for(border, overrides) }
 
-    if chosen is :sharp and not is_straight(sprite, junctions, spot) {
+    if chosen is :sharp and not lacks_turn(sprite, junctions, spot) {
       _ = corners.sharp.add(spot)
     } else {
       _ = corners.sharp.swap_remove(spot)

@@ -46,5 +46,30 @@ pub fn Edge.middle(self) -> Spot {
   Spot { x_halves: 2 * @from.x + @heading.dx, y_halves: 2 * @from.y + @heading.dy }
 }
 
+// The grid point that a spot is on, if it's on one.
+pub fn Spot.grid_point(self) -> Point? {
+  if @x_halves % 2 == 0 and @y_halves % 2 == 0 { Point(@x_halves / 2, @y_halves / 2) } else { none }
+}
+
+// The edge that a spot is the middle of, heading east or south. A pixel's center is on no edge.
+pub fn Spot.edge(self) -> Edge? {
+  from = Point(@x_halves.floor_div(2), @y_halves.floor_div(2))
+  match (@x_halves.floor_mod(2), @y_halves.floor_mod(2)) {
+    (1, 0) => Edge { from, heading: :east }
+    (0, 1) => Edge { from, heading: :south }
+    else => none
+  }
+}
+
 // How a spot is typed, as in 3,4 or 3.5,4.
 pub fn Spot.label(self) -> Text { "{F64(@x_halves) / 2.0},{F64(@y_halves) / 2.0}" }
+
+test "a spot is a grid point, the middle of an edge, or neither" {
+  (point, heading) = (Point(each(-1, 0, 3), each(-2, 0, 1)), each(Heading.east, Heading.south))
+  (corner, edge) = (Spot.at(point), Edge { from: point, heading })
+  expect corner.grid_point() == point and corner.edge() is none
+  expect edge.middle().edge() == edge and edge.middle().grid_point() is none
+
+  center = Spot { x_halves: corner.x_halves + 1, y_halves: corner.y_halves + 1 }
+  expect center.grid_point() is none and center.edge() is none
+}

@@ -1,7 +1,7 @@
 // Everything that's decided about a sprite before any curve is drawn.
-import ./borders { Border, Junction, arms, find_junctions, junction_at, trace_all }
+import ./borders { Border, Junction, arms, find_junctions, is_border, junction_at, trace_all }
 import ./boxes { Boxes }
-import ./corners { Corners, Finish, is_crossroads, is_frame_corner, is_straight }
+import ./corners { Corners, Finish, is_crossroads, is_frame_corner, lacks_turn }
 import ./edges { Spot }
 import ./grid { Diagonal, Grid, Point }
 import ./links { Links }
@@ -41,7 +41,7 @@ pub type Plan {
     @links.diagonals.has(point) and @links.diagonals.at(point) == chosen
   }
   claim every spot, chosen in @overrides.corners {
-    @corners.finish(spot) == if is_straight(@sprite, @junctions, spot) { :round } else { chosen }
+    @corners.finish(spot) == if lacks_turn(@sprite, @junctions, spot) { :round } else { chosen }
   }
   claim every spot, chosen in @overrides.corners {
     if chosen is :round { turns_if_borders_meet(@sprite, @junctions, spot) }
@@ -90,20 +90,18 @@ fn rounding_obstacle(sprite: Sprite, point: Point, junction: Junction) -> Text? 
   none
 }
 
+fn has_border_at(sprite: Sprite, spot: Spot) -> Bool {
+  if spot.grid_point() is some(point) { return not arms(sprite, point).is_empty() }
+  spot.edge() is some(edge) and is_border(sprite, edge)
+}
+
 fn corner_obstacle(sprite: Sprite, junctions: Grid<Junction>, spot: Spot, finish: Finish) -> Text? {
   claim if result is none and finish is :round { turns_if_borders_meet(sprite, junctions, spot) }
 
-  point = Point(spot.x_halves / 2, spot.y_halves / 2)
-  is_on_point = spot == Spot.at(point)
-  if not arms(sprite, point).any(arm => is_on_point or arm.middle() == spot) {
-    return "no border passes there"
-  }
+  if not has_border_at(sprite, spot) { return "no border passes there" }
 
-  if is_on_point and finish is :round {
-    rounding_obstacle(sprite, point, junctions.at(point))
-  } else {
-    none
-  }
+  point = try spot.grid_point()
+  if finish is :round { rounding_obstacle(sprite, point, junctions.at(point)) } else { none }
 }
 
 pub fn Plan.new(take sprite: Sprite, tolerance: Tolerance, take overrides: Overrides) -> Plan {

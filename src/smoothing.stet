@@ -79,7 +79,7 @@ fn first_slide(border: Border, corners: Corners, index: Int, step: Int) -> F64 {
 
 // Whether a gate is on a level, upright or 45-degree side, which would bulge if the gate could
 // move.
-fn is_on_straight(border: Border, index: Int, slide: F64) -> Bool {
+fn is_on_flat_side(border: Border, index: Int, slide: F64) -> Bool {
   match border.runs[index].length {
     1 => not border.is_tip(index) and [-1, 1].all(way => border.stairs_from(index, way) >= 3)
     2 => false
@@ -153,7 +153,7 @@ fn Course.new(border: Border, corners: Corners, boxes: Boxes) -> Course {
         is_sharp,
         is_fixed: is_sharp
           or is_box_side
-          or is_on_straight(border, index, slide)
+          or is_on_flat_side(border, index, slide)
           or is_detail(border, corners, index, step)
           or is_by_stripe_end(border, boxes, index),
         first_slide: slide,

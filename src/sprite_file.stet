@@ -89,8 +89,7 @@ fn add_override(edit overrides: Overrides, line: Line, sprite: Sprite) {
   repeated = line.mistake("there's already an override for the {kind} at {spot.label()}")
   match kind {
     "link" => {
-      point = Point(spot.x_halves / 2, spot.y_halves / 2)
-      if Spot.at(point) != spot { fail line.mistake("a link's place has to be whole numbers") }
+      point = spot.grid_point() else fail line.mistake("a link's place has to be whole numbers")
       if overrides.links.has(point) { fail repeated }
       index = link_choices.find_where(link => link_word(link) == choice)
         else fail line.mistake(`a link can be \, / or none`)

@@ -373,7 +373,8 @@ test "a striped box has no close calls, and each override on it still wins" (sce
   view = viewed(plan)
   for point, link in overrides.links { expect_link_drawn(plan.sprite, view, point, link) }
   for spot, finish in overrides.corners {
-    expect_corner_drawn(plan, view, Point(spot.x_halves / 2, spot.y_halves / 2), finish)
+    point = spot.grid_point() else panic("only grid points were overruled")
+    expect_corner_drawn(plan, view, point, finish)
   }
 }
 

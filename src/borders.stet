@@ -74,6 +74,13 @@ pub spec fn Junction.fits(self, sprite: Sprite, point: Point) -> Bool {
   }
 }
 
+// Whether, if a point has just two arms, each carries on.
+pub spec fn Junction.joins_lone_pair(self, sprite: Sprite, point: Point) -> Bool {
+  Heading.all.count(arm => has_arm(sprite, point, arm)) != 2 or every arm: Heading {
+    if has_arm(sprite, point, arm) { @partner(arm) is not none }
+  }
+}
+
 // Whether, where borders meet, one turns around each pixel beside a link that has a corner there,
 // and none passes between the linked pixels.
 pub spec fn Junction.obeys(self, sprite: Sprite, point: Point, link: Diagonal?) -> Bool {
@@ -118,6 +125,7 @@ pub spec fn Junction.follows_lettering(self, sprite: Sprite, point: Point) -> Bo
 
 pub fn junction_at(sprite: Sprite, boxes: Boxes, point: Point, link: Diagonal?) -> Junction {
   claim result.fits(sprite, point)
+  claim result.joins_lone_pair(sprite, point)
   claim result.obeys(sprite, point, link)
   claim if link is none and not boxes.have_on_rim(point) { result.follows_lettering(sprite, point) }
 

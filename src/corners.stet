@@ -1,7 +1,7 @@
 // Tells the corners that were meant from those that come of drawing on a grid.
-import ./borders { Border, Junction, arms, is_border }
+import ./borders { Border, Junction, arms, ink_of, is_border }
 import ./boxes { Boxes }
-import ./edges { Edge, Spot }
+import ./edges { Edge, Heading, Spot }
 import ./grid { Grid, Point }
 import ./links { is_background }
 import ./overrides { Overrides }
@@ -166,9 +166,44 @@ pub fn is_crossroads(sprite: Sprite, point: Point, junction: Junction) -> Bool {
   junction is :ends and not arms(sprite, point).is_empty()
 }
 
+// The only places where a corner override needn't win. It's worked out apart from `lacks_turn`, so
+// that a slip there can't excuse itself.
+pub spec fn is_excused(sprite: Sprite, junctions: Grid<Junction>, spot: Spot) -> Bool {
+  opaque
+  (x, y) = (spot.x_halves.floor_div(2), spot.y_halves.floor_div(2))
+  (upper_left, upper_right) = (ink_of(sprite, x - 1, y - 1), ink_of(sprite, x, y - 1))
+  (lower_left, lower_right) = (ink_of(sprite, x - 1, y), ink_of(sprite, x, y))
+  match (spot.x_halves.floor_mod(2), spot.y_halves.floor_mod(2)) {
+    // A grid point between two inks, which a level or an upright line parts.
+    (0, 0) => upper_left != lower_right
+      and ((upper_left == upper_right and lower_left == lower_right)
+        or (upper_left == lower_left and upper_right == lower_right))
+
+    // The middle of a level or an upright side, unless its border turns the same way at both ends.
+    (1, 0) => upper_right != lower_right
+      and not Heading.all.any(
+        way => joins(junctions, x, y, :east, way) and joins(junctions, x + 1, y, :west, way)
+      )
+    (0, 1) => lower_left != lower_right
+      and not Heading.all.any(
+        way => joins(junctions, x, y, :south, way) and joins(junctions, x, y + 1, :north, way)
+      )
+    else => false
+  }
+}
+
+// Whether one arm of the grid point at x,y carries on into another.
+spec fn joins(junctions: Grid<Junction>, x: Int, y: Int, arm: Heading, other: Heading) -> Bool {
+  0 <= x < junctions.width
+    and 0 <= y < junctions.rows.size
+    and junctions.rows[y][x].partner(arm) == other
+}
+
 // Whether a border passes a spot with no turn to keep or round. It does so at a grid point where it
 // runs straight between two inks, and at the middle of any side but the end of a one-pixel point.
-pub fn lacks_turn(sprite: Sprite, junctions: Grid<Junction>, spot: Spot) -> Bool {
+fn lacks_turn(sprite: Sprite, junctions: Grid<Junction>, spot: Spot) -> Bool {
+  claim result == is_excused(sprite, junctions, spot)
+
   if spot.grid_point() is some(point) {
     return arms(sprite, point) is [a, b] and a.heading == b.heading.turned(2)
   }
@@ -244,7 +279,7 @@ pub fn Corners.new(
 ) -> Corners {
   // An override always wins, but never makes a corner in a straight border.
   claim every spot, chosen in overrides.corners {
-    result.finish(spot) == if lacks_turn(sprite, junctions, spot) { :round } else { chosen }
+    result.finish(spot) == if is_excused(sprite, junctions, spot) { :round } else { chosen }
   }
 
   claim every border in borders { result.account_for(border, overrides) }

@@ -1,7 +1,7 @@
 // Everything that's decided about a sprite before any curve is drawn.
 import ./borders { Border, Junction, arms, find_junctions, is_border, junction_at, trace_all }
 import ./boxes { Boxes }
-import ./corners { Corners, Finish, is_crossroads, is_frame_corner, lacks_turn }
+import ./corners { Corners, Finish, is_crossroads, is_frame_corner, is_excused }
 import ./edges { Spot }
 import ./grid { Diagonal, Grid, Point }
 import ./links { Links }
@@ -27,6 +27,11 @@ pub type Plan {
     }
   }
 
+  // A border ends only where it meets others, so no one-pixel point is excused for want of a turn.
+  claim every point: Point {
+    if @junctions.has(point) { @junctions.at(point).joins_lone_pair(@sprite, point) }
+  }
+
   // A letter's border carries on past a third color, unless a link or a box comes first.
   claim every point: Point {
     if @junctions.has(point)
@@ -41,7 +46,7 @@ pub type Plan {
     @links.diagonals.has(point) and @links.diagonals.at(point) == chosen
   }
   claim every spot, chosen in @overrides.corners {
-    @corners.finish(spot) == if lacks_turn(@sprite, @junctions, spot) { :round } else { chosen }
+    @corners.finish(spot) == if is_excused(@sprite, @junctions, spot) { :round } else { chosen }
   }
   claim every spot, chosen in @overrides.corners {
     if chosen is :round { turns_if_borders_meet(@sprite, @junctions, spot) }

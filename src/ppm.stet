@@ -4,7 +4,7 @@ import ./layout { Layout, Placement, are_side_by_side, is_free_of }
 import ./marks { Mark, is_in_mark }
 import ./scanner { Scanner }
 import ./shapes { Shape }
-import ./sprite { Ink, Rgb, Sprite }
+import ./sprite { Rgb, Sprite }
 import ./style { Scale, Softening, Style }
 
 // A dot's color is the average of a square of samples, with this many along each side.
@@ -13,20 +13,17 @@ table samples_per_dot(softening: Softening) -> Size {
   :off => 1
 }
 
-// A banner's background shows through a clear ink. A lone sprite has none, so it paints that ink.
-fn color_of(ink: Ink, background: Rgb?) -> Rgb {
-  claim if not ink.is_clear or background is none { result == ink.color }
-  claim if ink.is_clear and background is some(behind) { result == behind }
+// The color that each ink of a sprite is painted in, by its id. A PPM can't be transparent, so a
+// lone sprite paints its clear inks too.
+fn colors_alone(sprite: Sprite) -> List<Rgb> {
+  claim result.size == sprite.palette.size
+  claim every id, ink in sprite.palette { result[id] == ink.color }
 
-  if ink.is_clear { background else ink.color } else { ink.color }
+  sprite.palette.map(ink => ink.color)
 }
 
-spec fn is_in_palette(sprite: Sprite, background: Rgb?, color: Rgb) -> Bool {
-  any ink in sprite.palette { color_of(ink, background) == color }
-}
-
-fn sample_row(sprite: Sprite, background: Rgb?, edit scanner: Scanner, row: Int) -> List<Rgb> {
-  claim every color in result { is_in_palette(sprite, background, color) }
+fn sample_row(sprite: Sprite, colors: [Rgb], edit scanner: Scanner, row: Int) -> List<Rgb> {
+  claim every color in result { colors.has(color) }
 
   // With no surround, the shapes paint over the whole row.
   var inks = List.filled(scanner.samples_per_row, sprite.surround else 0)
@@ -34,14 +31,12 @@ fn sample_row(sprite: Sprite, background: Rgb?, edit scanner: Scanner, row: Int)
     for edit ink in inks[span.start..span.end] { ink = span.ink }
   }
 
-  colors = sprite.palette.map(ink => color_of(ink, background))
   inks.map(ink => colors[ink])
 }
 
-fn softened_row(sprite: Sprite, background: Rgb?, edit scanner: Scanner, y: Int) -> List<Rgb> {
+fn softened_row(sprite: Sprite, colors: [Rgb], edit scanner: Scanner, y: Int) -> List<Rgb> {
   side = samples_per_dot(:on)
-  rows =
-    List.filled_by(side, index => sample_row(sprite, background, edit scanner, side * y + index))
+  rows = List.filled_by(side, index => sample_row(sprite, colors, edit scanner, side * y + index))
   List.filled_by(scanner.samples_per_row / side, x => {
     var red = 0, green = 0, blue = 0
     for row in rows {
@@ -64,9 +59,19 @@ fn is_central(position: Size, scale: Scale) -> Bool {
   position % scale == scale / 2 or position % scale == (scale - 1) / 2
 }
 
+// Whether a sprite's dot has its pixel's color, if it touches that pixel's center.
+spec fn is_exact(sprite: Sprite, colors: [Rgb], scale: Scale, x: Int, y: Int, color: Rgb) -> Bool {
+  opaque
+  if not [x, y].all(at => 2 * (at % scale) <= scale <= 2 * (at % scale + 1)) { return true }
+  sprite.pixels.rows.get(y / scale) is some(inks)
+    and inks.get(x / scale) is some(id)
+    and colors.get(id) == color
+}
+
+// The dots that are `y` down a sprite, whose inks are painted in `colors`.
 fn dot_row(
   sprite: Sprite,
-  background: Rgb?,
+  colors: [Rgb],
   edit scanner: Scanner,
   style: Style,
   y: Size,
@@ -74,37 +79,23 @@ fn dot_row(
   claim result.size == sprite.width() * style.scale
 
   // Every dot that touches a pixel's center has that pixel's exact color.
-  claim every x in 0..result.size {
-    if is_central(x, style.scale) and is_central(y, style.scale) {
-      result[x] == color_of(
-        sprite.palette[sprite.pixels.rows[y / style.scale][x / style.scale]],
-        background,
-      )
-    }
-  }
+  claim every x, color in result { is_exact(sprite, colors, style.scale, x, y, color) }
 
-  claim if background is some(behind) {
-    every x, color in result { is_exact(sprite, behind, style.scale, x, y, color) }
-  }
-
-  // With softening off, every dot has a color from the palette.
+  // With softening off, no color is mixed.
   claim if style.softening is :off {
-    every color in result { is_in_palette(sprite, background, color) }
+    every color in result { colors.has(color) }
   }
 
   drawn = match style.softening {
-    :on => softened_row(sprite, background, edit scanner, y)
-    :off => sample_row(sprite, background, edit scanner, y)
+    :on => softened_row(sprite, colors, edit scanner, y)
+    :off => sample_row(sprite, colors, edit scanner, y)
   }
 
   // No border comes near a center, but at a small scale a central dot is large enough to reach one.
   has_centers = is_central(y, style.scale)
   List.filled_by(sprite.width() * style.scale, x => {
     if has_centers and is_central(x, style.scale) {
-      color_of(
-        sprite.palette[sprite.pixels.at(Point(x / style.scale, y / style.scale))],
-        background,
-      )
+      colors[sprite.pixels.at(Point(x / style.scale, y / style.scale))]
     } else {
       drawn[x]
     }
@@ -130,9 +121,20 @@ fn scanner_for(sprite: Sprite, shapes: [Shape], style: Style) -> Scanner {
 
 pub fn write<E>(sprite: Sprite, shapes: [Shape], style: Style, add: fn([u8]) fails E) {
   var scanner = scanner_for(sprite, shapes, style)
-  height = sprite.height() * style.scale
+  (colors, height) = (colors_alone(sprite), sprite.height() * style.scale)
   add(header(sprite.width() * style.scale, height))
-  for y in 0..height { add(encode(dot_row(sprite, none, edit scanner, style, y))) }
+  for y in 0..height { add(encode(dot_row(sprite, colors, edit scanner, style, y))) }
+}
+
+// What each ink should look like on a banner, whose background shows through a clear one.
+spec fn shown_on(sprite: Sprite, background: Rgb) -> [Rgb] {
+  sprite.palette.map(ink => if ink.is_clear { background } else { ink.color })
+}
+
+fn colors_on(sprite: Sprite, background: Rgb) -> List<Rgb> {
+  claim result == shown_on(sprite, background)
+
+  sprite.palette.map(ink => if ink.is_clear { background } else { ink.color })
 }
 
 spec fn covers(placed: Placement, x: Int, y: Int) -> Bool {
@@ -141,40 +143,18 @@ spec fn covers(placed: Placement, x: Int, y: Int) -> Bool {
     and 0 <= y - placed.top < sprite.height() * placed.scale
 }
 
-// Whether a sprite's dot has its pixel's color, if it touches that pixel's center.
-spec fn is_exact(
-  sprite: Sprite,
-  background: Rgb,
-  scale: Scale,
-  x: Int,
-  y: Int,
-  color: Rgb,
-) -> Bool {
-  opaque
-  if not [x, y].all(at => 2 * (at % scale) <= scale <= 2 * (at % scale + 1)) { return true }
-  sprite.pixels.rows.get(y / scale) is some(inks)
-    and inks.get(x / scale) is some(id)
-    and sprite.palette.get(id) is some(ink)
-    and color == if ink.is_clear { background } else { ink.color }
-}
-
-// The same, for a banner's dot.
+// Whether a banner's dot has its pixel's color, if it touches the center of one of a sprite's
+// pixels.
 spec fn keeps_center(placed: Placement, background: Rgb, x: Int, y: Int, color: Rgb) -> Bool {
+  sprite = placed.figure.artwork.sprite
   across = if placed.figure.is_mirrored {
-    placed.left + placed.figure.artwork.sprite.width() * placed.scale - 1 - x
+    placed.left + sprite.width() * placed.scale - 1 - x
   } else {
     x - placed.left
   }
 
   not covers(placed, x, y)
-    or is_exact(
-      placed.figure.artwork.sprite,
-      background,
-      placed.scale,
-      across,
-      y - placed.top,
-      color,
-    )
+    or is_exact(sprite, shown_on(sprite, background), placed.scale, across, y - placed.top, color)
 }
 
 // Whether a dot shows a mark that it belongs to, or the background if there's none.
@@ -228,7 +208,7 @@ fn banner_row(
   claim if softening is :off {
     every color in result {
       color == background or (any mark in marks { color == mark.color }) or any placed in row {
-        is_in_palette(placed.figure.artwork.sprite, background, color)
+        shown_on(placed.figure.artwork.sprite, background).has(color)
       }
     }
   }
@@ -237,7 +217,8 @@ fn banner_row(
   for index, placed in row {
     if not (placed.top <= y < placed.bottom()) { continue }
     (sprite, style) = (placed.figure.artwork.sprite, Style { scale: placed.scale, softening })
-    var drawn = dot_row(sprite, background, edit scanners[index], style, y - placed.top)
+    colors = colors_on(sprite, background)
+    var drawn = dot_row(sprite, colors, edit scanners[index], style, y - placed.top)
     if placed.figure.is_mirrored { drawn.reverse() }
     for x, color in drawn { dots[placed.left + x] = color }
   }

@@ -4,6 +4,7 @@ import ./layout { Artwork, Figure, Sheet }
 import ./plan { Plan }
 import ./samples { Doodle, Parade, Trial, artwork_of, planned, planned_in }
 import ./shapes { shapes_of }
+import ./sprite { Ink }
 import ./svg
 import ./viewer { Lattice, View }
 

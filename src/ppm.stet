@@ -226,6 +226,19 @@ fn banner_row(
   dots
 }
 
+// Whether the dots that are `y` down a banner are all background.
+fn is_blank(marks: [Mark], row: [Placement], y: Size) -> Bool {
+  claim if result {
+    every x: Int {
+      (every mark in marks { not is_in_mark(mark, x, y) })
+        and every placed in row { not covers(placed, x, y) }
+    }
+  }
+
+  not (row.any(placed => placed.top <= y < placed.bottom())
+    or marks.any(mark => mark.crosses_row(y)))
+}
+
 pub fn write_banner<E>(
   layout: Layout,
   background: Rgb,
@@ -235,25 +248,25 @@ pub fn write_banner<E>(
   (width, height) = (layout.sheet.width, layout.sheet.height)
   add(header(width, height))
 
+  // Much of a banner is often blank, and it's far quicker to encode such a row only once.
+  blank = encode(List.filled(width, background))
   var y: Size = 0
-  for row in layout.rows {
+  for index, row in layout.rows {
     var scanners = row.map(placed => {
       artwork = placed.figure.artwork
       scanner_for(artwork.sprite, artwork.shapes, Style { scale: placed.scale, softening })
     })
 
-    while row.any(placed => y < placed.bottom()) {
-      add(encode(banner_row(width, background, layout.marks, row, edit scanners, softening, y)))
-      y += 1
-    }
-  }
+    // Each row of sprites takes the space above it, and the last takes what's below it too.
+    end = if index == layout.rows.size - 1 { height } else { row[0].bottom() }
+    while y < end {
+      if is_blank(layout.marks, row, y) {
+        add(blank)
+      } else {
+        add(encode(banner_row(width, background, layout.marks, row, edit scanners, softening, y)))
+      }
 
-  blank = encode(List.filled(width, background))
-  for below in y..height {
-    if layout.marks.any(mark => mark.crosses_row(below)) {
-      add(encode(backdrop_row(width, background, layout.marks, below)))
-    } else {
-      add(blank)
+      y += 1
     }
   }
 }

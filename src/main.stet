@@ -1,4 +1,5 @@
-// The command line, and all reading and writing of files.
+// The command line, and the reading of files. outputs.stet saves them, and gives the order in which
+// its guards have to be called here.
 import cli
 import io
 import system
@@ -6,9 +7,11 @@ import ./banner { Banner, Dpi }
 import ./banner_file
 import ./calls { Call, notable_calls }
 import ./diagram
+import ./failure { Failure, bad_command, mistake_in }
 import ./layout { Artwork, Figure, Layout, Sheet }
 import ./lines { Mistake }
 import ./marks { BadMarks }
+import ./outputs { Format, Outputs, format_named_by, is_same_file, output_streams, save }
 import ./plan { Plan }
 import ./ppm
 import ./shapes { shapes_of }
@@ -16,14 +19,6 @@ import ./sprite { Tolerance }
 import ./sprite_file
 import ./style { Scale, Softening, Style }
 import ./svg
-
-type Format = svg | ppm
-
-// The format that a file's name ends in.
-fn format_named_by(path: Path) -> Format? {
-  name = path.display().lower_ascii()
-  if name.ends_with(".svg") { :svg } else if name.ends_with(".ppm") { :ppm } else { none }
-}
 
 // Enlarges typed pixel art into a smooth picture.
 data Options {
@@ -67,11 +62,6 @@ claim before io.save_or_print(out, _) {
   }
 }
 
-// These are only added to, even if the shell has sent them to a file.
-const output_streams: List<Text> = [
-  "/dev/stdout", "/dev/stderr", "/dev/fd/1", "/dev/fd/2", "/proc/self/fd/1", "/proc/self/fd/2",
-]
-
 // A file with anything in it is replaced only if it has a picture's name.
 claim before io.save_or_print(out, _) {
   if out is some(path) {
@@ -100,22 +90,6 @@ claim before io.save_or_print(_, _) {
   }
 }
 
-// Why a run stopped.
-table Trouble | exit_code: u8 {
-  bad_file    | 1
-  bad_command | 2
-  not_saved   | 3
-}
-
-type Failure { trouble: Trouble, message: Text }
-
-fn bad_command(message: Str) -> Failure { Failure { trouble: :bad_command, message } }
-
-// With a banner there are several files, so a mistake has to say which it's in.
-fn mistake_in(name: Str, mistake: Mistake) -> Failure {
-  Failure { trouble: :bad_file, message: "{name}: {mistake.describe()}" }
-}
-
 fn read_source(path: Path) -> Text {
   io.read_text(path) catch e { fail bad_command("{e}") }
 }
@@ -127,30 +101,7 @@ fn read_plan(source: Str, tolerance: Tolerance) -> Plan {
   }
 }
 
-fn is_same_file(first: Path, second: Path) -> Bool {
-  io.is_same_file(first, second) catch e { fail bad_command("{e}") }
-}
-
-fn refuse_same_file(first: Path?, second: Path?, complaint: Str) {
-  (some(a), some(b)) = (first, second) else return
-  if is_same_file(a, b) { fail bad_command(complaint) }
-}
-
-// Refuses to replace a file that has something in it, unless it's named as a picture.
-fn refuse_other_work(out: Path?) {
-  path = out else return
-  if format_named_by(path) is not none or output_streams.has(path.display()) { return }
-
-  found = io.stat(path) catch e { fail bad_command("{e}") }
-  if found is some(file) and file.kind is :file and file.size != 0 {
-    fail bad_command("won't overwrite {path.display()}, since its name doesn't end in .svg or .ppm")
-  }
-}
-
-// Prints if there's no path.
-fn save(path: Path?, fill: fn(fn([u8]) fails io.Error) fails io.Error) {
-  io.save_or_print(path, fill) catch e { fail Failure { trouble: :not_saved, message: "{e}" } }
-}
+fn Options.outputs(self) -> Outputs { Outputs { picture: @out?.path(), diagram: @diagram?.path() } }
 
 fn Options.chosen_format(self) -> Format {
   if @format is some(format) { return format }
@@ -165,39 +116,34 @@ fn describe_close_calls(calls: [Call]) -> Text? {
   if count > 0 { count.with_noun("close call", "close calls") } else { none }
 }
 
-const outputs_clash = "--out and --diagram are the same file"
-
 fn draw_sprite(options: Options, source: Str) {
   if options.dpi is not none {
     fail bad_command("--dpi is for a banner. For a sprite, use --scale")
   }
 
-  out = options.out?.path()
-  diagram_path = options.diagram?.path()
-  refuse_same_file(out, options.sprite.path(), "--out would overwrite the sprite")
-  refuse_same_file(diagram_path, options.sprite.path(), "--diagram would overwrite the sprite")
-  refuse_same_file(diagram_path, out, outputs_clash)
+  outputs = options.outputs()
+  outputs.refuse_overwriting(options.sprite.path(), "the sprite")
+  outputs.refuse_one_file_for_both()
   format = options.chosen_format()
 
   plan = read_plan(source, options.tolerance) catch mistake {
     fail Failure { trouble: :bad_file, message: mistake.describe() }
   }
 
-  refuse_other_work(out)
-  refuse_other_work(diagram_path)
+  outputs.refuse_replacing_non_pictures()
 
   shapes = shapes_of(plan)
   style = Style { scale: options.scale else default_scale, softening: options.softening }
   match format {
-    :svg => save(out, add => add(svg.picture(plan.sprite, shapes, style)))
-    :ppm => save(out, add => ppm.write(plan.sprite, shapes, style, add))
+    :svg => save(outputs.picture, add => add(svg.picture(plan.sprite, shapes, style)))
+    :ppm => save(outputs.picture, add => ppm.write(plan.sprite, shapes, style, add))
   }
 
   calls = notable_calls(plan)
-  if diagram_path is not none {
+  if outputs.diagram is not none {
     // Two names for a new file can only be told to be the same once it exists.
-    refuse_same_file(diagram_path, out, outputs_clash)
-    save(diagram_path, add => add(diagram.picture(plan, shapes, calls)))
+    outputs.refuse_one_file_for_both()
+    save(outputs.diagram, add => add(diagram.picture(plan, shapes, calls)))
   } else if describe_close_calls(calls) is some(close_calls) {
     io.print_error("smooth-sprites: {close_calls}, which --diagram FILE shows")
   }
@@ -215,7 +161,7 @@ type Listed { path: Path, source: Text, line: Int }
 // The files that a banner lists. Each is here once, however many names lead to it.
 type Cast { files: List<Listed> = [], by_name: Map<Text, Size> = Map() }
 
-fn read_cast(banner: Banner, banner_path: Str, out: Path?) -> Cast {
+fn read_cast(banner: Banner, banner_path: Str, outputs: Outputs) -> Cast {
   claim if succeeds and banner.rows.any(row => row.size > 0) { result.files.size > 0 }
 
   var cast = Cast {}
@@ -224,7 +170,7 @@ fn read_cast(banner: Banner, banner_path: Str, out: Path?) -> Cast {
 
     if cast.by_name.has(entry.name) { continue }
     path = system.any_path(sprite_path(banner_path, entry.name))
-    refuse_same_file(out, path, "--out would overwrite the sprite {path.display()}")
+    outputs.refuse_overwriting(path, "the sprite {path.display()}")
     source = read_source(path)
     known = cast.files.find_where(file => file.source == source and is_same_file(file.path, path))
     cast.by_name[entry.name] = known else cast.files.size
@@ -302,10 +248,10 @@ fn draw_banner(options: Options, source: Str) {
     fail bad_command("--diagram is for a sprite, and not a banner")
   }
 
-  (name, out) = (options.sprite.text(), options.out?.path())
-  refuse_same_file(out, options.sprite.path(), "--out would overwrite the banner")
+  (name, outputs) = (options.sprite.text(), options.outputs())
+  outputs.refuse_overwriting(options.sprite.path(), "the banner")
   banner = banner_file.parse(source) catch mistake { fail mistake_in(name, mistake) }
-  cast = read_cast(banner, name, out)
+  cast = read_cast(banner, name, outputs)
   format = options.chosen_format()
 
   (artworks, notes) = cast.prepare(name, options.tolerance)
@@ -319,11 +265,16 @@ fn draw_banner(options: Options, source: Str) {
     fail mistake_in(name, Mistake { line: none, message: "the grommets' marks {problem.reason}" })
   }
 
-  refuse_other_work(out)
+  outputs.refuse_replacing_non_pictures()
   match format {
-    :svg =>
-      save(out, add => add(svg.banner(layout, banner.paper, banner.background, options.softening)))
-    :ppm => save(out, add => ppm.write_banner(layout, banner.background, options.softening, add))
+    :svg => save(
+      outputs.picture,
+      add => add(svg.banner(layout, banner.paper, banner.background, options.softening)),
+    )
+    :ppm => save(
+      outputs.picture,
+      add => ppm.write_banner(layout, banner.background, options.softening, add),
+    )
   }
 
   for note in notes { io.print_error("smooth-sprites: {note}") }

@@ -40,7 +40,8 @@ test "saves the diagram beside the picture, and never over it" with scenarios {
     picture = run_command("cross.txt").stdout
     expect run_command("cross.txt -d calls.svg") == CommandResult { stdout: picture }
     expect read_file("calls.svg")?.contains("link 1,1 /") == true
-    expect run_command("cross.txt -o new.svg -d ./new.svg") == refusal(2, outputs_clash)
+    expect run_command("cross.txt -o new.svg -d ./new.svg")
+      == refusal(2, "--out and --diagram are the same file")
     expect read_file("new.svg") == picture
   })
 }

@@ -4,7 +4,7 @@ import ./grid { Point }
 import ./marks { BadMarks, Mark, is_in_mark }
 import ./shapes { Shape }
 import ./sprite { Ink, Rgb, Sprite }
-import ./style { Scale, max_scale }
+import ./style { Scale, Softening, max_scale }
 
 // A banner's size, in dots.
 pub data Sheet { width: Size, height: Size, margin: Size }
@@ -254,8 +254,16 @@ pub fn Layout.new(sheet: Sheet, gap: Size, rows: [List<Figure>]) -> Layout {
   Layout { sheet, rows: placed }
 }
 
-// Puts a mark in each corner, with its center `inset` dots from the two nearest edges.
-pub fn Layout.mark_corners(edit self, inset: Size, width: Size, color: Rgb) {
+// Puts a mark in each corner, with its center `inset` dots from the two nearest edges. Only the
+// first thing that's wrong is reported, so the order of the refusals matters.
+pub fn Layout.mark_corners(
+  edit self,
+  inset: Size,
+  width: Size,
+  color: Rgb,
+  background: Rgb,
+  softening: Softening,
+) {
   // Asking for marks never moves or resizes a sprite.
   claim identical(@rows, old @rows) and @sheet == old @sheet
 
@@ -268,8 +276,15 @@ pub fn Layout.mark_corners(edit self, inset: Size, width: Size, color: Rgb) {
     }
   }
 
-  // Marks that stay in their own quarters are refused only if they're too narrow, or on a sprite.
-  claim (succeeds or fails BadMarks.on_sprite)
+  // With softening off, the marks bring in no new color, and no other color is refused.
+  claim if succeeds and softening is :off { color == background or @has_solid_ink(color) }
+  claim if fails BadMarks.new_color {
+    softening is :off and color != background and not @has_solid_ink(color)
+  }
+
+  // Apart from that, marks that stay in their own quarters are refused only if they're too narrow,
+  // or on a sprite.
+  claim (succeeds or fails BadMarks.on_sprite or fails BadMarks.new_color)
     == (width >= 2
       and 2 * inset - width >= 0
       and 2 * inset + width <= @sheet.width
@@ -285,6 +300,9 @@ pub fn Layout.mark_corners(edit self, inset: Size, width: Size, color: Rgb) {
   if @rows.any(row => row.any(placed => marks.any(mark => placed.is_under(mark)))) {
     fail BadMarks.on_sprite
   }
+
+  is_new_color = color != background and not @has_solid_ink(color)
+  if softening is :off and is_new_color { fail BadMarks.new_color }
 
   @marks = marks
 }

@@ -102,7 +102,7 @@ const black = Rgb { red: 0, green: 0, blue: 0 }
 
 fn mark_centers(sheet: Sheet, rows: [List<Figure>], inset: Size, width: Size) -> List<Point> {
   var layout = Layout(sheet, 0, rows)
-  layout.mark_corners(inset, width, black)
+  layout.mark_corners(inset, width, black, background: black, softening: :on)
   layout.marks.map(mark => mark.center)
 }
 
@@ -137,4 +137,17 @@ test "a mark can't overlap a sprite in any row, even where it's clear" {
   var rows: List<List<Figure>> = [[block(1, 2)], [wide]]
   if each(false, true) { rows.reverse() }
   expect mark_centers(square(30), rows, 5, 2) fails BadMarks.on_sprite
+}
+
+test "marks in a color that's refused aren't placed" {
+  var layout = Layout(square(30, margin: 10), 0, [[block(1, 1)]])
+  green = Rgb { red: 0, green: 128, blue: 0 }
+  expect layout.mark_corners(
+    3,
+    4,
+    green,
+    background: black,
+    softening: :off,
+  ) fails BadMarks.new_color
+  expect layout.marks.is_empty()
 }

@@ -10,7 +10,6 @@ import ./diagram
 import ./failure { Failure, bad_command, mistake_in }
 import ./layout { Artwork, Figure, Layout, Sheet }
 import ./lines { Mistake }
-import ./marks { BadMarks }
 import ./outputs { Format, Outputs, format_named_by, is_same_file, output_streams, save }
 import ./plan { Plan }
 import ./ppm
@@ -233,10 +232,7 @@ fn add_marks(edit layout: Layout, banner: Banner, dpi: Dpi, softening: Softening
   grommets = banner.grommets else return
   unit = banner.paper.unit
   (inset, width) = (unit.to_dots(grommets.inset, dpi), unit.to_dots(grommets.width, dpi))
-  layout.mark_corners(inset, width, grommets.color)
-
-  is_new_color = grommets.color != banner.background and not layout.has_solid_ink(grommets.color)
-  if softening is :off and is_new_color { fail BadMarks.new_color }
+  layout.mark_corners(inset, width, grommets.color, banner.background, softening)
 }
 
 fn draw_banner(options: Options, source: Str) {

@@ -363,7 +363,7 @@ pub fn Parade.marked_layout(self, color: Rgb) -> Layout {
   var rng = random.new(@seed), layout = @layout()
   for inset in 1..=1 + rng.below(12) {
     for width in 0..30 {
-      layout.mark_corners(inset, width, color) catch _ {}
+      layout.mark_corners(inset, width, color, background: color, softening: :on) catch _ {}
     }
   }
 

@@ -78,3 +78,9 @@ pub fn notable_calls(plan: Plan) -> List<Call> {
 
   calls.sorted_by(call => (call.spot.y_halves, call.spot.x_halves))
 }
+
+// Says how many close calls there are, if there are any.
+pub fn describe_close_calls(calls: [Call]) -> Text? {
+  count = calls.count(call => not call.is_overruled)
+  if count > 0 { count.with_noun("close call", "close calls") } else { none }
+}

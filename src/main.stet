@@ -3,13 +3,12 @@
 import cli
 import io
 import system
+import ./assembly { Cast, Listed }
 import ./banner { Banner, Dpi }
 import ./banner_file
-import ./calls { Call, notable_calls }
+import ./calls { describe_close_calls, notable_calls }
 import ./diagram
 import ./failure { Failure, bad_command, mistake_in }
-import ./layout { Artwork, Figure, Layout, Sheet }
-import ./lines { Mistake }
 import ./outputs { Format, Outputs, format_named_by, is_same_file, output_streams, save }
 import ./plan { Plan }
 import ./ppm
@@ -93,13 +92,6 @@ fn read_source(path: Path) -> Text {
   io.read_text(path) catch e { fail bad_command("{e}") }
 }
 
-fn read_plan(source: Str, tolerance: Tolerance) -> Plan {
-  file = sprite_file.parse(source)
-  Plan(file.sprite, tolerance, file.overrides) catch e {
-    fail Mistake { line: none, message: "can't carry out '{e.override}': {e.reason}" }
-  }
-}
-
 fn Options.outputs(self) -> Outputs { Outputs { picture: @out?.path(), diagram: @diagram?.path() } }
 
 fn Options.chosen_format(self) -> Format {
@@ -107,12 +99,6 @@ fn Options.chosen_format(self) -> Format {
   out = @out else return :svg
   format_named_by(out.path())
     else fail bad_command("end the name after --out with .svg or .ppm, or add --format")
-}
-
-// Says how many close calls there are, if there are any.
-fn describe_close_calls(calls: [Call]) -> Text? {
-  count = calls.count(call => not call.is_overruled)
-  if count > 0 { count.with_noun("close call", "close calls") } else { none }
 }
 
 fn draw_sprite(options: Options, source: Str) {
@@ -125,7 +111,7 @@ fn draw_sprite(options: Options, source: Str) {
   outputs.refuse_one_file_for_both()
   format = options.chosen_format()
 
-  plan = read_plan(source, options.tolerance) catch mistake {
+  plan = sprite_file.read_plan(source, options.tolerance) catch mistake {
     fail Failure { trouble: :bad_file, message: mistake.describe() }
   }
 
@@ -133,10 +119,10 @@ fn draw_sprite(options: Options, source: Str) {
 
   shapes = shapes_of(plan)
   style = Style { scale: options.scale else default_scale, softening: options.softening }
-  match format {
-    :svg => save(outputs.picture, add => add(svg.picture(plan.sprite, shapes, style)))
-    :ppm => save(outputs.picture, add => ppm.write(plan.sprite, shapes, style, add))
-  }
+  save(outputs.picture, add => match format {
+    :svg => add(svg.picture(plan.sprite, shapes, style))
+    :ppm => ppm.write(plan.sprite, shapes, style, add)
+  })
 
   calls = notable_calls(plan)
   if outputs.diagram is not none {
@@ -153,12 +139,6 @@ fn sprite_path(banner_path: Str, name: Str) -> Text {
   (folder, file) = banner_path.cut_last('/')
   if file is none or name.starts_with("/") { name } else { "{folder}/{name}" }
 }
-
-// A sprite's file, and the line of the banner that first lists it.
-type Listed { path: Path, source: Text, line: Int }
-
-// The files that a banner lists. Each is here once, however many names lead to it.
-type Cast { files: List<Listed> = [], by_name: Map<Text, Size> = Map() }
 
 fn read_cast(banner: Banner, banner_path: Str, outputs: Outputs) -> Cast {
   claim if succeeds and banner.rows.any(row => row.size > 0) { result.files.size > 0 }
@@ -179,62 +159,6 @@ fn read_cast(banner: Banner, banner_path: Str, outputs: Outputs) -> Cast {
   cast
 }
 
-fn Listed.plan(self, banner_path: Str, tolerance: Tolerance) -> Plan {
-  if banner_file.is_banner(@source) {
-    message = "{@path.display()} is a banner, and a row can only list sprites"
-    fail mistake_in(banner_path, Mistake { line: @line, message })
-  }
-
-  read_plan(@source, tolerance) catch mistake { fail mistake_in(@path.display(), mistake) }
-}
-
-// Returns an artwork for each file, and a note for each that has close calls.
-fn Cast.prepare(
-  self,
-  banner_path: Str,
-  tolerance: Tolerance,
-) -> (List<Frozen<Artwork>>, List<Text>) {
-  claim if succeeds and @files.size > 0 { sprite_file.parse returned _ }
-
-  var artworks = List<Frozen<Artwork>>(), notes = List<Text>()
-  for index, file in @files {
-    invariant index == 0 or sprite_file.parse returned _
-
-    plan = file.plan(banner_path, tolerance)
-    artworks.push(Frozen.of(Artwork { sprite: plan.sprite, shapes: shapes_of(plan) }))
-    if describe_close_calls(notable_calls(plan)) is some(close_calls) {
-      notes.push("{file.path.display()} has {close_calls}")
-    }
-  }
-
-  (artworks, notes)
-}
-
-// There's an artwork for each of the cast's files.
-fn Cast.lay_out(self, banner: Banner, artworks: [Frozen<Artwork>], dpi: Dpi) -> Layout {
-  figures = banner.rows.map(row => row.map(entry => Figure {
-    artwork: artworks[@by_name[entry.name]],
-    zoom: entry.zoom,
-    is_mirrored: entry.is_mirrored,
-  }))
-
-  Layout(Sheet(banner.paper, dpi), banner.gap, figures)
-}
-
-fn add_marks(edit layout: Layout, banner: Banner, dpi: Dpi, softening: Softening) {
-  // With softening off, the marks bring in no new color.
-  claim if succeeds and banner.grommets is not none and softening is :off {
-    every mark in layout.marks {
-      mark.color == banner.background or layout.has_solid_ink(mark.color)
-    }
-  }
-
-  grommets = banner.grommets else return
-  unit = banner.paper.unit
-  (inset, width) = (unit.to_dots(grommets.inset, dpi), unit.to_dots(grommets.width, dpi))
-  layout.mark_corners(inset, width, grommets.color, banner.background, softening)
-}
-
 fn draw_banner(options: Options, source: Str) {
   if options.scale is not none {
     fail bad_command("--scale is for a sprite. For a banner, use --dpi")
@@ -251,27 +175,16 @@ fn draw_banner(options: Options, source: Str) {
   format = options.chosen_format()
 
   (artworks, notes) = cast.prepare(name, options.tolerance)
-  dpi = options.dpi else default_dpi
-  var layout = cast.lay_out(banner, artworks, dpi) catch _ {
-    message = "it doesn't fit, even at one dot to a pixel"
-    fail mistake_in(name, Mistake { line: none, message })
-  }
-
-  add_marks(edit layout, banner, dpi, options.softening) catch problem {
-    fail mistake_in(name, Mistake { line: none, message: "the grommets' marks {problem.reason}" })
+  (dpi, softening) = (options.dpi else default_dpi, options.softening)
+  layout = cast.lay_out(banner, artworks, dpi, softening) catch mistake {
+    fail mistake_in(name, mistake)
   }
 
   outputs.refuse_replacing_non_pictures()
-  match format {
-    :svg => save(
-      outputs.picture,
-      add => add(svg.banner(layout, banner.paper, banner.background, options.softening)),
-    )
-    :ppm => save(
-      outputs.picture,
-      add => ppm.write_banner(layout, banner.background, options.softening, add),
-    )
-  }
+  save(outputs.picture, add => match format {
+    :svg => add(svg.banner(layout, banner.paper, banner.background, softening))
+    :ppm => ppm.write_banner(layout, banner.background, softening, add)
+  })
 
   for note in notes { io.print_error("smooth-sprites: {note}") }
 }

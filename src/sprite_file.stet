@@ -4,7 +4,8 @@ import ./edges { Spot }
 import ./grid { Grid, Point }
 import ./lines { Line, Mistake, read_color, sections }
 import ./overrides { Overrides, link_choices, link_word }
-import ./sprite { Ink, InkId, Sprite }
+import ./plan { Plan }
+import ./sprite { Ink, InkId, Sprite, Tolerance }
 
 // Letters with the same ink share its id, so that no border is drawn between them.
 type Palette {
@@ -114,4 +115,12 @@ pub fn parse(source: Str) -> SpriteFile {
   var overrides = Overrides {}
   for line in under[2] { add_override(edit overrides, line, sprite) }
   SpriteFile { sprite, overrides }
+}
+
+// An override that can't be carried out is a mistake in the file too.
+pub fn read_plan(source: Str, tolerance: Tolerance) -> Plan {
+  file = parse(source)
+  Plan(file.sprite, tolerance, file.overrides) catch e {
+    fail Mistake { line: none, message: "can't carry out '{e.override}': {e.reason}" }
+  }
 }

@@ -15,6 +15,17 @@ const half_pixel = units_per_pixel / 2
 // No border comes nearer than this to a pixel's center, adding the distances across and down.
 pub const clearance = units_per_pixel / 8
 
+// How far each of two sharp corners stands back from a link between them, in pixels across and
+// down. Otherwise they'd pinch it off.
+const corner_setback = 0.06
+
+// The longest handle of an arc that stops at a knot, in pixels. With longer ones, two such arcs
+// could swing across each other.
+const longest_short_handle = 0.18
+
+// A Bézier curve is nearly a half circle when its chord is this many times as long as a handle.
+const half_circle_ratio = 1.5
+
 // A position relative to a grid point, inside its square and clear of the centers at the corners.
 pub type Offset { pub readonly x: Int, pub readonly y: Int }
   claim -half_pixel <= @x <= half_pixel and -half_pixel <= @y <= half_pixel
@@ -101,17 +112,19 @@ fn Entrance.room(self) -> F64 {
 fn Entrance.handle(self, goal: Vector) -> Vector {
   chord = goal - @position
   alignment = max(chord.normalize_or_zero().dot(@inward), 0.0)
-  @position + @inward * min(chord.length() / (1.5 + 1.5 * alignment), @room())
+
+  // The ratio doubles as the arc flattens from a half circle to a line.
+  ratio = half_circle_ratio + half_circle_ratio * alignment
+  @position + @inward * min(chord.length() / ratio, @room())
 }
 
 fn Entrance.curve_to(self, exit: Entrance) -> Cubic {
   [@position, @handle(exit.position), exit.handle(@position), exit.position]
 }
 
-// The handle of an arc that stops at a knot. It's short, so that two such arcs don't swing across
-// each other.
+// The handle of an arc that stops at a knot.
 fn Entrance.short_handle(self, knot: Vector) -> Vector {
-  @position + @inward * min((@handle(knot) - @position).length(), 0.18)
+  @position + @inward * min((@handle(knot) - @position).length(), longest_short_handle)
 }
 
 fn Entrance.arc_from(self, knot: Vector) -> Arc {
@@ -175,9 +188,8 @@ fn join(edit arcs: Map<Edge, Arc>, entrances: [Entrance], junction: Junction, fi
     second = entrances[index + 1..].first_where(other => other.arm.heading == partner) else continue
     match finish {
       :sharp => {
-        // Corners on both sides of a link stand back a little, so that they don't pinch it off.
         if junction is :split(_) {
-          knot = (direction(first.arm.heading) + direction(second.arm.heading)) * 0.06
+          knot = (direction(first.arm.heading) + direction(second.arm.heading)) * corner_setback
         }
 
         for entrance in [first, second] { arcs[entrance.arm] = entrance.arc_from(knot) }

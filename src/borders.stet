@@ -4,6 +4,9 @@ import ./edges { Edge, Heading, Spot }
 import ./grid { Diagonal, Grid, Point }
 import ./sprite { InkId, Sprite }
 
+// Two borders are bold beside a third if they each have more than this many times its contrast.
+const bold_ratio = 2
+
 // The ink of the pixel at x,y, for claims. There's none beyond a frame.
 pub spec fn ink_of(sprite: Sprite, x: Int, y: Int) -> InkId? {
   is_inside = 0 <= x < sprite.pixels.width and 0 <= y < sprite.pixels.rows.size
@@ -156,7 +159,7 @@ pub fn junction_at(sprite: Sprite, boxes: Boxes, point: Point, link: Diagonal?) 
 
   // A bold contour shouldn't kink where a faint one meets it. If none stands out, a T keeps its
   // bar.
-  if contrast_across(sprite, ranked[1]) > 2 * contrast_across(sprite, ranked[2]) {
+  if contrast_across(sprite, ranked[1]) > bold_ratio * contrast_across(sprite, ranked[2]) {
     return :through(headings[0], headings[1])
   }
 

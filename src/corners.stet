@@ -3,7 +3,7 @@ import ./borders { Border, Junction, arms, ink_of, is_border }
 import ./boxes { Boxes }
 import ./edges { Edge, Heading, Spot }
 import ./grid { Grid, Point }
-import ./links { is_background }
+import ./links { is_outline }
 import ./overrides { Overrides }
 import ./sprite { Sprite, Tolerance }
 
@@ -262,7 +262,7 @@ fn suggest(
     verdicts.record_along(
       border,
       is_cut: point => junctions.at(point) is :split(link)
-        and not is_background(sprite, tolerance, point, link),
+        and is_outline(sprite, tolerance, point, link),
     )
   }
 

@@ -47,7 +47,8 @@ test "a huge gap matters only between sprites" {
   expect places(square(9), Size.largest(), [List.filled(200, block(1, 1))]) fails DoesNotFit {}
 }
 
-// Lays the rows out by the ticket's words, or returns none if they don't fit at this pixel.
+// A slow model of README.md's rules for a banner. It returns none if the rows don't fit at this
+// pixel.
 fn model(sheet: Sheet, gap: Size, rows: [List<Figure>], pixel: Int) -> List<(Int, Int, Int)>? {
   var found = List<(Int, Int, Int)>(), line = -gap * pixel
   for row in rows {

@@ -78,12 +78,13 @@ fn likeness_at(sprite: Sprite, tolerance: Tolerance, point: Point) -> Likeness {
   Likeness { sprite, tolerance: if is_one_color { 0 } else { tolerance } }
 }
 
-// Whether a link is plain background that passes between two unlike shapes, and so not an outline.
-pub fn is_background(sprite: Sprite, tolerance: Tolerance, point: Point, link: Diagonal) -> Bool {
+// A link is part of an outline, unless it's open ground that passes between two unlike shapes.
+pub fn is_outline(sprite: Sprite, tolerance: Tolerance, point: Point, link: Diagonal) -> Bool {
   likeness = likeness_at(sprite, tolerance, point)
-  has_solid_ends(likeness, point, link)
+  is_open_ground = has_solid_ends(likeness, point, link)
     and wants_link(likeness, point, link)
     and not wants_link(likeness, point, link.other())
+  not is_open_ground
 }
 
 fn suggest(sprite: Sprite, tolerance: Tolerance) -> Links {

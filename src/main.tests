@@ -112,7 +112,7 @@ test "every example is drawn" with scenarios {
     }
 
     banner = run_command("banner.txt")
-    expect banner.exit_code == 0 and BannerView(banner.stdout).insets.size == 6
+    expect banner.exit_code == 0 and BannerView(banner.stdout).sprites.size == 6
     expect BannerView(banner.stdout).circles.size == 4
   })
 }
@@ -388,7 +388,7 @@ test "a sprite that fills a banner is drawn as it is alone, with its overrides a
 
     alone = View(run_command("in.txt -s {scale} {options}").stdout)
     team = BannerView(run_command("team.txt --dpi {scale} {options}").stdout)
-    expect team.insets.map(inset => inset.view) == [alone]
+    expect team.sprites.map(placed => placed.view) == [alone]
   })
 }
 

@@ -303,8 +303,8 @@ fn expect_box_drawn(view: View, corners: [Point], setbacks: [F64]) {
   for curve in outline {
     for point in curve {
       near = places.find_where(place => (point - place).length() < 500.0)
-      inset = half - (point - middle).abs()
-      expect 0.0 <= min(inset.x, inset.y) <= (near.map(index => setbacks[index]) else 0.0)
+      depth = half - (point - middle).abs()
+      expect 0.0 <= min(depth.x, depth.y) <= (near.map(index => setbacks[index]) else 0.0)
     }
   }
 }
@@ -515,12 +515,12 @@ test "a banner has each sprite in its place, as it's drawn alone" (
   expect view.circles.is_empty()
 
   placements = layout.rows.flat_map(row => row)
-  expect view.insets.size == placements.size
+  expect view.sprites.size == placements.size
   for index, placed in placements {
-    (inset, artwork) = (view.insets[index], placed.figure.artwork)
-    expect inset.corner == vec2(F64(placed.left), F64(placed.top))
-    expect inset.is_mirrored == placed.figure.is_mirrored
-    expect inset.view
+    (shown, artwork) = (view.sprites[index], placed.figure.artwork)
+    expect shown.corner == vec2(F64(placed.left), F64(placed.top))
+    expect shown.is_mirrored == placed.figure.is_mirrored
+    expect shown.view
       == View(picture(artwork.sprite, artwork.shapes, Style { scale: placed.scale, softening }))
   }
 }

@@ -107,10 +107,10 @@ pub fn View.new(svg: Str) -> View {
 }
 
 // A sprite on a banner. Its top left corner is in the banner's dots.
-pub data Inset { corner: Position, is_mirrored: Bool, view: View }
+pub data PlacedSprite { corner: Position, is_mirrored: Bool, view: View }
 
 // Reads what follows the name in an inner <svg>, as if that were a file of its own.
-fn read_inset(markup: Str) -> Inset {
+fn read_placed_sprite(markup: Str) -> PlacedSprite {
   (tag, some(inside)) = markup.cut('>') else panic("expected a whole tag")
   some([x, y, width, height, view_box, "hidden"]) = values_in(
     "{tag}>",
@@ -120,7 +120,7 @@ fn read_inset(markup: Str) -> Inset {
   flipped = inside.trim().strip_prefix(flip)
   content: Text = if flipped is some(rest) { rest.replace("</g></g>", "</g>") } else { inside }
   size = "width='{width}' height='{height}' viewBox='{view_box}'"
-  Inset {
+  PlacedSprite {
     corner: vec2(number(x), number(y)),
     is_mirrored: flipped is not none,
     view: View("<svg xmlns='http://www.w3.org/2000/svg' {size}>{content}"),
@@ -141,7 +141,7 @@ pub data BannerView {
   dots: Position,
   background: Text,
   circles: List<Circle>,
-  insets: List<Inset>,
+  sprites: List<PlacedSprite>,
 }
 
 pub fn BannerView.new(svg: Str) -> BannerView {
@@ -165,7 +165,7 @@ pub fn BannerView.new(svg: Str) -> BannerView {
     dots: vec2(number(across), number(down)),
     background,
     circles: tags[2..].map(read_circle),
-    insets: parts[2..].map(read_inset),
+    sprites: parts[2..].map(read_placed_sprite),
   }
 }
 

@@ -1,8 +1,8 @@
 import ./links { Links }
-import ./samples { CrowdedScene, Doodle, Trial, typed }
+import ./samples { CrowdedScene, Doodle, Trial, typed, usual_tolerance }
 
 fn junctions_of(sprite: Sprite) -> Grid<Junction> {
-  find_junctions(sprite, Boxes(sprite, 15), Links(sprite, 15).diagonals)
+  find_junctions(sprite, Boxes(sprite, usual_tolerance), Links(sprite, usual_tolerance).diagonals)
 }
 
 fn partner_of_west(rows: Str) -> Heading? {

@@ -1,6 +1,6 @@
 import random
 import ./grid { Grid }
-import ./samples { CrowdedScene, StripedScene, solid_boxes, typed }
+import ./samples { CrowdedScene, StripedScene, solid_boxes, typed, usual_tolerance }
 
 fn Boxes.spots_where(self, is_wanted: fn(Rim) -> Bool) -> Set<Spot> {
   Set.of(@rims.keys().filter(spot => is_wanted(@rims[spot])))
@@ -9,7 +9,9 @@ fn Boxes.spots_where(self, is_wanted: fn(Rim) -> Bool) -> Set<Spot> {
 fn Boxes.striped_rims(self) -> Set<Spot> { @spots_where(rim => rim.is_striped) }
 fn Boxes.solid_corners(self) -> Set<Spot> { @spots_where(rim => rim.is_solid_corner) }
 
-fn has_box(rows: Str) -> Bool { not Boxes(typed(rows), 15).striped_rims().is_empty() }
+fn has_box(rows: Str) -> Bool {
+  not Boxes(typed(rows), usual_tolerance).striped_rims().is_empty()
+}
 
 // Puts two pixels of white all around some rows.
 fn in_the_open(rows: Str) -> Text {
@@ -83,9 +85,11 @@ test "just the striped boxes are found, and not those with a stray pixel" (
 }
 
 test "a solid box is at least 3 by 3, and nothing similar touches it, even diagonally" {
-  expect Boxes(typed(each("rrrk rrrb rrr. k.bk", "rrr_ rrr_ rrr_")), 15).solid_corners().size == 4
+  expect Boxes(typed(each("rrrk rrrb rrr. k.bk", "rrr_ rrr_ rrr_")), usual_tolerance)
+      .solid_corners().size
+    == 4
   rows = each("rrr_ rrr_", "rrr_ rkr_ rrr_", "rrr_ rrrs rrr_", "rrr_ rrr_ rrr_ ___s")
-  expect Boxes(typed(rows), 15).solid_corners().is_empty()
+  expect Boxes(typed(rows), usual_tolerance).solid_corners().is_empty()
 }
 
 test "just the solid boxes are found" (scene: CrowdedScene) {

@@ -1,5 +1,5 @@
 import ./grid { Diagonal }
-import ./samples { Doodle, Trial, meddled_with, planned, planned_in }
+import ./samples { Doodle, Trial, box_on_ground, meddled_with, planned, usual_tolerance }
 
 fn summary(rows: Str, overrides: Str = "") -> List<Text> {
   notable_calls(planned(rows, overrides)).map(call => "{call.decision}: {call.reason}")
@@ -13,7 +13,7 @@ test "lists close calls, and leaves out clear ones" {
 }
 
 test "a tie between equally dark pairs says so" {
-  calls = notable_calls(planned_in("a #a70000\nb #002fc4", "ab ba"))
+  calls = notable_calls(planned("ab ba", colors: "a #a70000\nb #002fc4"))
   expect calls.map(call => "{call.decision}: {call.reason}")
     == ["link 1,1 none: a tie, and neither pair is darker"]
 }
@@ -58,7 +58,6 @@ test "round is offered only for a corner that can be rounded" {
 }
 
 test "no link is offered that would leave a round corner with no turn" {
-  box_on_ground = "...... .rrrr. .rrrr. .rrrr. bbbbbb bbbbbb"
   expect offered(box_on_ground, "link 1,4 \\\ncorner 1,4 round")
     == ["link 1,4 /", "corner 1,4 sharp"]
   expect offered("k. .k", "corner 1,1 round") == ["link 1,1 /", "corner 1,1 sharp"]
@@ -71,7 +70,7 @@ fn is_accepted(rows: Str, lines: [Text]) -> Bool {
 
 test "a corner is offered just the lines that are accepted in its place" (doodle: Doodle) {
   rows = doodle.rows()
-  calls = notable_calls(meddled_with(rows, 15, doodle.seed))
+  calls = notable_calls(meddled_with(rows, usual_tolerance, doodle.seed))
   typed = calls.filter(call => call.is_overruled).map(call => call.decision)
   for call in calls {
     if not call.decision.starts_with("corner") { continue }
@@ -105,7 +104,12 @@ test "a right angle with long sides is sharp, or else it's listed and sharp is o
   has_overrides: Bool,
 ) {
   rows = doodle.blocky_rows()
-  plan = if has_overrides { meddled_with(rows, 15, doodle.seed) } else { planned(rows) }
+  plan = if has_overrides {
+    meddled_with(rows, usual_tolerance, doodle.seed)
+  } else {
+    planned(rows)
+  }
+
   offers = notable_calls(plan).flat_map(call => call.alternatives)
   for border in plan.borders {
     for index, run in border.runs {
@@ -126,7 +130,7 @@ fn darkness(plan: Plan, point: Point, diagonal: Diagonal) -> Int {
 }
 
 test "the reason that's given for a link is true of the pixels and the votes" (doodle: Doodle) {
-  plan = planned_in(matched_colors, each(doodle.rows(), doodle.blocky_rows()))
+  plan = planned(each(doodle.rows(), doodle.blocky_rows()), colors: matched_colors)
   for call in notable_calls(plan) {
     if not call.decision.starts_with("link") { continue }
     crossing = plan.links.crossings.first_where(crossing => Spot.at(crossing.point) == call.spot)

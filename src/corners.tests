@@ -1,7 +1,5 @@
 import ./links { Links }
-import ./plan { Plan }
-import ./samples { BoxScene, Trial, planned, planned_in }
-import ./sprite_file
+import ./samples { BoxScene, Trial, planned, thin_striped_flag }
 
 fn labels(spots: [Spot]) -> Text { spots.map(spot => spot.label()).sorted().join(" ") }
 fn sharp_spots(rows: Str) -> Text { labels(planned(rows).corners.sharp.keys()) }
@@ -79,8 +77,7 @@ test "corners that touch can be overruled, and so can the link between them" {
 }
 
 test "among shades of one color, an equal pair is background too" {
-  source = "palette:\n. #fff\na #f4f4f4\nb #eee\npixels:\naaa..\naaa..\naaa..\n...b.\n....."
-  plan = Plan(sprite_file.parse(source).sprite, 15, Overrides {})
+  plan = planned("aaa.. aaa.. aaa.. ...b. .....", colors: ". #fff\na #f4f4f4\nb #eee")
   expect plan.corners.finish(Spot.at(Point(3, 3))) == :sharp
 }
 
@@ -120,30 +117,30 @@ test "a shadowed box's corner can be overruled, and one that an outline cuts is 
   expect call_at("rrrr_ rrrrk rrrrk rrrrk _kkk_", 4, 4) == (:round, true)
 }
 
-const flag = "........ ........ ..kkkk.. ..wwww.. ..kkkk.. ........ ........"
-
 test "the end of a stripe is square, unless it's overruled or given a link" {
-  expect call_at(flag, 2, 3, each("", "link 2,3 none", "corner 2,2 round")) == (:sharp, false)
-  expect call_at(flag, 2, 3, each("corner 2,3 round", `link 2,3 \`, "link 2,3 /"))
+  expect call_at(thin_striped_flag, 2, 3, each("", "link 2,3 none", "corner 2,2 round"))
+    == (:sharp, false)
+  expect call_at(thin_striped_flag, 2, 3, each("corner 2,3 round", `link 2,3 \`, "link 2,3 /"))
     == (:round, false)
-  expect call_at(flag, 2, each(2, 4), "link 2,3 /") == (:sharp, false)
+  expect call_at(thin_striped_flag, 2, each(2, 4), "link 2,3 /") == (:sharp, false)
 }
 
 test "lettering is sharp under the bar of a T, and its ends stay round" {
   tee = "kkk .k. .k. .k. .k."
-  expect planned_in(". white clear\nk black", tee).corners.sharp.is_empty()
+  expect planned(tee, colors: ". white clear\nk black").corners.sharp.is_empty()
 
-  corners = planned_in(". white clear\nk black lettering", tee).corners
+  corners = planned(tee, colors: ". white clear\nk black lettering").corners
   expect labels(corners.sharp.keys()) == "1,1 2,1"
   expect corners.close_calls.is_empty()
 }
 
 test "lettering settles a close call inside it, and not one outside it" {
   rows = "kkkkk k...k k...k kkkkk"
-  expect labels(planned_in(". white clear\nk black", rows).corners.close_calls.keys())
+  expect labels(planned(rows, colors: ". white clear\nk black").corners.close_calls.keys())
     == "1,1 1,3 4,1 4,3"
-  expect planned_in(". white clear\nk black lettering", rows).corners.close_calls.is_empty()
-  expect planned_in(". white clear\nk black lettering", "kkk kkk").corners.close_calls.size == 4
+  expect planned(rows, colors: ". white clear\nk black lettering").corners.close_calls.is_empty()
+  expect planned("kkk kkk", colors: ". white clear\nk black lettering").corners.close_calls.size
+    == 4
 }
 
 test "on the same borders, lettering changes a call only where it has three pixels of four" (

@@ -1,7 +1,6 @@
 import ./calls { notable_calls }
-import ./samples { Doodle, Trial, planned }
+import ./samples { Doodle, Trial, plan_of, planned }
 import ./shapes { shapes_of }
-import ./sprite_file
 
 fn diagram_of(plan: Plan) -> Text { picture(plan, shapes_of(plan), notable_calls(plan)) }
 fn drawn(rows: Str, overrides: Str = "") -> Text { diagram_of(planned(rows, overrides)) }
@@ -105,8 +104,7 @@ test "no close call's number covers another ring or number" (doodle: Doodle) {
 const knight: [u8] = embed "../examples/knight.txt"
 
 test "nor do the knight's, or those that share a place or are half a pixel apart" {
-  file = sprite_file.parse(knight.utf8_lossy())
-  expect_nothing_hidden(diagram_of(Plan(file.sprite, 15, file.overrides)))
+  expect_nothing_hidden(diagram_of(plan_of(knight.utf8_lossy())))
   expect_nothing_hidden(drawn("k. .k", "corner 1,1 sharp"))
   expect_nothing_hidden(drawn("_k_ _k_", "corner 1,0 sharp\ncorner 1.5,0 sharp\ncorner 2,0 sharp"))
 }

@@ -1,7 +1,7 @@
-import ./samples { Doodle, typed }
+import ./samples { Doodle, typed, usual_tolerance }
 import ./sprite_file
 
-fn link_at(rows: Str, x: Int, y: Int, tolerance: Tolerance = 15) -> Diagonal? {
+fn link_at(rows: Str, x: Int, y: Int, tolerance: Tolerance = usual_tolerance) -> Diagonal? {
   Links(typed(rows), tolerance).diagonals.at(Point(x, y))
 }
 
@@ -16,7 +16,7 @@ test "a thin line holds together, whether it's dark, light or a subtle shade" {
   (line, ground) = each(("k", "."), (".", "k"), ("r", "s"))
   rows = "LGGG GLGG GGLG GGGL".replace("L", line).replace("G", ground)
   for at in 1..=3 { expect link_at(rows, at, at) == :falling }
-  expect not Links(typed(rows), 15).crossings.any(crossing => crossing.is_close())
+  expect not Links(typed(rows), usual_tolerance).crossings.any(crossing => crossing.is_close())
 }
 
 test "a long line isn't cut by a small ring that it passes through" {
@@ -37,24 +37,25 @@ test "a long line isn't cut by a small ring that it passes through" {
 }
 
 test "a flat area has no crossings, and nor has the clear ground around it" {
-  expect Links(typed("kk_ kk_"), 15).crossings == []
+  expect Links(typed("kk_ kk_"), usual_tolerance).crossings == []
 }
 
 test "a tie goes to the darker pair, and is a close call" {
   expect link_at("k. .k", 1, 1) == :falling
   expect link_at(".k k.", 1, 1) == :rising
-  expect Links(typed("k. .k"), 15).crossings.map(crossing => crossing.is_close()) == [true]
+  expect Links(typed("k. .k"), usual_tolerance).crossings.map(crossing => crossing.is_close())
+    == [true]
 }
 
 test "a tie between equally dark pairs links neither" {
   sprite = sprite_file.parse("palette:\na rgb(0 90 0)\nb rgb(150 0 70)\npixels:\nab\nba").sprite
-  expect Links(sprite, 15).crossings == [
+  expect Links(sprite, usual_tolerance).crossings == [
     Crossing { point: Point(1, 1), winner: none, grounds: :vote(Votes { falling: 5, rising: 5 }) },
   ]
 }
 
 test "the blocks of a checkered flag aren't linked" {
-  expect Links(typed("kk.. kk.. ..kk ..kk"), 15).crossings
+  expect Links(typed("kk.. kk.. ..kk ..kk"), usual_tolerance).crossings
     == [Crossing { point: Point(2, 2), winner: none, grounds: :checkered }]
 }
 

@@ -1,6 +1,6 @@
 // These tests run the real main on a simulated machine.
 import server/scenarios { CommandResult, read_file, read_file_bytes, run_command, write_file }
-import ./samples { Trial }
+import ./samples { SmallScale, Trial }
 import ./viewer { BannerView, View }
 
 const cross = "palette:\n. white\nk black\npixels:\nk.\n.k\n"
@@ -158,8 +158,6 @@ fn file_for(plan: Plan) -> Text {
 
   text
 }
-
-type SmallScale = Int where 1 <= it <= 6
 
 test "every color, override and option that's typed reaches the picture" (
   trial: Trial,

@@ -1,5 +1,5 @@
 import ./overrides { link_choices }
-import ./samples { Doodle, planned }
+import ./samples { Doodle, box_on_ground, planned }
 
 fn objection(rows: Str, overrides: Str) -> Text {
   _ = planned(rows, overrides) catch Unworkable(refused) { return refused.reason }
@@ -33,7 +33,6 @@ test "an override that couldn't show is refused" {
   expect objection(flag, "corner 2,2 round\nlink 2,2 /") == "accepted"
 }
 
-const box_on_ground = "...... .rrrr. .rrrr. .rrrr. bbbbbb bbbbbb"
 const no_turn = "a border runs straight through there"
 const link_first = "{no_turn}, so link two pixels there first"
 

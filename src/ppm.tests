@@ -2,13 +2,11 @@ import vectors { vec2 }
 import ./grid { Grid }
 import ./layout { Artwork, Figure, Sheet }
 import ./plan { Plan }
-import ./samples { Doodle, Parade, Trial, artwork_of, planned, planned_in }
+import ./samples { Doodle, Parade, SmallScale, Trial, artwork_of, planned }
 import ./shapes { shapes_of }
 import ./sprite { Ink }
 import ./svg
 import ./viewer { Lattice, View }
-
-type SmallScale = Int where 1 <= it <= 10
 
 fn drawn(rows: Str, scale: Scale, softening: Softening, overrides: Str = "") -> Grid<Rgb> {
   read_back(planned(rows, overrides), scale, softening)
@@ -79,7 +77,7 @@ test "a striped box is only enlarged" {
     (". #7e7e7e\nl #646464\nk #212121", upright_flag),
     (". #7e7e7e clear\nl #646464\nk #212121", upright_flag),
   )
-  expect_only_enlarged(planned_in(palette, rows), each(3, 6), :off)
+  expect_only_enlarged(planned(rows, colors: palette), each(3, 6), :off)
 }
 
 fn expect_only_enlarged(plan: Plan, scale: Scale, softening: Softening) {
@@ -184,7 +182,7 @@ test "a banner is its sprites as they're drawn alone, pasted on the background" 
 }
 
 test "softened edges mix with the background, and never with a clear color" {
-  plan = planned_in(". lime clear\n_ yellow clear\nk red", ".k. k_k .k.")
+  plan = planned(".k. k_k .k.", colors: ". lime clear\n_ yellow clear\nk red")
   sheet = Sheet { width: 40, height: 40, margin: 5 }
   layout = Layout(sheet, 1, [[Figure { artwork: artwork_of(plan) }]])
   blue = Rgb { red: 0, green: 0, blue: 255 }

@@ -11,29 +11,37 @@ import ./shapes { shapes_of }
 import ./sprite { Ink, Rgb, Sprite, Tolerance }
 import ./sprite_file
 
-// r and s are similar shades, and so are . and w.
-const palette = "palette:\n. white\nk black\nr #e02020\ns #d01818\nb blue\nw #f4f4f4\n"
+// What the command uses if it's given no --tolerance.
+pub const usual_tolerance = 15
 
-// Returns the file for rows that are separated by spaces. If they use them, it has the clear ink _,
-// and the shade v, which is similar to w but not to white.
-pub fn source(rows: Str) -> Text {
-  clear = if rows.has('_') { "_ yellow clear\n" } else { "" }
-  shade = if rows.has('v') { "v #d4d4d4\n" } else { "" }
-  "{palette}{clear}{shade}pixels:\n{rows.replace(" ", "\n")}\n"
+// r and s are similar shades, and so are . and w.
+const usual_colors = ". white\nk black\nr #e02020\ns #d01818\nb blue\nw #f4f4f4"
+
+// Returns the file for rows that are separated by spaces. Without `colors`, it has the usual ones.
+// If the rows use them, it also has the clear ink _, and the shade v, which is similar to w but not
+// to white.
+fn source(rows: Str, overrides: Str = "", colors: Str? = none) -> Text {
+  clear = if rows.has('_') { "\n_ yellow clear" } else { "" }
+  shade = if rows.has('v') { "\nv #d4d4d4" } else { "" }
+  palette: Text = colors else "{usual_colors}{clear}{shade}"
+  "palette:\n{palette}\npixels:\n{rows.replace(" ", "\n")}\noverrides:\n{overrides}"
 }
 
 pub fn typed(rows: Str) -> Sprite { sprite_file.parse(source(rows)).sprite }
 
-pub fn planned(rows: Str, overrides: Str = "") -> Plan {
-  file = sprite_file.parse("{source(rows)}overrides:\n{overrides}")
-  Plan(file.sprite, 15, file.overrides)
+pub fn plan_of(text: Str) -> Plan {
+  file = sprite_file.parse(text)
+  Plan(file.sprite, usual_tolerance, file.overrides)
 }
 
-// Plans rows that have a palette of their own.
-pub fn planned_in(colors: Str, rows: Str) -> Plan {
-  file = sprite_file.parse("palette:\n{colors}\npixels:\n{rows.replace(" ", "\n")}")
-  Plan(file.sprite, 15, file.overrides)
+pub fn planned(rows: Str, overrides: Str = "", colors: Str? = none) -> Plan {
+  plan_of(source(rows, overrides, colors))
 }
+
+pub const box_on_ground = "...... .rrrr. .rrrr. .rrrr. bbbbbb bbbbbb"
+pub const thin_striped_flag = "........ ........ ..kkkk.. ..wwww.. ..kkkk.. ........ ........"
+
+pub type SmallScale = Int where 1 <= it <= 10
 
 pub type Extent = Int where 1 <= it <= 9
 pub type InkCount = Int where 2 <= it <= 6

@@ -10,10 +10,9 @@ import ./overrides { Overrides, corner_line, link_choices, link_line }
 import ./plan { Plan }
 import ./samples {
   BoxScene, CrowdedScene, Doodle, Parade, Side, artwork_of, StripedScene, Trial, inner_points,
-  planned, planned_in, solid_boxes,
+  planned, solid_boxes, box_on_ground, thin_striped_flag,
 }
 import ./shapes { shapes_of }
-import ./sprite_file
 import ./viewer { BannerView, Bezier, Circle, Fill, Kink, Lattice, Position, View }
 
 fn drawn(rows: Str, style: Style) -> Text {
@@ -79,11 +78,9 @@ test "a stroke is one dot wide, unless that's too wide for the centers" {
 }
 
 test "a color that touches itself with no link, between a bold and a faint one, has no hole" {
-  file =
-    sprite_file.parse("palette:\nk #000\na #303030\nb #505050\npixels:\nkkbb\nkkbb\naakk\naakk")
   doodle = Doodle { width: 7, height: 2, inks: 4, seed: 5 }
   plan = each(
-    Plan(file.sprite, 15, file.overrides),
+    planned("kkbb kkbb aakk aakk", colors: "k #000\na #303030\nb #505050"),
     planned("kk.. kk.. rrkk rrkk", "link 2,2 none"),
     Trial { doodle, clear_inks: 0, tolerance: 0, rarity: 1 }.plan(),
   )
@@ -329,10 +326,10 @@ test "a box is drawn square, however near the grid's edge it is" (
   solid = "{".".repeat(left)}{"k".repeat(width)}{".".repeat(right)}\n"
   rows = blank.repeat(top) + solid.repeat(height) + blank.repeat(bottom)
   ground = if is_clear { "white clear" } else { "white" }
-  file = sprite_file.parse("palette:\n. {ground}\nk black\npixels:\n{rows}")
+  plan = planned(rows, colors: ". {ground}\nk black")
   corners =
     [(0, 0), (width, 0), (width, height), (0, height)].map(((x, y)) => Point(left + x, top + y))
-  expect_box_drawn(viewed(Plan(file.sprite, 15, file.overrides)), corners, [0.0; 4])
+  expect_box_drawn(viewed(plan), corners, [0.0; 4])
 }
 
 fn is_on_grid_line(curve: Bezier) -> Bool {
@@ -379,8 +376,7 @@ test "a striped box has no close calls, and each override on it still wins" (sce
 }
 
 test "rounding the corner of a thin stripe raises no lump on it" {
-  flag = "........ ........ ..kkkk.. ..wwww.. ..kkkk.. ........ ........"
-  view = viewed(planned(flag, "corner 2,2 round"))
+  view = viewed(planned(thin_striped_flag, "corner 2,2 round"))
   just_above = Lattice { first: vec2(2000.0, 1960.0), spacing: 20.0, columns: 200, rows: 1 }
   expect view.fills(just_above).rows[0].all(fill => fill == :color("#ffffff"))
 }
@@ -429,7 +425,7 @@ test "a box with a shadow, or set into the ground, is drawn square" {
     ". #7e7e7e\nk #212121\nr #7e2121",
     ". #7e7e7e clear\nk #215021\nr #7e2121",
   )
-  plan = planned_in(colors, rows)
+  plan = planned(rows, colors: colors)
   expect_drawn_as_typed(plan.sprite, viewed(plan), first, first.moved(4, 4))
 }
 
@@ -468,20 +464,15 @@ test "a T and an E keep the shapes that they have without their shadow" {
   rows = "rrr.rrr. .rkkrkkk .rk.rr.. .rk.rkk. .rk.rrr. ..k..kkk"
   expect_same_outlines(
     "#ff0000",
-    planned_in(colors, rows),
-    planned_in(colors, rows.replace("k", ".")),
+    planned(rows, colors: colors),
+    planned(rows.replace("k", "."), colors: colors),
   )
 }
 
 test "a diagonal link may change nothing, as README.md says" {
-  file =
-    "palette:\n. white\nr red\ng green\npixels:\n......\n{".rrrr.\n".repeat(3)}gggggg\ngggggg\n"
-  [plain, linked] = ["", "overrides:\nlink 1,4 \\"].map(overrides => {
-    typed = sprite_file.parse(file + overrides)
-    viewed(Plan(typed.sprite, 15, typed.overrides))
-  }) else panic("expected two pictures")
-
-  expect linked == plain
+  colors = ". white\nr red\nb green"
+  expect viewed(planned(box_on_ground, `link 1,4 \`, colors))
+    == viewed(planned(box_on_ground, "", colors))
 }
 
 test "sharp takes the flare from a corner that a similar color touches, as README.md says" {

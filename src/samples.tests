@@ -109,23 +109,41 @@ pub fn GradedScene.rows(self) -> Text {
   rows.join(" ")
 }
 
-// Tries overrides at random, and keeps those that are accepted.
-pub fn meddled_with(rows: Str, tolerance: Tolerance, seed: u32) -> Plan {
-  var plan = Plan(typed(rows), tolerance, Overrides {}), rng = random.new(seed)
-  (width, height) = (plan.sprite.width(), plan.sprite.height())
-  for _ in 0..width + height {
-    var overrides = plan.overrides
-    (x_halves, y_halves) = (rng.below(2 * width + 1), rng.below(2 * height + 1))
-    if rng.below(3) == 0 {
-      overrides.links[Point(x_halves / 2, y_halves / 2)] = link_choices[rng.below(3)]
-    } else {
-      overrides.corners[Spot { x_halves, y_halves }] = Finish.all[rng.below(2)]
-    }
+// Overrules about one in `rarity` of the calls that can be overruled, or none if it's 0.
+fn strew_overrides(
+  sprite: Sprite,
+  tolerance: Tolerance,
+  rarity: Size,
+  edit rng: random.Rng,
+) -> Plan {
+  var overrides = Overrides {}
+  if rarity == 0 { return Plan(sprite, tolerance, overrides) }
 
-    plan = Plan(plan.sprite, tolerance, overrides) catch _ { continue }
+  for point in inner_points(sprite) {
+    if arms(sprite, point).size >= 3 and rng.below(rarity) == 0 {
+      overrides.links[point] = link_choices[rng.below(3)]
+    }
   }
 
-  plan
+  linked = Plan(sprite, tolerance, overrides)
+  for y_halves in 0..=2 * sprite.height() {
+    for x_halves in 0..=2 * sprite.width() {
+      (spot, finish) = (Spot { x_halves, y_halves }, Finish.all[rng.below(2)])
+      if linked.would_accept_corner(spot, finish) and rng.below(rarity) == 0 {
+        overrides.corners[spot] = finish
+      }
+    }
+  }
+
+  Plan(sprite, tolerance, overrides)
+}
+
+// Keeps the usual colors, so that the overrides can be typed again. They're often much sparser than
+// a trial's.
+pub fn meddled_with(rows: Str, tolerance: Tolerance, seed: u32) -> Plan {
+  var rng = random.new(seed)
+  rarity = 1 + rng.below(30)
+  strew_overrides(typed(rows), tolerance, rarity, edit rng)
 }
 
 // How many of a palette's inks are clear. With none, the picture has a frame.
@@ -168,27 +186,9 @@ fn Trial.recolored(self, typed: Sprite, edit rng: random.Rng) -> Sprite {
 pub fn Trial.plan(self) -> Plan { @plan_for(@doodle.sprite()) }
 
 fn Trial.plan_for(self, typed: Sprite) -> Plan {
-  var rng = random.new(@doodle.seed), overrides = Overrides {}
+  var rng = random.new(@doodle.seed)
   sprite = @recolored(typed, edit rng)
-  if @rarity == 0 { return Plan(sprite, @tolerance, overrides) }
-
-  for point in inner_points(sprite) {
-    if arms(sprite, point).size >= 3 and rng.below(@rarity) == 0 {
-      overrides.links[point] = link_choices[rng.below(3)]
-    }
-  }
-
-  linked = Plan(sprite, @tolerance, overrides)
-  for y_halves in 0..=2 * sprite.height() {
-    for x_halves in 0..=2 * sprite.width() {
-      (spot, finish) = (Spot { x_halves, y_halves }, Finish.all[rng.below(2)])
-      if linked.would_accept_corner(spot, finish) and rng.below(@rarity) == 0 {
-        overrides.corners[spot] = finish
-      }
-    }
-  }
-
-  Plan(sprite, @tolerance, overrides)
+  strew_overrides(sprite, @tolerance, @rarity, edit rng)
 }
 
 // The grid points that lie between four pixels.

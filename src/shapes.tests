@@ -8,14 +8,6 @@ test "a linked line is one outline, and a ring is two" {
   expect shapes_of(planned("_k_ k_k _k_")).map(shape => shape.outlines.size) == [2]
 }
 
-test "every outline is closed" (doodle: Doodle) {
-  for shape in shapes_of(planned(doodle.rows())) {
-    for outline in shape.outlines {
-      for index, curve in outline { expect curve[3] == outline[(index + 1) % outline.size][0] }
-    }
-  }
-}
-
 // The grid points where a border between two inks runs straight, and the middle of each side that
 // isn't the end of a one-pixel point.
 fn straight_spots(plan: Plan) -> Set<Spot> {

@@ -176,8 +176,8 @@ test "every color, override and option that's typed reaches the picture" (
   })
 }
 
-// The PPM for rows of letters, which each stand for a dot.
-fn ppm_of(sketch: Str) -> Text {
+// The PPM for rows of letters, which each stand for `scale` by `scale` dots.
+fn ppm_of(sketch: Str, scale: Size = 1) -> Text {
   colors = Map.of_pairs([
     ('.', "~~~"),
     ('-', "PPP"),
@@ -185,10 +185,13 @@ fn ppm_of(sketch: Str) -> Text {
     ('r', "~!!"),
     ('g', "!~!"),
     ('b', "!!~"),
+    ('d', "!P!"),
   ])
-  rows = sketch.lines()
-  dots = rows.join("").char_list().map(letter => colors[letter])
-  "P6\n{rows[0].size} {rows.size}\n255\n{dots.join("")}"
+  rows = sketch.words().list()
+  dots = rows.map(
+    row => row.char_list().map(letter => colors[letter].repeat(scale)).join("").repeat(scale)
+  )
+  "P6\n{rows[0].size * scale} {rows.size * scale}\n255\n{dots.join("")}"
 }
 
 test "lettering is sharp inside, unless it's overruled" with scenarios {
@@ -235,24 +238,21 @@ test "lettering is sharp inside, unless it's overruled" with scenarios {
 
 test "every dot of a box that's set into the ground is as it was typed" with scenarios {
   rows = "{".......... ".repeat(2)}{"...rrrr... ".repeat(3)}kkkrrrrkkk kkkkkkkkkk kkkkkkkkkk"
-  (colors, ground) = each((". #7e7e7e\nk #212121", "!!!"), (". #7e7e7e clear\nk #215021", "!P!"))
-  dots = Map.of_pairs([('.', "~~~"), ('r', "~!!"), ('k', ground)])
-  expected = rows.words()
-    .map(row => row.char_list().map(letter => dots[letter].repeat(6)).join("").repeat(6))
+  (colors, ground) = each((". #7e7e7e\nk #212121", "k"), (". #7e7e7e clear\nk #215021", "d"))
   with_tool(() => {
     write_file("in.txt", "palette:\n{colors}\nr #7e2121\npixels:\n{rows.replace(" ", "\n")}")
     expect run_command("in.txt --format ppm --scale 6 --softening off")
-      == CommandResult { stdout: "P6\n60 48\n255\n{expected.join("")}" }
+      == CommandResult { stdout: ppm_of(rows.replace("k", ground), scale: 6) }
   })
 }
 
 test "a solid box's side stays straight where two other colors meet on it" with scenarios {
   palette = "palette:\nr #7e2121\nk #212121\ng #217e21\n"
-  (upper, lower) = ("{"r".repeat(15)}{"k".repeat(15)}\n", "{"r".repeat(15)}{"g".repeat(15)}\n")
+  pixels = "rrrkkk\nrrrkkk\nrrrggg\nrrrggg\n"
   with_tool(() => {
-    write_file("in.txt", "{palette}pixels:\nrrrkkk\nrrrkkk\nrrrggg\nrrrggg\n")
+    write_file("in.txt", "{palette}pixels:\n{pixels}")
     expect run_command("in.txt --format ppm --scale 5 --softening off").stdout
-      == ppm_of(upper.repeat(10) + lower.repeat(10))
+      == ppm_of(pixels, scale: 5)
   })
 }
 

@@ -12,7 +12,7 @@ fn drawn(rows: Str, scale: Scale, softening: Softening, overrides: Str = "") -> 
   read_back(planned(rows, overrides), scale, softening)
 }
 
-fn read_back(plan: Plan, scale: Scale, softening: Softening) -> Grid<Rgb> {
+pub fn read_back(plan: Plan, scale: Scale, softening: Softening) -> Grid<Rgb> {
   drawn_alone(plan.sprite, shapes_of(plan), Style { scale, softening })
 }
 
@@ -50,43 +50,6 @@ test "softening mixes colors along a curve" {
   expect drawn("... .k. ...", 10, :on).rows.any(row => row.any(dot => 0 < dot.red < 255))
 }
 
-test "a box is only enlarged" (scale: SmallScale, softening: Softening) {
-  expect_only_enlarged(planned("..... .kkk. .kkk. .kkk. ....."), scale, softening)
-}
-
-test "two boxes that touch diagonally are both drawn square" {
-  rows = each(
-    "........ .kkk.... .kkk.... .kkk.... ....rrr. ....rrr. ....rrr. ........",
-    ".......... .....kkkk. .....kkkk. .....kkkk. .rrrr..... .rrrr..... .rrrr..... ..........",
-  )
-  expect_only_enlarged(planned(rows), 3, :off)
-}
-
-const banded_box =
-  ".......... .......... ..llllll.. ..kkkkkk.. ..kkkkkk.. ..kkkkkk.. .......... .........."
-
-const flag = "........ ........ ..rrrr.. ..llll.. ..uuuu.. ........ ........"
-const upright_flag = "....... ....... ..lkl.. ..lkl.. ..lkl.. ....... ......."
-
-test "a striped box is only enlarged" {
-  (palette, rows) = each(
-    (". white\nl silver\nk #202030", banded_box),
-    (". white\nr red\nl silver\nu #2040c0", flag),
-    (". #7e7e7e\nl #646464\nk #212121", banded_box),
-    (". #7e7e7e\nr #7e2121\nl #6c6c6c\nu #21217e", flag),
-    (". #7e7e7e\nl #646464\nk #212121", upright_flag),
-    (". #7e7e7e clear\nl #646464\nk #212121", upright_flag),
-  )
-  expect_only_enlarged(planned(rows, colors: palette), each(3, 6), :off)
-}
-
-fn expect_only_enlarged(plan: Plan, scale: Scale, softening: Softening) {
-  picture = read_back(plan, scale, softening)
-  for dot in picture.points() {
-    expect picture.at(dot) == plan.sprite.color_at(Point(dot.x / scale, dot.y / scale))
-  }
-}
-
 test "shrinking the picture gives the sprite back" (
   doodle: Doodle,
   scale: SmallScale,
@@ -120,7 +83,7 @@ test "an overruled corner shows in the picture" {
   expect drawn("k_", 10, :off, "corner 0,0 sharp").at(Point(0, 0)).hex() == "#000000"
 }
 
-// So what svg.tests finds of links, corners and boxes holds here too.
+// So what the tests in picture/ find of links, corners and boxes holds here too.
 test "each dot that no border passes through has the color that the SVG has there" (
   trial: Trial,
   scale: SmallScale,

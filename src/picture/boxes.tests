@@ -8,43 +8,126 @@ import /src/edges { Spot }
 import /src/grid { Diagonal, Point }
 import /src/overrides { Overrides }
 import /src/plan { Plan }
+import /src/ppm { read_back }
 import /src/samples {
-  BoxScene, CrowdedScene, Side, StripedScene, inner_points, planned, solid_boxes, thin_striped_flag,
+  BoxScene, CrowdedScene, Side, SmallScale, StripedScene, inner_points, planned, solid_boxes,
+  thin_striped_flag,
 }
 import /src/sprite { Sprite }
-import /src/style { Style }
-import /src/viewer { Bezier, Lattice, Position, View }
+import /src/style { Scale, Softening, Style }
+import /src/viewer { Bezier, Fill, Lattice, Position, View }
 import ./checks {
   expect_centers_kept, expect_corner_drawn, expect_link_drawn, fill_of, place_of, viewed,
 }
 
-// The black outline has to follow the rectangle with these corners exactly, except that its tips
-// may stand back from them, and then the last half pixel of each side leads there.
-fn expect_box_drawn(view: View, corners: [Point], setbacks: [F64]) {
-  [layer] = view.layers.filter(layer => layer.color == "#000000") else panic("expected one path")
-  [outline] = layer.outlines else panic("expected one outline")
-  places = corners.map(corner => place_of(Spot.at(corner)))
-  (middle, half) = (places[0].mix(places[2], 0.5), (places[2] - places[0]) / 2.0)
-  kinks = view.kinks(layer.color)
-  expect kinks.size == 4
-  for index, place in places {
-    expect kinks.any(kink => kink.place == place + (middle - place).over(half) * setbacks[index])
+// A rectangle of pixels, by its top left and bottom right grid points. It may be `rounded` at some
+// points, which takes a pixel and a half, and the curve levels out over one more. At a corner
+// that's `set_back` from a link, the last half pixel of each side leads to the tip.
+data Patch { first: Point, last: Point, rounded: List<Point> = [], set_back: List<Point> = [] }
+
+const setback = 60.0
+
+fn Patch.middle(self) -> Position { place_of(Spot.at(@first)).mix(place_of(Spot.at(@last)), 0.5) }
+fn Patch.half_size(self) -> Position { place_of(Spot.at(@last)) - @middle() }
+
+// How far inside a place is. It's negative outside.
+fn Patch.depth_of(self, place: Position) -> F64 {
+  depths = @half_size() - (place - @middle()).abs()
+  min(depths.x, depths.y)
+}
+
+fn Patch.is_rounded_within(self, place: Position, reach: F64) -> Bool {
+  @rounded.any(point => (place - place_of(Spot.at(point))).max_abs_component() < reach)
+}
+
+fn Patch.is_in_setback(self, place: Position) -> Bool {
+  0.0 <= @depth_of(place) <= setback
+    and @set_back.any(corner => (place - place_of(Spot.at(corner))).length() < 500.0)
+}
+
+fn Patch.leads_to_tip(self, curve: Bezier) -> Bool {
+  curve.any(place => @is_in_setback(place))
+    and curve.all(place => @is_in_setback(place) or @depth_of(place) == 0.0)
+}
+
+fn is_on_grid_line(curve: Bezier) -> Bool {
+  line = curve[0].map(units => (units / 1000.0).round() * 1000.0)
+  curve.all(point => point.x == line.x) or curve.all(point => point.y == line.y)
+}
+
+// Each pixel of a patch has to be filled with its own color. The outlines inside it have to keep to
+// the grid's lines, and so do those of its own colors for half a pixel around it.
+fn expect_svg_as_typed(sprite: Sprite, view: View, patch: Patch) {
+  fineness = 10
+  var inside = Lattice.over(patch.last.x - patch.first.x, patch.last.y - patch.first.y, fineness)
+  inside.first += place_of(Spot.at(patch.first))
+  fills = view.fills(inside)
+  var own_fills = List<Fill?>()
+  for sample in fills.points() {
+    expected = fill_of(sprite, patch.first.moved(sample.x / fineness, sample.y / fineness))
+    _ = own_fills.push_unique(expected)
+    place = inside.position(sample)
+    expect fills.at(sample) == expected
+      or patch.is_rounded_within(place, 1500.0)
+      or patch.is_in_setback(place)
   }
 
-  for curve in outline {
-    for point in curve {
-      near = places.find_where(place => (point - place).length() < 500.0)
-      depth = half - (point - middle).abs()
-      expect 0.0 <= min(depth.x, depth.y) <= (near.map(index => setbacks[index]) else 0.0)
+  for layer in view.layers {
+    is_own = own_fills.has(:color(layer.color))
+    for curve in layer.curves() {
+      if patch.depth_of(curve[0]) <= if is_own { -500.0 } else { 0.0 } { continue }
+
+      // Two shades that are linked past a corner meet along a line from its tip.
+      if not is_own and patch.is_in_setback(curve[0]) { continue }
+      expect is_on_grid_line(curve)
+        or curve.any(place => patch.is_rounded_within(place, 2500.0))
+        or patch.leads_to_tip(curve)
     }
   }
+}
+
+// Every dot of the whole sprite has to have its pixel's color.
+fn expect_ppm_as_typed(plan: Plan, scale: Scale, softening: Softening) {
+  picture = read_back(plan, scale, softening)
+  for dot in picture.points() {
+    expect picture.at(dot) == plan.sprite.color_at(Point(dot.x / scale, dot.y / scale))
+  }
+}
+
+// The black paint has to be one outline, with a kink at each corner's tip and nowhere else.
+fn expect_four_tips(view: View, patch: Patch) {
+  [layer] = view.layers.filter(layer => layer.color == "#000000") else panic("expected one path")
+  kinks = view.kinks(layer.color)
+  expect layer.outlines.size == 1 and kinks.size == 4
+
+  (first, last) = (patch.first, patch.last)
+  for corner in [first, Point(last.x, first.y), last, Point(first.x, last.y)] {
+    place = place_of(Spot.at(corner))
+    inward = (patch.middle() - place).over(patch.half_size())
+    tip = if patch.set_back.has(corner) { place + inward * setback } else { place }
+    expect kinks.any(kink => kink.place == tip)
+  }
+}
+
+test "a box is only enlarged" (scale: SmallScale, softening: Softening) {
+  expect_ppm_as_typed(planned("..... .kkk. .kkk. .kkk. ....."), scale, softening)
 }
 
 test "a box is drawn square, whatever lies diagonally beyond it" (scene: BoxScene) {
   plan = planned(scene.rows())
   corners = scene.corners()
-  setbacks = corners.map(corner => if plan.junctions.at(corner) is :split(_) { 60.0 } else { 0.0 })
-  expect_box_drawn(viewed(plan), corners, setbacks)
+  set_back = corners.filter(corner => plan.junctions.at(corner) is :split(_))
+  (view, patch) = (viewed(plan), Patch { first: corners[0], last: corners[2], set_back })
+  expect_svg_as_typed(plan.sprite, view, patch)
+  expect_four_tips(view, patch)
+}
+
+test "two boxes that touch diagonally are both drawn square" {
+  rows = each(
+    "........ .kkk.... .kkk.... .kkk.... ....rrr. ....rrr. ....rrr. ........",
+    ".......... .....kkkk. .....kkkk. .....kkkk. .rrrr..... .rrrr..... .rrrr..... ..........",
+  )
+  expect_ppm_as_typed(planned(rows), 3, :off)
 }
 
 type Margin = Int where 0 <= it <= 2
@@ -61,27 +144,70 @@ test "a box is drawn square, however near the grid's edge it is" (
   rows = blank.repeat(top) + solid.repeat(height) + blank.repeat(bottom)
   ground = if is_clear { "white clear" } else { "white" }
   plan = planned(rows, colors: ". {ground}\nk black")
-  corners =
-    [(0, 0), (width, 0), (width, height), (0, height)].map(((x, y)) => Point(left + x, top + y))
-  expect_box_drawn(viewed(plan), corners, [0.0; 4])
+  (view, patch) =
+    (viewed(plan), Patch { first: Point(left, top), last: Point(left + width, top + height) })
+  expect_svg_as_typed(plan.sprite, view, patch)
+  expect_four_tips(view, patch)
 }
 
-fn is_on_grid_line(curve: Bezier) -> Bool {
-  line = curve[0].map(units => (units / 1000.0).round() * 1000.0)
-  curve.all(point => point.x == line.x) or curve.all(point => point.y == line.y)
+test "a box with a shadow, or set into the ground, is drawn square" {
+  shadowed = "..rrrr... ..rrrrk.. ..rrrrk.. ..rrrrk.. ...kkkk.. ......... ........."
+  sunken = "...rrrr... ...rrrr... ...rrrr... kkkrrrrkkk kkkkkkkkkk kkkkkkkkkk"
+  (rows, first) = each(
+    ("......... ......... {shadowed}", Point(2, 2)),
+    (".......... .......... {sunken}", Point(3, 2)),
+  )
+  colors = each(
+    ". white\nk black\nr red",
+    ". #7e7e7e\nk #212121\nr #7e2121",
+    ". #7e7e7e clear\nk #215021\nr #7e2121",
+  )
+  plan = planned(rows, colors: colors)
+  expect_svg_as_typed(plan.sprite, viewed(plan), Patch { first, last: first.moved(4, 4) })
 }
 
-// If each center has its color, and all the outlines keep to the grid's lines, each pixel is
-// square.
+test "a solid box is drawn as typed, whatever is beside it, except at a link or an override" (
+  scene: CrowdedScene,
+) {
+  plan = scene.plan()
+  view = viewed(plan)
+  for (first, last) in solid_boxes(plan.sprite, scene.trial.tolerance) {
+    rounded = plan.junctions.points()
+      .filter(point => first.x <= point.x <= last.x and first.y <= point.y <= last.y)
+      .filter(
+        point => plan.overrides.corners.get(Spot.at(point)) == :round
+          or (plan.links.diagonals.at(point) is not none and arms(plan.sprite, point).size >= 3)
+      )
+    expect_svg_as_typed(plan.sprite, view, Patch { first, last, rounded })
+  }
+}
+
+const banded_box =
+  ".......... .......... ..llllll.. ..kkkkkk.. ..kkkkkk.. ..kkkkkk.. .......... .........."
+
+const flag = "........ ........ ..rrrr.. ..llll.. ..uuuu.. ........ ........"
+const upright_flag = "....... ....... ..lkl.. ..lkl.. ..lkl.. ....... ......."
+
+test "a striped box is only enlarged" {
+  (palette, rows) = each(
+    (". white\nl silver\nk #202030", banded_box),
+    (". white\nr red\nl silver\nu #2040c0", flag),
+    (". #7e7e7e\nl #646464\nk #212121", banded_box),
+    (". #7e7e7e\nr #7e2121\nl #6c6c6c\nu #21217e", flag),
+    (". #7e7e7e\nl #646464\nk #212121", upright_flag),
+    (". #7e7e7e clear\nl #646464\nk #212121", upright_flag),
+  )
+  expect_ppm_as_typed(planned(rows, colors: palette), each(3, 6), :off)
+}
+
 test "a striped box is drawn as it was typed, in any colors" (scene: StripedScene) {
   plan = Plan(scene.sprite(), scene.tolerance, Overrides {})
   expect_centers_kept(plan, Style { scale: 32, softening: :on })
 
+  // This takes in a pixel of the background all around.
   (first, last) = scene.bounds()
-  (low, high) = (place_of(Spot.at(first.moved(-1, -1))), place_of(Spot.at(last.moved(1, 1))))
-  for curve in viewed(plan).layers.flat_map(layer => layer.curves()) {
-    if low.x < curve[0].x < high.x and low.y < curve[0].y < high.y { expect is_on_grid_line(curve) }
-  }
+  patch = Patch { first: first.moved(-1, -1), last: last.moved(1, 1) }
+  expect_svg_as_typed(plan.sprite, viewed(plan), patch)
 }
 
 test "a striped box has no close calls, and each override on it still wins" (scene: StripedScene) {
@@ -113,68 +239,4 @@ test "rounding the corner of a thin stripe raises no lump on it" {
   view = viewed(planned(thin_striped_flag, "corner 2,2 round"))
   just_above = Lattice { first: vec2(2000.0, 1960.0), spacing: 20.0, columns: 200, rows: 1 }
   expect view.fills(just_above).rows[0].all(fill => fill == :color("#ffffff"))
-}
-
-fn is_near(place: Position, points: [Point], reach: F64) -> Bool {
-  points.any(point => (place - place_of(Spot.at(point))).max_abs_component() < reach)
-}
-
-// Within half a pixel of a box of one color, that color has to fill the box and nothing else.
-// `first` and `last` are its top left and bottom right grid points. It may be rounded at an
-// `exempt` point, which takes a pixel and a half, and the curve levels out over one more.
-fn expect_drawn_as_typed(
-  sprite: Sprite,
-  view: View,
-  first: Point,
-  last: Point,
-  exempt: [Point] = [],
-) {
-  (low, high) = (place_of(Spot.at(first)), place_of(Spot.at(last)))
-  var inside = Lattice.over(last.x - first.x, last.y - first.y, 10)
-  inside.first += low
-  fills = view.fills(inside)
-  for sample in fills.points() {
-    expect fills.at(sample) == fill_of(sprite, first)
-      or is_near(inside.position(sample), exempt, 1500.0)
-  }
-
-  some(:color(color)) = fill_of(sprite, first) else return
-  for curve in view.layers.filter(layer => layer.color == color).flat_map(layer => layer.curves()) {
-    beyond = (curve[0] - low.mix(high, 0.5)).abs() - (high - low) / 2.0
-    if max(beyond.x, beyond.y) < 500.0 {
-      expect is_on_grid_line(curve) or curve.any(place => is_near(place, exempt, 2500.0))
-    }
-  }
-}
-
-test "a box with a shadow, or set into the ground, is drawn square" {
-  shadowed = "..rrrr... ..rrrrk.. ..rrrrk.. ..rrrrk.. ...kkkk.. ......... ........."
-  sunken = "...rrrr... ...rrrr... ...rrrr... kkkrrrrkkk kkkkkkkkkk kkkkkkkkkk"
-  (rows, first) = each(
-    ("......... ......... {shadowed}", Point(2, 2)),
-    (".......... .......... {sunken}", Point(3, 2)),
-  )
-  colors = each(
-    ". white\nk black\nr red",
-    ". #7e7e7e\nk #212121\nr #7e2121",
-    ". #7e7e7e clear\nk #215021\nr #7e2121",
-  )
-  plan = planned(rows, colors: colors)
-  expect_drawn_as_typed(plan.sprite, viewed(plan), first, first.moved(4, 4))
-}
-
-test "a solid box is drawn as typed, whatever is beside it, except at a link or an override" (
-  scene: CrowdedScene,
-) {
-  plan = scene.plan()
-  view = viewed(plan)
-  for (first, last) in solid_boxes(plan.sprite, scene.trial.tolerance) {
-    exempt = plan.junctions.points()
-      .filter(point => first.x <= point.x <= last.x and first.y <= point.y <= last.y)
-      .filter(
-        point => plan.overrides.corners.get(Spot.at(point)) == :round
-          or (plan.links.diagonals.at(point) is not none and arms(plan.sprite, point).size >= 3)
-      )
-    expect_drawn_as_typed(plan.sprite, view, first, last, exempt)
-  }
 }

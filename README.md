@@ -166,7 +166,12 @@ accepted with no warning, though they can't be seen.
 
 ## Limits
 
-- A box that's neither striped nor solid is judged a corner at a time.
+- A box that's neither striped nor solid is judged a corner at a time, so it can melt with no close
+  call. That happens to a flag that has a canton, is on a pole or lacks two pixels of background all
+  around, whose stripes get round ends. It also happens to a beveled box, which can lose corners.
+- From call 1,000 on, the diagram's numbers are cut off by their badges.
+- If your shell sends the printed picture to the diagram's file, as in `--diagram p.svg > p.svg`, only
+  the diagram is left, with no warning.
 - Slopes gentler than 1 in 4 wave a little.
 - A box's corner that its own or a similar color touches diagonally may be drawn out, however much
   background it has. `corner X,Y sharp` takes the flare away.

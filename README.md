@@ -1,14 +1,64 @@
 # Big Smooth Sprites
 
-Enlarges typed pixel art into a smooth SVG or PPM. It links similar neighbors, settles crossing
-diagonals in favor of long curves and thin features, and rounds the borders, apart from corners that
-look deliberate. A diagram shows the close calls, and you can overrule any of them. It also lays
-out a whole banner of sprites, at its printed size.
+Big Smooth Sprites is a command that enlarges typed pixel art into a smooth SVG or PPM picture, so
+that a tiny game character can be printed large. It rounds the jagged borders, and keeps the corners
+that look deliberate. Where it has to guess, it shows you the close call in a diagram, and you can
+overrule it. It also lays out a whole banner of sprites at its printed size.
+
+## A first picture
+
+Run these commands from the project's folder. The first builds the program, as tmp/main.
 
     stet build
-    tmp/main examples/knight.txt --out knight.svg --diagram knight-calls.svg
-    tmp/main examples/ghost.txt --out ghost.ppm --scale 200 --softening off
-    tmp/main examples/banner.txt --out banner.ppm --dpi 150
+
+**1. Type a sprite.** This makes a text file with a palette and a grid of letters.
+
+```sh
+cat > tmp/heart.txt <<'END'
+palette:
+  . white clear
+  r crimson
+
+pixels:
+  .r.r.
+  rrrrr
+  rrrrr
+  .rrr.
+  ..r..
+END
+```
+
+**2. Draw it, with its diagram.** This makes heart.svg, a smooth heart with a sharp point, and
+calls.svg, the diagram. You can open both in a browser.
+
+```sh
+tmp/main tmp/heart.txt --out tmp/heart.svg --diagram tmp/calls.svg
+```
+
+The diagram rings one close call, at the heart's point. It lists the call as `corner 2.5,5 sharp`,
+and offers the line `corner 2.5,5 round` to overrule it.
+
+**3. Overrule the call.** This adds that line to the sprite's file.
+
+```sh
+cat >> tmp/heart.txt <<'END'
+overrides:
+  corner 2.5,5 round
+END
+```
+
+**4. Draw the picture.** This replaces heart.svg with a heart whose point is round, and which is 1,000
+dots wide. For a PPM, end the name in `.ppm`.
+
+```sh
+tmp/main tmp/heart.txt --out tmp/heart.svg --scale 200
+```
+
+There are larger sprites to try in examples/.
+
+## The command
+
+Give it one sprite's or banner's file, and any of these options.
 
 | Option | What it does | Default |
 |-|-|-|
@@ -29,53 +79,24 @@ New and empty files, pipes and devices may have any name.
 
 ## Typing a sprite
 
-    // Two slashes start a comment.
-    palette:
-      . white clear
-      k #202030
-      r crimson
+A sprite's file has a `palette:`, its `pixels:` and, if you like, `overrides:`, as the heart's does.
+Two slashes start a comment.
 
-    pixels:
-      .kk.kk.
-      krrkrrk
-      krrrrrk
-      .krrrk.
-      ..krk..
-      ...k...
-
-    overrides:
-      corner 3.5,6 round
-      link 3,1 /
-
-A letter is any one character but a space or `/`. A color is written as in CSS. A `clear` color is
-left unpainted in an SVG. A PPM can't be transparent, so there it's painted like any other, except
-on a banner.
+A letter is any one character but a space or `/`. A color is written as in CSS, such as `crimson` or
+`#202030`. One that's followed by `clear` is left unpainted in an SVG. A PPM can't be transparent, so
+there it's painted like any other, except on a banner.
 
 End a palette line in `lettering`, as in `k black lettering`, to keep letters such as T and I from
 flaring. Wherever exactly three of the four pixels around a grid point have that color, the corner
 is sharp and isn't a close call, unless you overrule it.
 
-Lettering can have a shadow. Where three borders meet with no link, and just one of the three colors
-is lettering, the letter's border carries on and the third ends on it. A striped or solid box, as
-below, comes first. That's as far as the promise goes: a letter may still change shape where there's
-a link, where four borders meet, or where it touches another lettering color.
-
-A striped box, such as a flag, is drawn just as you typed it, with sharp corners and square ends. It
-has to be at least 3 by 3, with two pixels of one background color all around. Its stripes all run
-right across it or all right down it, in any thickness and any colors but the background's.
-
-A solid box keeps its straight sides and sharp corners whatever is beside it, such as a shadow or the
-ground. It has to be one color and at least 3 by 3, and no pixel of that or a similar color may touch
-it, even diagonally.
-
-The exception is a corner that has a link. If something of a quite different color touches it
-diagonally, and the background is linked between them, that corner is sure to stay sharp only with
-two pixels of background (a 2 by 2 block) on each side of it. With less, the same pixels could be a
-thin outline. So a right angle whose sides are both at least 3, and that's rounded only because a
-link cuts across it, stays round and is a close call. That goes for the inside of a real outline
-too.
+Boxes and flags usually stay square by themselves. "Boxes and shadows", below, says exactly when.
 
 ## Overruling a call
+
+A *link* joins two pixels that touch diagonally. Similar neighbors are linked, and where two links
+would cross, long curves and thin features are favored. Each such decision is a *call*, and so is
+whether a corner is sharp or round.
 
 Overrides are optional. The diagram lists the lines that would overrule each close call, ready to
 copy, and you can overrule other calls too. A place counts grid lines from the top left, as the
@@ -92,7 +113,8 @@ explains the faint and bold links, and the two colors of marker.
 
 Where three or more borders meet and none of them turns, `round` is refused, and the diagram doesn't
 offer it. Link two pixels there as well, which you can do anywhere but on the grid's edge. While a
-round corner needs that link, `none` is refused for it, and isn't offered either.
+round corner needs that link, `none` is refused for it, and isn't offered either. If the palette has
+no clear color, the picture fills a square frame, and `round` is refused at its four corners too.
 
 An override that can't be seen is still accepted, with no warning. A corner override changes nothing
 at a grid point where only two colors meet and the typed border runs straight through, or at the
@@ -105,17 +127,26 @@ which can bend a slope.
 
 ## Typing a banner
 
-Give a banner's file in place of a sprite's. Its first heading is `banner:`.
+Give a banner's file in place of a sprite's. Its first heading is `banner:`. This one is
+examples/banner.txt.
 
+    // The team's name, above its players.
     banner:
-      size 200 60 cm
+      size 200 80 cm
       margin 5
-      background navy
-      gap 2
+      background #3b5b9d
+      gap 3
+      grommets 2.5 1 white
 
     rows:
       name.txt x2
-      knight.txt, cat.txt mirrored
+      invader.txt, knight.txt, ghost.txt, knight.txt mirrored, invader.txt
+
+This draws it as an SVG that prints at 200 by 80 cm.
+
+```sh
+tmp/main examples/banner.txt --out tmp/banner.svg
+```
 
 | Setting | What it gives | Default |
 |-|-|-|
@@ -163,6 +194,28 @@ You're told why, and nothing is drawn, if a mark would:
 
 Just touching the edge, the middle or a sprite's grid is fine. Marks in the background's color are
 accepted with no warning, though they can't be seen.
+
+## Boxes and shadows
+
+A striped box, such as a flag, is drawn just as you typed it, with sharp corners and square ends. It
+has to be at least 3 by 3, with two pixels of one background color all around. Its stripes all run
+right across it or all right down it, in any thickness and any colors but the background's.
+
+A solid box keeps its straight sides and sharp corners whatever is beside it, such as a shadow or the
+ground. It has to be one color and at least 3 by 3, and no pixel of that or a similar color may touch
+it, even diagonally.
+
+The exception is a corner that has a link. If something of a quite different color touches it
+diagonally, and the background is linked between them, that corner is sure to stay sharp only with
+two pixels of background (a 2 by 2 block) on each side of it. With less, the same pixels could be a
+thin outline. So a right angle whose sides are both at least 3, and that's rounded only because a
+link cuts across it, stays round and is a close call. That goes for the inside of a real outline
+too.
+
+Lettering can have a shadow. Where three borders meet with no link, and just one of the three colors
+is lettering, the letter's border carries on and the third ends on it. A striped or solid box
+comes first. That's as far as the promise goes: a letter may still change shape where there's
+a link, where four borders meet, or where it touches another lettering color.
 
 ## Limits
 

@@ -232,61 +232,100 @@ a link, where four borders meet, or where it touches another lettering color.
   `...... .rrrr. .rrrr. .rrrr. gggggg gggggg`, with `.` white, `r` red and `g` green.
 - An SVG viewer may show hairlines between sprites at `gap 0`, or between colors at a high `--dpi`. A
   PPM has none.
+- With softening off, an SVG asks its viewer for crisp edges, which a viewer may ignore. If a printer
+  needs exact colors, give it the PPM.
 
 ## What's proved and what's tested
 
-Each rule below is proved of one stage of the program, for every sprite and banner, and says where its
-proof stops. For all of them, these are only tested:
+The compiler checks a proof for every sprite and banner, while a test tries only some. `stet prove`
+checks the proofs, and `stet test --scripts` runs the tests.
+
+Each rule below is proved of one stage of the program, and says where its proof stops. For all of
+them, these are only tested:
 - reading what you typed, and rounding your lengths to dots
-- that each stage is handed the right sprites, settings and options
+- that each stage is handed the right sprites, colors, settings and options
 - that a run finishes without a crash
 
-The rules:
-- **Links.** Two diagonal links never cross. Where three or more borders meet at a link, the decision
-  is that they turn beside it, and that none carries on across it. That the linked pixels are then
-  joined in the picture, and the other two parted, is only tested.
-- **Overrides.** No picture is saved or printed until the overrides of each sprite are accepted, and
-  then each of those links and corners is decided as you said, except that a place where the border
-  is straight gets no corner. If `corner X,Y round` is accepted where three or more borders meet, the
-  decision is that one of them turns. Accepting the right overrides, telling which places are
-  straight and drawing the result are only tested.
-- **Corners.** Where a border turns a right angle with both sides at least 3, the decision is that
-  it's sharp, unless it's a close call or you've overruled it. This doesn't cover a box's corner
-  that's linked to a pixel diagonally beyond it, which can be lost with no close call. Tracing the
-  borders, choosing between sharp and a close call, and listing the call are only tested.
-- **Lettering.** Where three borders meet with no link, and just one of the three colors is
-  lettering, the decision is that the letter's border carries on and the third ends, unless a box was
-  found there. Finding the boxes and drawing the result are only tested.
-- **Centers.** Both kinds of picture are drawn from one closed shape for each color. Each pixel's
-  center is inside the shape of its own color and no other, though the first clear color needs no
-  shape. Every outline stays at least an eighth of a pixel from every center, adding the distances
-  across and down. This rests on one thing that's checked on every run: that the two curves along a
-  pixel's side meet.
-- **A sprite's SVG.** The thin stroke around each shape is too narrow to reach a center, at any
-  scale. Writing the shapes, their colors and the stroke's width into the SVG is only tested.
-- **A sprite's PPM.** In each row, every dot that touches a pixel's center has that pixel's exact
-  color, because it's painted over last. With softening off, every dot has a color from the palette.
-  That the other dots follow the shapes, and that the rows are written in order, are only tested.
-- **A banner's layout.** Each sprite's grid is given a place inside the margins that overlaps no
-  other. The pixel is the largest that fits, with no scale past 10,000, and the layout fails only if
-  none fits. Centering, the exact gaps, and that no sprite is counted as wider than it is, are only
-  tested.
-- **Grommets.** Adding marks to a layout never moves or resizes a sprite. If they're accepted, there's
-  one in each corner, all with the same width and distance from the edges. None is under two dots
-  wide, passes the edge or the middle, or has a dot in a sprite's grid. With softening off, their
-  color is the background or a solid one from a palette. That the width, distance and color are the
-  ones you typed is only tested. So is that an overlap or a color isn't refused without cause.
-- **A banner's PPM.** In each row of dots, every dot that touches a pixel's center has that pixel's
+### Links
+- **Proved:** Two diagonal links never cross. Where three or more borders meet at a link, the decision
+  is that they turn beside it, and that none carries on across it.
+- **Only tested:** The linked pixels are joined in the picture, and the other two are parted.
+
+### Overrides
+- **Proved:** No picture is saved or printed until the overrides of each sprite are accepted.
+- **Proved:** Each of those links and corners is decided as you said, except at two kinds of place,
+  which get no corner. One is a grid point where only two colors meet and the border runs straight
+  through. The other is the middle of a side, unless its border turns the same way at both ends.
+- **Proved:** If `corner X,Y round` is accepted where three or more borders meet, the decision is that
+  one of them turns.
+- **Only tested:** The right overrides are accepted, and the result is drawn. Where three or more
+  borders meet with no link or lettering, the right two carry on.
+
+### Corners
+- **Proved:** Where a border turns a right angle with both sides at least 3, the decision is that it's
+  sharp, unless it's a close call or you've overruled it. This doesn't cover a box's corner that's
+  linked to a pixel diagonally beyond it, which can be lost with no close call.
+- **Only tested:** The borders are traced correctly, the choice between sharp and a close call is
+  right, and the call is listed. Boxes are found, and drawn as you typed them.
+
+### Lettering
+- **Proved:** Where three borders meet with no link, and just one of the three colors is lettering, the
+  decision is that the letter's border carries on and the third ends, unless a box was found there.
+- **Only tested:** The right boxes are found, and the result is drawn.
+
+### Centers
+- **Proved:** Both kinds of picture are drawn from one closed shape for each color. Each pixel's center
+  is inside the shape of its own color and no other, though the first clear color needs no shape.
+- **Proved:** Every outline stays at least an eighth of a pixel from every center, adding the distances
+  across and down.
+- **Checked on every run:** The two curves along a pixel's side meet. Those proofs rest on this.
+
+### A sprite's SVG
+- **Proved:** The thin stroke around each shape is too narrow to reach a center, at any scale.
+- **Only tested:** The shapes, their colors and the stroke's width are written into the SVG.
+
+### A sprite's PPM
+- **Proved:** In each row, every dot that touches a pixel's center has that pixel's exact color, because
+  it's painted over last. With softening off, every dot has a color from the palette.
+- **Only tested:** The other dots follow the shapes, and the rows are written in order.
+
+### A banner's layout
+- **Proved:** Each sprite's grid is given a place inside the margins that overlaps no other. The pixel
+  is the largest that fits, with no scale past 10,000, and the layout fails only if none fits.
+- **Only tested:** The rows are centered, the gaps are exact, and no sprite is counted as wider than it
+  is.
+
+### Grommets
+- **Proved:** Adding marks to a layout never moves or resizes a sprite.
+- **Proved:** If they're accepted, there's one in each corner, all with the same width and distance
+  from the edges. None is under two dots wide, passes the edge or the middle, or has a dot in a
+  sprite's grid.
+- **Proved:** With softening off, their color is the background or a solid one from a palette. No such
+  color is refused, and with softening on, none is.
+- **Only tested:** The width, distance and color are the ones that you typed, and marks that overlap no
+  sprite aren't refused as if they did.
+
+### A banner's PPM and SVG
+- **Proved:** In each row of a PPM's dots, every dot that touches a pixel's center has that pixel's
   color, or the background if it's clear. Outside the sprites, a dot has a mark's exact color if it
-  belongs to one, and is otherwise the background. With softening off, every dot is the background, a
-  mark's color or one of the sprites' colors that isn't clear. Choosing the sprites and marks for each
-  row, the blank rows below the last sprite, and that the sprites' other dots are as they'd be alone,
-  are only tested. So is all of a banner's SVG.
-- **Your files.** A file is saved only after the system has said that it's none of those that this
-  run read: the sprite, or the banner and its sprites. Unless its name ends in `.svg` or `.ppm`, or is
-  one for standard output or error, the system has also said that it's missing, empty or not an
-  ordinary file. That this sees through links, and that no file is refused without cause, are only
-  tested. It doesn't cover a file that's moved or filled during the run, or your shell's `>`.
+  belongs to one, and is otherwise the background.
+- **Proved:** With softening off, every dot is the background, a mark's color or one of the sprites'
+  colors that isn't clear.
+- **Proved:** A row is taken to be blank only if none of its sprites or marks has a dot in it.
+- **Only tested:** Each row is given the right sprites and marks, a blank row is written in the
+  background's color, and the sprites' other dots are as they'd be alone. All of a banner's SVG is
+  only tested too.
+
+### Your files
+- **Proved:** A file is saved only after the system has said that it's none of those that this run
+  read: the sprite, or the banner and its sprites.
+- **Proved:** Unless its name ends in `.svg` or `.ppm`, or is one for standard output or error, the
+  system has also said that it's missing, empty or not an ordinary file.
+- **Only tested:** These guards see through links, and no file is refused without cause.
+- **Not covered:** A file may still be lost if it's moved or filled during the run, or to your shell's
+  `>`.
+
+### What the other tests check
 
 The tests of the picture read the SVG's text back and paint it, with a small viewer of their own in
 src/viewer.tests. On generated sprites, palettes and overrides, they check that:
@@ -303,23 +342,29 @@ src/viewer.tests. On generated sprites, palettes and overrides, they check that:
 - each sprite on a banner is in its place, and drawn as it is alone, in both kinds of picture
 - the grommets' marks have the same places and size in both, and change nothing else
 
-Also only tested: lettering sharpens its inside corners, and changes no other call except by
-carrying its borders on, a T and an E keep their shapes with a shadow, an SVG names only your
-colors, a sprite that's flipped or turned gives the same picture flipped or turned, thin lines hold
-together, a curve's links are counted once each, slopes from 1 in 1 to 1 in 4 come out straight,
-each line that the diagram offers is accepted, the reason that it gives for a link is true, and each
-ring has its number outside it.
-
-With softening off, an SVG asks its viewer for crisp edges, which a viewer may ignore. If a printer
-needs exact colors, give it the PPM.
+These are also only tested:
+- Lettering sharpens its inside corners, and changes no other call except by carrying its borders on.
+  A T and an E keep their shapes with a shadow.
+- An SVG names only your colors.
+- A sprite that's flipped or turned gives the same picture, flipped or turned.
+- Thin lines hold together, and a curve's links are counted once each.
+- Slopes from 1 in 1 to 1 in 4 come out straight.
+- Each line that the diagram offers is accepted, the reason that it gives for a link is true, and each
+  ring has its number outside it.
 
 ## How it works
 
 | Stage | Modules in src/ |
 |-|-|
+| Run the command, and guard your files | main, outputs, failure |
 | Read the files | lines, sprite_file, sprite, overrides, banner_file, banner |
 | Decide the links, borders and corners | plan, which uses votes, links, borders, boxes and corners |
 | Make the curves | smoothing, arcs, shapes (whose lemmas are in src/proofs/) |
-| Place the sprites on a banner | layout |
+| Place the sprites and marks on a banner | assembly, layout, marks |
 | Draw the picture | svg, or scanner and ppm |
 | Draw the diagram | calls, diagram, labels |
+
+A module's tests are beside it, in a .tests file. The tests in src/picture/ look at the finished
+picture, and those in src/command/ run the whole command, with a file for each subject. Their sprites
+come from src/samples.tests. The scripts in test/ run the built program, and one runs this page's
+examples.

@@ -15,6 +15,7 @@ type Rectangle { first: Point, width: Int, height: Int }
 // The edges around a rectangle, clockwise from its top left corner.
 fn Rectangle.rim(self) -> List<Edge> {
   var edges = List<Edge>(), from = @first
+  edges.reserve(2 * (@width + @height))
   for heading in Heading.all {
     for _ in 0..if heading.dy == 0 { @width } else { @height } {
       edge = Edge { from, heading }
@@ -31,19 +32,22 @@ fn Rectangle.has_corner(self, point: Point) -> Bool {
     and (point.y == @first.y or point.y == @first.y + @height)
 }
 
-// The ring of pixels that's `distance` outside a rectangle, where 1 is the ring that touches it.
-fn Rectangle.pixels_outside(self, distance: Int) -> List<Point> {
-  Rectangle {
+// Tests the ring of pixels that's `distance` outside a rectangle, where 1 is the ring that touches
+// it.
+fn Rectangle.any_outside(self, distance: Int, is_found: fn(Point) -> Bool) -> Bool {
+  ring = Rectangle {
     first: @first.moved(-distance, -distance),
     width: @width + 2 * distance - 1,
     height: @height + 2 * distance - 1,
-  }.rim().map(edge => edge.from)
+  }
+
+  ring.rim().any(edge => is_found(edge.from))
 }
 
-fn Rectangle.all_pixels(self, is_right: fn(Point) -> Bool) -> Bool {
+fn Rectangle.all_pixels(self, passes: fn(Point) -> Bool) -> Bool {
   for y in 0..@height {
     for x in 0..@width {
-      if not is_right(@first.moved(x, y)) { return false }
+      if not passes(@first.moved(x, y)) { return false }
     }
   }
 
@@ -82,7 +86,7 @@ fn striped_box_at(sprite: Sprite, first: Point) -> Rectangle? {
 
   box = Rectangle { first, width, height }
   for distance in 1..=margin {
-    if box.pixels_outside(distance).any(pixel => sprite.ink_at(pixel) != ground) { return none }
+    if box.any_outside(distance, pixel => sprite.ink_at(pixel) != ground) { return none }
   }
 
   if box.has_stripes(sprite) { box } else { none }
@@ -108,7 +112,7 @@ fn solid_box_at(sprite: Sprite, tolerance: Tolerance, first: Point) -> Rectangle
 
   box = Rectangle { first, width: streak(sprite, first, 1, 0), height: streak(sprite, first, 0, 1) }
   is_solid = min(box.width, box.height) >= shortest_side
-    and not box.pixels_outside(1).any(pixel => sprite.are_similar(first, pixel, tolerance))
+    and not box.any_outside(1, pixel => sprite.are_similar(first, pixel, tolerance))
     and box.all_pixels(pixel => sprite.ink_at(pixel) == ink)
   if is_solid { box } else { none }
 }

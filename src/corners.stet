@@ -249,6 +249,8 @@ fn suggest(
   var verdicts = Verdicts {}
   for point in junctions.points() {
     junction = junctions.at(point)
+    if junction is :ends and arms(sprite, point).is_empty() { continue }  // No border is here.
+
     is_square = is_crossroads(sprite, point, junction)
       or is_frame_corner(sprite, point)
       or is_box_corner(boxes, overrides, point, junction)

@@ -26,12 +26,13 @@ fn sample_row(sprite: Sprite, colors: [Rgb], edit scanner: Scanner, row: Int) ->
   claim every color in result { colors.has(color) }
 
   // With no surround, the shapes paint over the whole row.
-  var inks = List.filled(scanner.samples_per_row, sprite.surround else 0)
+  var samples = List.filled(scanner.samples_per_row, colors[sprite.surround else 0])
   for span in scanner.spans(row) {
-    for edit ink in inks[span.start..span.end] { ink = span.ink }
+    color = colors[span.ink]
+    for edit sample in samples[span.start..span.end] { sample = color }
   }
 
-  inks.map(ink => colors[ink])
+  samples
 }
 
 fn softened_row(sprite: Sprite, colors: [Rgb], edit scanner: Scanner, y: Int) -> List<Rgb> {
@@ -109,6 +110,7 @@ fn encode(dots: [Rgb]) -> List<u8> {
   }
 
   var bytes = List<u8>()
+  bytes.reserve(3 * dots.size)
   for dot in dots { bytes.extend([dot.red, dot.green, dot.blue]) }
   bytes
 }
